@@ -1,0 +1,27 @@
+# Notes
+
+## Open questions about the spec
+- **Where does a badly chosen point end and luck begin?** The spec doesn't say. Here the student
+  answers for what the map shows her: which kind of stand a point is in, and whether it's near the
+  wood's edge. How her exact spot differs from other such ground is luck.
+- **What happens at the wood's edge?** Nothing grows beyond it, and no correction is made, since the
+  spec's rule for a tree has no exceptions. So a point near the edge reads low, and the review puts
+  that down to the choice of points.
+- **Is "timber" more than trunk area?** The program gives trunk area (basal area) per acre and for
+  the whole wood. It has no heights or board feet.
+
+## Rules that must always hold
+1. A tree belongs in my sample exactly when its distance is within the limit set by its diameter,
+   even if another trunk hides it.
+2. The review lists every tree that I missed or wrongly counted, and blames me for no other.
+3. The true total comes from all the trees, wherever I went and whatever I counted.
+4. My estimate comes from my own tallies, right or wrong, and a point with no trees counts too.
+5. Miscounts, choice of points and luck add up to my whole error, and a perfect count is never
+   charged with a miscount.
+6. The gauge and the tape never mislead me. A trunk that looks wider than the gauge is in, one that
+   looks narrower is out, and the tape settles the rest.
+7. I can find and count every tree that belongs, if I step aside to look.
+
+## Other rules
+- Distance runs from the point to the trunk's center, on flat ground. A tree exactly at its limit
+  is in.
