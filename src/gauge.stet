@@ -1,0 +1,49 @@
+// The angle gauge, and the rule for which trees belong in a sample.
+//
+// Lengths are whole numbers, and distances are compared as squares, so that a tree at its limit
+// never depends on rounding.
+
+// A trunk's diameter at breast height, in tenths of an inch.
+pub type Diameter = Int where 1 <= it <= 400
+
+// The square of a distance in tenths of a foot. This allows 1,000 feet, which spans the wood.
+pub type SquaredDistance = Int where 0 <= it <= 100_000_000
+
+// Each counted tree stands for `factor` square feet of trunk per acre.
+pub table Gauge | factor: Int {
+  narrow        | 10
+  medium        | 20
+  wide          | 40
+}
+
+pub const square_feet_per_acre = 43_560
+
+// Whether a tree belongs in the sample. What stands in front of it plays no part.
+pub fn Gauge.takes(self, diameter: Diameter, distance: SquaredDistance) -> Bool {
+  // A tree is in when its trunk, spread over a circle that reaches the point, comes to at least
+  // the factor per acre. A trunk's radius in feet is its diameter in inches over 24.
+  claim result == (square_feet_per_acre * diameter * diameter >= @factor * 24 * 24 * distance)
+
+  8 * @factor * distance <= 605 * diameter * diameter
+}
+
+// The furthest that a tree can be and still count, in tenths of a foot, rounded down.
+pub fn Gauge.limit(self, diameter: Diameter) -> Int {
+  claim 0 <= result <= 1100
+  claim @takes(diameter, result * result)
+  claim not @takes(diameter, (result + 1) * (result + 1))
+
+  (605 * diameter * diameter / (8 * @factor)).isqrt()
+}
+
+// A tree never drops out of a sample by being nearer or thicker.
+pub proof fn nearer_and_thicker_stays_in(
+  gauge: Gauge,
+  thin: Diameter,
+  thick: Diameter,
+  near: SquaredDistance,
+  far: SquaredDistance,
+) {
+  require thin <= thick, near <= far
+  claim if gauge.takes(thin, far) { gauge.takes(thick, near) }
+}
