@@ -1,0 +1,61 @@
+// A wood's trees and stands, and how much trunk it truly holds.
+import ./gauge { Diameter, Gauge }
+import ./ground { Position, Spot, acres }
+
+pub table Species | title: Str {
+  pine            | "pine"
+  oak             | "oak"
+  birch           | "birch"
+}
+
+// The kinds of stand that the map shows.
+pub table Cover | title: Str {
+  old_pine      | "Old pine"
+  oak_wood      | "Oak wood"
+  young_birch   | "Young birch"
+  cutover       | "Cutover"
+}
+
+pub data Tree { position: Position, diameter: Diameter, species: Species }
+
+// A tree's place in `Wood.trees`. The student sees it as a tag number, counted from 1.
+pub type TreeId = Size
+
+// `covers` has an entry for each of `ground.all_spots`.
+pub data Wood { trees: List<Tree>, covers: List<Cover> }
+  where covers.size == ground.spot_columns * ground.spot_rows
+
+pub fn Tree.is_in(self, gauge: Gauge, spot: Spot) -> Bool {
+  gauge.takes(@diameter, @position.squared_distance(spot.center()))
+}
+
+// Whether the trunk stands on this position. A radius in feet is a diameter in inches over 24.
+pub fn Tree.covers(self, position: Position) -> Bool {
+  24 * 24 * @position.squared_distance(position) <= @diameter * @diameter
+}
+
+pub fn Wood.cover_at(self, spot: Spot) -> Cover { @covers[spot.index()] }
+
+// The trees that a faultless cruiser would count from this spot.
+pub fn Wood.sample(self, gauge: Gauge, spot: Spot) -> List<TreeId> {
+  claim every id in result { id < @trees.size }
+  claim every id, tree in @trees { result.has(id) == tree.is_in(gauge, spot) }
+
+  var ids = List<TreeId>()
+  for id, tree in @trees {
+    if tree.is_in(gauge, spot) { ids.push(id) }
+  }
+
+  ids
+}
+
+// The true trunk area per acre, in tenths of a square foot, to the nearest tenth.
+pub fn Wood.true_area(self) -> Int {
+  // A trunk's area in square feet is pi times the square of its diameter in inches, over 576.
+  // 355 / 113 is pi to seven figures.
+  spec squares = @trees.sum(tree => tree.diameter * tree.diameter)
+  claim (result * (113 * 5760 * acres) - 355 * squares).abs() * 2 <= 113 * 5760 * acres
+
+  divisor = 113 * 5760 * acres
+  (355 * @trees.sum(tree => tree.diameter * tree.diameter) + divisor / 2) / divisor
+}
