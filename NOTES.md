@@ -25,3 +25,11 @@
 ## Other rules
 - Distance runs from the point to the trunk's center, on flat ground. A tree exactly at its limit
   is in.
+- The wood is 660 by 396 feet, which is 6 acres. The student walks in paces of 6 feet, can't leave
+  the wood, and isn't stopped by trunks.
+- A spot is near the edge if an 18-inch tree outside the wood could count from it: 49.5, 35 or 24.7
+  feet for factors 10, 20 and 40.
+- The gauge stops only at trunks that are at least partly in sight and look at least three quarters
+  as wide as it does. Others can't be counted or taped.
+- She can step aside up to 16 feet either way, in steps of 2. As in the field, she keeps her distance
+  from the tree, so a step changes what's hidden and never how wide a trunk looks.

@@ -18,6 +18,9 @@ pub table Gauge | factor: Int {
 
 pub const square_feet_per_acre = 43_560
 
+// The horizon is drawn in slices of an angle that makes the gauge this many wide.
+pub const gauge_slices = 12
+
 // Whether a tree belongs in the sample. What stands in front of it plays no part.
 pub fn Gauge.takes(self, diameter: Diameter, distance: SquaredDistance) -> Bool {
   // A tree is in when its trunk, spread over a circle that reaches the point, comes to at least
@@ -34,6 +37,23 @@ pub fn Gauge.limit(self, diameter: Diameter) -> Int {
   claim not @takes(diameter, (result + 1) * (result + 1))
 
   (605 * diameter * diameter / (8 * @factor)).isqrt()
+}
+
+// The angle that the gauge fills, in radians.
+pub fn Gauge.angle(self) -> F64 {
+  2.0 * (F64(@factor) / F64(square_feet_per_acre)).sqrt().asin()
+}
+
+// How wide a trunk looks, to the nearest slice.
+pub fn Gauge.apparent_width(self, diameter: Diameter, distance: SquaredDistance) -> Int {
+  require distance > 0
+
+  // The eye is never misled. Only a trunk that looks as wide as the gauge could go either way.
+  claim if result > gauge_slices { @takes(diameter, distance) }
+  claim if result < gauge_slices { not @takes(diameter, distance) }
+
+  halves = 2 * gauge_slices
+  ((halves * halves * 605 * diameter * diameter / (8 * @factor * distance)).isqrt() + 1) / 2
 }
 
 // A tree never drops out of a sample by being nearer or thicker.

@@ -13,3 +13,17 @@ test "the thinnest tree is in from its own center, and the thickest is out from 
   gauge = each(Gauge.all)
   expect gauge.takes(1, 0) and not gauge.takes(400, 100_000_000)
 }
+
+test "the gauges have their published angles, in minutes of arc" {
+  expect Gauge.all.map(gauge => (gauge.angle().to_degrees() * 60.0).to_fixed(1))
+    == ["104.2", "147.3", "208.4"]
+}
+
+test "a trunk at its limit matches the gauge, and at twice that distance looks half as wide" {
+  expect [165, 330, 660].map(away => Gauge.narrow.apparent_width(120, away * away)) == [24, 12, 6]
+}
+
+test "a trunk is doubtful only within about 4 percent of its limit" {
+  expect [316, 317, 344, 345].map(away => Gauge.narrow.apparent_width(120, away * away))
+    == [13, 12, 12, 11]
+}

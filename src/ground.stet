@@ -1,5 +1,5 @@
 // The wood's outline, and places within it. Lengths are in tenths of a foot.
-import ./gauge { SquaredDistance }
+import ./gauge { Gauge, SquaredDistance }
 
 // Ten chains by six.
 pub const width = 6600
@@ -21,6 +21,13 @@ pub type Column = Int where 0 <= it < spot_columns
 pub type Row = Int where 0 <= it < spot_rows
 pub data Spot { column: Column, row: Row }
 
+pub table Direction | columns: Int | rows: Int {
+  north             | 0            | -1
+  south             | 0            | 1
+  west              | -1           | 0
+  east              | 1            | 0
+}
+
 // Returns none outside the wood.
 pub fn position_at(east: Int, south: Int) -> Position? {
   Position { east: try Easting.of(east), south: try Southing.of(south) }
@@ -37,6 +44,21 @@ pub fn Position.spot(self) -> Spot { Spot { column: @east / pace, row: @south / 
 
 pub fn Spot.center(self) -> Position {
   Position { east: @column * pace + pace / 2, south: @row * pace + pace / 2 }
+}
+
+// Returns none at the wood's edge.
+pub fn Spot.neighbor(self, direction: Direction) -> Spot? {
+  Spot {
+    column: try Column.of(@column + direction.columns),
+    row: try Row.of(@row + direction.rows),
+  }
+}
+
+// Whether an 18-inch tree could count from here though it stood outside the wood. No tree grows
+// there, so such spots read low.
+pub fn Spot.is_near_edge(self, gauge: Gauge) -> Bool {
+  Position { east, south } = @center()
+  min(min(east, width - east), min(south, depth - south)) < gauge.limit(180)
 }
 
 // This spot's place in `all_spots`.
@@ -58,4 +80,9 @@ test "a spot is found again from its center and from its index" (spot: Spot) {
 test "distance is measured in a straight line" {
   here = Position { east: 100, south: 500 }
   expect here.squared_distance(Position { east: 400, south: 100 }) == 500 * 500
+}
+
+test "a narrower gauge reaches further, so more ground is near the edge" {
+  spot = each(Spot { column: 6, row: 30 }, Spot { column: 50, row: spot_rows - 7 })
+  expect spot.is_near_edge(:narrow) and not spot.is_near_edge(:medium)
 }

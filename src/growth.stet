@@ -30,6 +30,9 @@ const min_spacing = 40
 // Candidate trees are thrown at this rate, and each stand keeps its share of them.
 const throws_per_acre = 320
 
+// Seeds that the program chooses are short enough to read off the screen and share.
+pub fn random_seed() -> Seed { 1 + Random.below(99_999) }
+
 pub fn grow(seed: Seed) -> Wood {
   var rng = random.new(seed)
   stands = lay_out_stands(edit rng)

@@ -7,10 +7,15 @@ import screen_io { ScreenIo }
 import terminal
 import extra/term_ui as ui
 import ./app { App }
+import ./growth { Seed }
 import ./view
 
 // Estimate a wood by counting trunks through an angle gauge.
-data Options is cli.Cli {}
+data Options {
+  wood: Seed?,  // the number of a wood to visit again
+}
+
+Options is cli.Cli { wood as "--wood N" }
 
 // How long the program has to finish after a signal such as SIGTERM.
 const time_to_stop = 5s
@@ -29,8 +34,9 @@ fn run_on_screen(edit app: App) -> ui.Ending {
 }
 
 fn main() -> u8 {
-  _ = cli.read<Options>("cruise") catch e { return cli.report(e) }
-  var app = App.new()
+  options = cli.read<Options>("cruise") catch e { return cli.report(e) }
+  seed = options.wood else growth.random_seed()
+  var app = App.new(seed, growth.grow(seed))
   ending = run_on_screen(edit app) catch e {
     return io.report(1, "cruise: can't use the terminal: {e}")
   }

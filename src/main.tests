@@ -36,3 +36,15 @@ test "it says so if there's no terminal" {
   Terminal.attached = false
   expect main() == 1 and Log.lines.any(line => line.contains("can't use the terminal"))
 }
+
+test "--wood chooses the wood" with Env = FakeEnv { vars: Map(), arguments: ["--wood", "42"] } {
+  run_as_written()
+  Stdin.after(1s, "q")
+  expect main() == 0 and Stdout.out.contains("wood 42 ")
+}
+
+test "a wood's number can't be negative"
+    with Env = FakeEnv { vars: Map(), arguments: ["--wood=-1"] } {
+  run_as_written()
+  expect main() == 2
+}

@@ -1,17 +1,18 @@
-// What the screen shows, and what each key does.
+// What's on every screen. A view runs again after every key, so it changes the state only inside a
+// handler.
 import extra/term_ui as ui
 import ./app { App }
-import ./words { tenths }
+import ./ground
+import ./paint
+import ./walk_view
 
-// This runs again after every key, so it changes the state only inside a handler.
-pub fn show(edit app: App) {
-  ui.panel("Limits for factor {app.gauge.factor}", height: :fill, () => {
-    for inches in 6..=30 by 6 {
-      ui.label("{inches} in: {tenths(app.gauge.limit(inches * 10))} ft")
-    }
+pub fn show(edit state: App) {
+  ui.row(gap: 2, () => {
+    ui.label("Counting Trees by Angle", style: paint.heading)
+    ui.spacer()
+    ui.label("wood {state.seed} · {ground.acres} acres · factor {state.gauge.factor}")
   })
 
-  if ui.is_pressed(:char('g'), help: "gauge") { app.change_gauge() }
-  if ui.is_pressed(:char('q'), help: "quit") { ui.quit() }
-  ui.key_help()
+  walk_view.show(edit state)
+  if ui.is_pressed(:char('q')) { ui.quit() }
 }

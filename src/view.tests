@@ -1,15 +1,51 @@
-// A Session runs the view with no terminal.
+// These tests type at the whole interface, which a Session runs with no terminal.
+import ./fixtures { middle, oak, wood_of }
+import ./ground { Spot }
 
-// Returns the text on the screen after these keys are typed.
-fn screen_after(keys: Str) -> Text {
-  var app = App.new(), session = ui.Session.new((40, 10))
-  session.send_keys(keys)
-  frame = session.render((edit provider) => with ui.View = edit provider { show(edit app) })
-  frame.text()
+const up = "\x1b[A"
+const right = "\x1b[C"
+const left = "\x1b[D"
+const shift_left = "\x1b[1;2D"
+
+// With the factor-20 gauge, from the middle of the wood:
+const small_wood = wood_of([
+  oak(0, 150, 240),   // Tag 1 is plainly in.
+  oak(0, 300, 200),   // Tag 2 is in, and hidden behind tag 1.
+  oak(195, 0, 100),   // Tag 3 is just out.
+  oak(0, -194, 100),  // Tag 4 is just in.
+  oak(-250, 0, 100),  // Tag 5 is plainly out.
+])
+
+data Outcome { state: App, screen: Text, has_quit: Bool }
+
+fn render(edit session: ui.Session, edit state: App) -> Text {
+  session.render((edit provider) => with ui.View = edit provider { show(edit state) }).text()
 }
 
-test "g changes the gauge, and the limits with it" {
-  expect screen_after("").contains("12 in: 23.3 ft")
-  expect screen_after("g").contains("12 in: 16.5 ft")
-  expect screen_after("gg").contains("12 in: 33.0 ft")
+fn after(keys: Str) -> Outcome {
+  var state = App.new(1, small_wood), session = ui.Session.new((80, 24))
+  session.send_keys(keys, uses_alt: false)
+  screen = render(edit session, edit state)
+  Outcome { state, screen, has_quit: session.has_quit() }
+}
+
+test "arrows and letters walk a pace, and with Shift five" {
+  expect after("{up}{right}{right}").state.spot == Spot { column: 57, row: 32 }
+  expect after("{shift_left}J").state.spot == Spot { column: 50, row: 38 }
+  expect after("hjkl{left}{right}").state.spot == middle
+}
+
+test "a walk stops at the edge, and she's warned there" {
+  outcome = after("K".repeat(9))
+  expect outcome.state.spot == Spot { column: 55, row: 0 }
+  expect outcome.screen.contains("near the edge") and not after("").screen.contains("near the edge")
+}
+
+test "the legend gives each stand's share of the wood" {
+  expect after("").screen.contains("Oak wood    100%")
+}
+
+test "g changes the gauge" {
+  expect after("").screen.contains("factor 20") and after("g").screen.contains("factor 40")
+  expect after("gg").screen.contains("factor 10")
 }

@@ -36,6 +36,14 @@ pub fn Tree.covers(self, position: Position) -> Bool {
 
 pub fn Wood.cover_at(self, spot: Spot) -> Cover { @covers[spot.index()] }
 
+// Whether there's room to stand on this spot.
+pub fn Wood.is_open(self, spot: Spot) -> Bool { not @trees.any(tree => tree.covers(spot.center())) }
+
+// The share of the ground that has this cover, to the nearest percent.
+pub fn Wood.percent_of(self, cover: Cover) -> Int {
+  (100 * @covers.count(other => other == cover) + @covers.size / 2) / @covers.size
+}
+
 // The trees that a faultless cruiser would count from this spot.
 pub fn Wood.sample(self, gauge: Gauge, spot: Spot) -> List<TreeId> {
   claim every id in result { id < @trees.size }

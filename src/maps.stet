@@ -1,0 +1,87 @@
+// Views from above: the ground around the student, and the whole wood.
+import extra/tui { Frame, Style }
+import ./gauge { Diameter, Gauge }
+import ./ground { Position, Spot, pace }
+import ./paint { Paint }
+import ./wood { Cover, Wood }
+
+// A cell is twice as tall as it's wide, so a pace is one row or two columns.
+const cell_width = pace / 2
+
+pub table cover_glyph(cover: Cover) -> Str {
+  :old_pine    => "^"
+  :oak_wood    => "\""
+  :young_birch => "'"
+  :cutover     => "_"
+}
+
+pub table trunk_glyph(diameter: Diameter) -> Str {
+  1..=99    => "·"
+  100..=179 => "•"
+  else      => "●"
+}
+
+pub fn cover_style(cover: Cover) -> Style {
+  paint.floor(cover).toward(paint.white, 0.25).on(paint.floor(cover))
+}
+
+const student_style = Style { ..paint.black.on(paint.brass), bold: true }
+
+// The ground near the edge is shaded, as a warning.
+fn ground_paint(wood: Wood, gauge: Gauge, spot: Spot) -> Paint {
+  floor = paint.floor(wood.cover_at(spot))
+  if spot.is_near_edge(gauge) { floor.toward(paint.black, 0.4) } else { floor }
+}
+
+// Draws each trunk near the student, who is in the middle of the frame.
+pub fn draw_surroundings(edit frame: Frame, wood: Wood, gauge: Gauge, student: Spot) {
+  left = student.center().east - frame.columns / 2 * cell_width
+  top = (student.row - frame.rows / 2) * pace
+  for row in 0..frame.rows {
+    for column in 0..frame.columns {
+      if ground.position_at(left + column * cell_width, top + row * pace) is some(position) {
+        frame.put(column, row, " ", paint.white.on(ground_paint(wood, gauge, position.spot())))
+      } else {
+        frame.put(column, row, "░", paint.field.toward(paint.white, 0.1).on(paint.field))
+      }
+    }
+  }
+
+  for tree in wood.trees {
+    bark = paint.bark(tree.species).toward(paint.white, 0.35)
+    frame.put(
+      (tree.position.east - left).floor_div(cell_width),
+      (tree.position.south - top).floor_div(pace),
+      trunk_glyph(tree.diameter),
+      bark.on(ground_paint(wood, gauge, tree.position.spot())),
+    )
+  }
+
+  frame.put(frame.columns / 2, frame.rows / 2, "@", student_style)
+}
+
+// How many rows the whole wood needs to keep its shape at this width.
+pub fn overview_rows(columns: Size) -> Size { (columns * ground.depth).ceil_div(2 * ground.width) }
+
+// Draws the stands of the whole wood, stretched to fill the frame.
+pub fn draw_overview(edit frame: Frame, wood: Wood, student: Spot) {
+  for row in 0..frame.rows {
+    for column in 0..frame.columns {
+      middle = Position {
+        east: (2 * column + 1) * ground.width / (2 * frame.columns),
+        south: (2 * row + 1) * ground.depth / (2 * frame.rows),
+      }
+
+      cover = wood.cover_at(middle.spot())
+      frame.put(column, row, cover_glyph(cover), cover_style(cover))
+    }
+  }
+
+  mark_overview(edit frame, student, "@", student_style)
+}
+
+fn mark_overview(edit frame: Frame, spot: Spot, text: Str, style: Style) {
+  column = spot.center().east * frame.columns / ground.width
+  row = spot.center().south * frame.rows / ground.depth
+  frame.put(min(column, frame.columns - text.size), row, text, style)
+}

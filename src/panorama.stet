@@ -1,0 +1,99 @@
+// What can be seen all around a point, and which trunks hide which.
+//
+// The horizon is cut into slices, clockwise from north. The picture and the question of what's
+// hidden both come from these, so they always agree.
+import math { tau }
+import ./gauge { Gauge, SquaredDistance, gauge_slices }
+import ./ground { Spot }
+import ./wood { TreeId, Wood }
+
+// This is enough to see past the thickest trunk to a tree that grows as close behind it as one can.
+pub const max_steps_aside = 8
+pub const step_feet = 2
+
+// How many steps the student has taken to the right of her point, or to the left if negative.
+//
+// A cruiser steps aside along an arc, to keep her distance from the tree that she's sighting. So a
+// step moves near trunks across far ones, and doesn't change how wide any of them looks.
+pub type Stance = Int where -max_steps_aside <= it <= max_steps_aside
+
+// Anything thinner is lost in the haze.
+const min_drawn_width = 2
+
+// The gauge stops at trunks that look at least three quarters as wide as it does.
+const min_sighted_width = gauge_slices * 3 / 4
+
+// `center` and `width` are in slices.
+pub data Trunk { id: TreeId, distance: SquaredDistance, center: Int, width: Int }
+
+pub type Visibility = clear | partly_hidden | hidden
+
+// `trunks` go clockwise. `front` has the place in `trunks` of the one that's seen in each slice.
+pub type Panorama { pub readonly trunks: List<Trunk>, front: List<Size?> }
+
+pub fn Panorama.new(wood: Wood, gauge: Gauge, spot: Spot, stance: Stance) -> Panorama {
+  require wood.is_open(spot)
+
+  size = slices_in_circle(gauge)
+  eye = spot.center()
+  var trunks = List<Trunk>()
+  for id, tree in wood.trees {
+    distance = tree.position.squared_distance(eye)
+    width = gauge.apparent_width(tree.diameter, distance)
+    if width < min_drawn_width { continue }
+
+    bearing = F64(tree.position.east - eye.east).atan2(F64(eye.south - tree.position.south))
+    parallax = F64(stance * step_feet * 10) / F64(distance).sqrt()
+    slice =
+      ((bearing - parallax) / tau * F64(size)).round().to_int() else panic("angles are finite")
+    trunks.push(Trunk { id, distance, center: slice.floor_mod(size), width })
+  }
+
+  trunks.sort_by(trunk => trunk.center)
+  Panorama { front: nearest_in_each_slice(trunks, size), trunks }
+}
+
+fn slices_in_circle(gauge: Gauge) -> Size {
+  (tau / gauge.angle() * F64(gauge_slices)).round().to_int() else panic("a gauge has an angle")
+}
+
+fn nearest_in_each_slice(trunks: [Trunk], size: Size) -> List<Size?> {
+  var front: List<Size?> = List.filled(size, none)
+  for place, trunk in trunks {
+    for slice in trunk.left()..trunk.left() + trunk.width {
+      edit seen = front[slice.floor_mod(size)]
+      if seen is some(other) and trunks[other].distance <= trunk.distance { continue }
+      seen = place
+    }
+  }
+
+  front
+}
+
+pub fn Trunk.left(self) -> Int { @center - @width / 2 }
+
+pub fn Trunk.is_worth_sighting(self) -> Bool { @width >= min_sighted_width }
+
+// The number of slices in the whole circle.
+pub fn Panorama.size(self) -> Size { @front.size }
+
+// The nearest trunk in a slice. Slices wrap around.
+pub fn Panorama.seen_at(self, slice: Int) -> Trunk? {
+  @trunks[try @front[slice.floor_mod(@front.size)]]
+}
+
+pub fn Panorama.trunk(self, id: TreeId) -> Trunk? { @trunks.first_where(trunk => trunk.id == id) }
+
+pub fn Panorama.visibility(self, trunk: Trunk) -> Visibility {
+  var showing = 0
+  for slice in trunk.left()..trunk.left() + trunk.width {
+    if @seen_at(slice) == trunk { showing += 1 }
+  }
+
+  if showing == trunk.width { :clear } else if showing > 0 { :partly_hidden } else { :hidden }
+}
+
+// The trunks that she can turn the gauge to from here, clockwise from north.
+pub fn Panorama.targets(self) -> List<Trunk> {
+  @trunks.filter(trunk => trunk.is_worth_sighting() and @visibility(trunk) is not :hidden)
+}
