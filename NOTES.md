@@ -33,3 +33,4 @@
   as wide as it does. Others can't be counted or taped.
 - She can step aside up to 16 feet either way, in steps of 2. As in the field, she keeps her distance
   from the tree, so a step changes what's hidden and never how wide a trunk looks.
+- A point can't be taken within half a foot of a trunk's bark.

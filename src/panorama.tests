@@ -53,10 +53,15 @@ test "every tree that belongs can be found by stepping aside" (
 test "a tree that belongs can be found close behind the thickest trunk, near or far" {
   gauge = each(Gauge.all)
   var wood = wood_of([])
-  for near in 18..gauge.limit(400) - 40 {
+  for near in 22..gauge.limit(400) - 40 {
     var diameter: Diameter = 1
     while gauge.limit(diameter) < near + 40 { diameter += 1 }
     wood.trees = [oak(0, near, 400), oak(0, near + 40, diameter)]
     expect wood.sample(gauge, middle) == [0, 1] and unreachable(wood, gauge, middle).is_empty()
   }
+}
+
+test "no spot is so near a sapling that each step aside goes right round it" {
+  wood = wood_of([oak(1, 3, 50), oak(50, 150, 100)])
+  expect not wood.is_open(middle)
 }

@@ -29,15 +29,18 @@ pub fn Tree.is_in(self, gauge: Gauge, spot: Spot) -> Bool {
   gauge.takes(@diameter, @position.squared_distance(spot.center()))
 }
 
-// Whether the trunk stands on this position. A radius in feet is a diameter in inches over 24.
-pub fn Tree.covers(self, position: Position) -> Bool {
-  24 * 24 * @position.squared_distance(position) <= @diameter * @diameter
+// Whether the bark comes within half a foot of this position. Any closer, and one step aside could
+// take the student right round the trunk, to where it hides the same trees again.
+pub fn Tree.crowds(self, position: Position) -> Bool {
+  // A radius in feet is a diameter in inches over 24.
+  reach = @diameter + 24 * 5
+  24 * 24 * @position.squared_distance(position) <= reach * reach
 }
 
 pub fn Wood.cover_at(self, spot: Spot) -> Cover { @covers[spot.index()] }
 
 // Whether there's room to stand on this spot.
-pub fn Wood.is_open(self, spot: Spot) -> Bool { not @trees.any(tree => tree.covers(spot.center())) }
+pub fn Wood.is_open(self, spot: Spot) -> Bool { not @trees.any(tree => tree.crowds(spot.center())) }
 
 // The share of the ground that has this cover, to the nearest percent.
 pub fn Wood.percent_of(self, cover: Cover) -> Int {

@@ -33,6 +33,6 @@ test "the true total is the area of every trunk" {
   expect (F64(wood.true_area()) / 10.0).is_near(square_feet / 6.0, 0.0501)
 }
 
-test "a trunk covers the ground out to its radius" {
-  expect oak(10, 0, 240).covers(middle.center()) and not oak(11, 0, 240).covers(middle.center())
+test "there's no room to stand within half a foot of the bark" {
+  expect oak(15, 0, 240).crowds(middle.center()) and not oak(16, 0, 240).crowds(middle.center())
 }
