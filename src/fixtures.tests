@@ -15,3 +15,12 @@ pub fn oak(east: Int, north: Int, diameter: Diameter) -> Tree {
 pub fn wood_of(trees: [Tree]) -> Wood {
   Wood { trees: copy trees, covers: ground.all_spots().map(_ => Cover.oak_wood) }
 }
+
+// With the factor-20 gauge, from the middle of the wood:
+pub const small_wood = wood_of([
+  oak(0, 150, 240),   // Tag 1 is plainly in.
+  oak(0, 300, 200),   // Tag 2 is in, and hidden behind tag 1.
+  oak(195, 0, 100),   // Tag 3 is just out.
+  oak(0, -194, 100),  // Tag 4 is just in.
+  oak(-250, 0, 100),  // Tag 5 is plainly out.
+])

@@ -72,8 +72,6 @@ fn nearest_in_each_slice(trunks: [Trunk], size: Size) -> List<Size?> {
 
 pub fn Trunk.left(self) -> Int { @center - @width / 2 }
 
-pub fn Trunk.is_worth_sighting(self) -> Bool { @width >= min_sighted_width }
-
 // The number of slices in the whole circle.
 pub fn Panorama.size(self) -> Size { @front.size }
 
@@ -93,7 +91,9 @@ pub fn Panorama.visibility(self, trunk: Trunk) -> Visibility {
   if showing == trunk.width { :clear } else if showing > 0 { :partly_hidden } else { :hidden }
 }
 
-// The trunks that she can turn the gauge to from here, clockwise from north.
-pub fn Panorama.targets(self) -> List<Trunk> {
-  @trunks.filter(trunk => trunk.is_worth_sighting() and @visibility(trunk) is not :hidden)
+// Whether she can turn the gauge to this trunk from here.
+pub fn Panorama.is_target(self, trunk: Trunk) -> Bool {
+  trunk.width >= min_sighted_width and @visibility(trunk) is not :hidden
 }
+
+pub fn Panorama.targets(self) -> List<Trunk> { @trunks.filter(trunk => @is_target(trunk)) }

@@ -1,20 +1,11 @@
 // These tests type at the whole interface, which a Session runs with no terminal.
-import ./fixtures { middle, oak, wood_of }
+import ./fixtures { middle, small_wood }
 import ./ground { Spot }
 
 const up = "\x1b[A"
 const right = "\x1b[C"
 const left = "\x1b[D"
 const shift_left = "\x1b[1;2D"
-
-// With the factor-20 gauge, from the middle of the wood:
-const small_wood = wood_of([
-  oak(0, 150, 240),   // Tag 1 is plainly in.
-  oak(0, 300, 200),   // Tag 2 is in, and hidden behind tag 1.
-  oak(195, 0, 100),   // Tag 3 is just out.
-  oak(0, -194, 100),  // Tag 4 is just in.
-  oak(-250, 0, 100),  // Tag 5 is plainly out.
-])
 
 data Outcome { state: App, screen: Text, has_quit: Bool }
 

@@ -1,0 +1,69 @@
+// A point in progress: the student turns on the spot, and decides about each trunk.
+import ./gauge { Gauge }
+import ./ground { Spot }
+import ./panorama { Panorama, Stance, Trunk }
+import ./tally { Point }
+import ./wood { TreeId, Wood }
+
+pub table Side | sign: Int {
+  left         | -1
+  right        | 1
+}
+
+pub type Sweep {
+  pub readonly point: Point,
+  pub readonly stance: Stance = 0,
+  pub readonly view: Panorama,
+  // The tree in the gauge. It's none only if there has been nothing to turn to.
+  pub readonly sighted: TreeId? = none,
+  // Every tree that has been in the gauge.
+  pub readonly visited: Set<TreeId> = Set(),
+  // The trees that can be sighted without stepping aside.
+  in_plain_sight: List<TreeId>,
+}
+
+// She starts with the first trunk clockwise from north.
+pub fn Sweep.new(wood: Wood, gauge: Gauge, spot: Spot) -> Sweep {
+  view = Panorama.new(wood, gauge, spot, 0)
+  in_plain_sight = view.targets().map(trunk => trunk.id)
+  var sweep = Sweep { point: Point { spot }, view, in_plain_sight }
+  sweep.turn(:right)
+  sweep
+}
+
+pub fn Sweep.sighted_trunk(self) -> Trunk? { @view.trunk(try @sighted) }
+
+// Turns to the next trunk. She can go back to one that she has sighted, even if it's hidden now.
+pub fn Sweep.turn(edit self, side: Side) {
+  claim identical(@point, old @point)
+
+  stops = @view.trunks.filter(trunk => @visited.has(trunk.id) or @view.is_target(trunk))
+  if stops.is_empty() { return }
+  place = match stops.find_where(trunk => trunk.id == @sighted) {
+    some(current) => (current + side.sign).floor_mod(stops.size)
+    none => 0
+  }
+
+  @sighted = stops[place].id
+  @visited.add(stops[place].id)
+}
+
+pub fn Sweep.step_aside(edit self, side: Side, wood: Wood, gauge: Gauge) {
+  claim identical(@point, old @point)
+
+  @stance = Stance.of(@stance + side.sign) else return
+  @view = Panorama.new(wood, gauge, @point.spot, @stance)
+}
+
+// Counts the tree in the gauge, or takes it back out. That's her decision, right or wrong.
+pub fn Sweep.toggle_count(edit self) {
+  claim every id: TreeId {
+    @point.counted.has(id) == (old @point.counted.has(id) != (@sighted == id))
+  }
+
+  id = @sighted else return
+  if @point.counted.has(id) { _ = @point.counted.swap_remove(id) } else { @point.counted.add(id) }
+}
+
+// Whether she has sighted every trunk that can be seen without stepping aside.
+pub fn Sweep.is_full_circle(self) -> Bool { @in_plain_sight.all(id => @visited.has(id)) }

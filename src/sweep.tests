@@ -1,0 +1,49 @@
+import ./fixtures { middle, small_wood, wood_of }
+
+// The trees that come into the gauge as she turns so many times.
+fn turns(edit sweep: Sweep, side: Side, count: Size) -> List<TreeId> {
+  var ids = List<TreeId>()
+  for _ in 0..count {
+    sweep.turn(side)
+    ids.push(sweep.sighted else panic("there are trunks in sight"))
+  }
+
+  ids
+}
+
+test "turning goes round the trunks in sight, either way, and passes over a hidden one" {
+  var sweep = Sweep.new(small_wood, :medium, middle)
+  expect sweep.sighted == 0 and not sweep.is_full_circle()
+  expect turns(edit sweep, :right, 4) == [2, 3, 4, 0] and sweep.is_full_circle()
+  expect turns(edit sweep, :left, 2) == [4, 3]
+}
+
+test "a tree that's found by stepping aside can be counted, and revisited from the point" {
+  var sweep = Sweep.new(small_wood, :medium, middle)
+  sweep.step_aside(:right, small_wood, :medium)
+  expect sweep.sighted == 0 and turns(edit sweep, :right, 1) == [1]
+  sweep.toggle_count()
+  sweep.step_aside(:left, small_wood, :medium)
+  expect turns(edit sweep, :right, 5) == [2, 3, 4, 0, 1]
+  expect sweep.point.counted == Set.of([1])
+}
+
+test "counting a tree again takes it back out" {
+  var sweep = Sweep.new(small_wood, :medium, middle)
+  sweep.toggle_count()
+  sweep.toggle_count()
+  expect sweep.point.counted.is_empty()
+}
+
+test "she can only step so far" {
+  var sweep = Sweep.new(small_wood, :medium, middle)
+  for _ in 0..20 { sweep.step_aside(:left, small_wood, :medium) }
+  expect sweep.stance == -8
+}
+
+test "in a clearing there's nothing to turn to or count" {
+  var sweep = Sweep.new(wood_of([]), :medium, middle)
+  sweep.turn(:left)
+  sweep.toggle_count()
+  expect sweep.sighted is none and sweep.point.counted.is_empty() and sweep.is_full_circle()
+}
