@@ -12,6 +12,13 @@ pub const white = rgb(255, 255, 255)
 pub const field = rgb(30, 30, 36)
 pub const brass = rgb(255, 205, 70)
 
+pub const haze = rgb(34, 58, 52)
+pub const litter = rgb(62, 48, 26)
+pub const fern = rgb(70, 140, 50)
+pub const sunlight = rgb(255, 232, 180)
+
+pub const counted = Style { ..white.on(rgb(30, 110, 230)), bold: true }
+pub const warning = Style { color: :yellow }
 pub const heading = Style { bold: true }
 pub const quiet = Style { dim: true }
 

@@ -1,0 +1,51 @@
+import ./fixtures { middle, oak, small_wood, wood_of }
+import ./gauge { Gauge }
+import ./ground { Spot }
+import ./growth
+
+fn picture(wood: Wood, view: Panorama, aim: Trunk?, counted: Set<TreeId> = Set()) -> List<Text> {
+  var frame = Frame.new((41, 12))
+  draw(edit frame, wood, view, aim, counted)
+  frame.text().lines().map(line => Text(line))
+}
+
+// The width in half cells of the solid trunk in the row above the gauge, with nothing touching it.
+fn drawn_width(rows: [Text]) -> Int {
+  2 * rows[4].count("█") + rows[4].count("▌") + rows[4].count("▐")
+}
+
+test "the gauge is held against the middle of the trunk" {
+  wood = wood_of([oak(0, 175, 120)])
+  view = Panorama.new(wood, :medium, middle, 0)
+  rows = picture(wood, view, view.trunk(0))
+  expect rows[4].trim() == "████████" and rows[5].trim() == "█[====]█"
+}
+
+test "a trunk drawn wider than the gauge is in, and one drawn narrower is out" (
+  spot: Spot,
+  gauge: Gauge,
+) {
+  grown = growth.grow(2)
+  if not grown.is_open(spot) { return }
+  for target in Panorama.new(grown, gauge, spot, 0).targets().filter(trunk => trunk.width < 80) {
+    tree = grown.trees[target.id]
+    alone = Wood { ..grown, trees: [tree] }
+    view = Panorama.new(alone, gauge, spot, 0)
+    width = drawn_width(picture(alone, view, view.trunk(0)))
+    expect width == target.width
+    expect width == 2 * "[====]".size or (width > 2 * "[====]".size) == tree.is_in(gauge, spot)
+  }
+}
+
+test "a hidden trunk is drawn only once she steps aside" {
+  for stance in [0, 2] {
+    view = Panorama.new(small_wood, :medium, middle, stance)
+    expect picture(small_wood, view, view.trunk(1))[4].contains("█") == (stance == 2)
+  }
+}
+
+test "a counted trunk has one tick on it" {
+  view = Panorama.new(small_wood, :medium, middle, 2)
+  expect picture(small_wood, view, view.trunk(0), Set.of([1])).join("").count("✓") == 1
+  expect picture(small_wood, view, view.trunk(0)).join("").count("✓") == 0
+}
