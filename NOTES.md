@@ -34,3 +34,5 @@
 - She can step aside up to 16 feet either way, in steps of 2. As in the field, she keeps her distance
   from the tree, so a step changes what's hidden and never how wide a trunk looks.
 - A point can't be taken within half a foot of a trunk's bark.
+- The gauge's factor is 10, 20 or 40, and can change only before the first point is finished.
+- A finished point can't be changed or removed.

@@ -2,19 +2,75 @@
 import ./gauge { Gauge }
 import ./ground { Direction, Spot }
 import ./growth { Seed }
+import ./sweep { Side, Sweep }
+import ./tally { Point }
 import ./wood { Wood }
+
+pub type Activity = walking | sweeping(Sweep)
+
+pub table Refusal | message: Str {
+  no_room         | "A trunk is in the way. Move a pace."
+  gauge_in_use    | "Every point of a cruise has to use the same gauge."
+}
 
 pub type App {
   pub readonly seed: Seed,
   pub readonly wood: Wood,
   pub readonly gauge: Gauge = :medium,
   pub readonly spot: Spot = Spot { column: ground.spot_columns / 2, row: ground.spot_rows / 2 },
+  // The finished points.
+  pub readonly points: List<Point> = [],
+  pub readonly activity: Activity = :walking,
+  // Why the last thing that she tried didn't happen.
+  pub readonly refusal: Refusal? = none,
 }
 
 pub fn App.new(seed: Seed, take wood: Wood) -> App { App { seed, wood } }
 
-pub fn App.change_gauge(edit self) { @gauge = Gauge.all[(Int(@gauge) + 1) % Gauge.all.size] }
+pub fn App.change_gauge(edit self) {
+  // Tallies are never judged by a gauge that they weren't made with.
+  claim if not @points.is_empty() or @activity is not :walking { @gauge == old @gauge }
+
+  if @points.is_empty() and @activity is :walking {
+    @gauge = Gauge.all[(Int(@gauge) + 1) % Gauge.all.size]
+  } else {
+    @refusal = :gauge_in_use
+  }
+}
 
 pub fn App.walk(edit self, direction: Direction, paces: Size) {
+  @refusal = none
   for _ in 0..paces { @spot = @spot.neighbor(direction) else return }
 }
+
+pub fn App.start_point(edit self) {
+  if @wood.is_open(@spot) {
+    @refusal = none
+    @activity = :sweeping(Sweep.new(@wood, @gauge, @spot))
+  } else {
+    @refusal = :no_room
+  }
+}
+
+pub fn App.turn(edit self, side: Side) {
+  if edit @activity is :sweeping(current) { current.turn(side) }
+}
+
+pub fn App.step_aside(edit self, side: Side) {
+  if edit @activity is :sweeping(current) { current.step_aside(side, @wood, @gauge) }
+}
+
+pub fn App.toggle_count(edit self) {
+  if edit @activity is :sweeping(current) { current.toggle_count() }
+}
+
+pub fn App.finish_point(edit self) {
+  // The point goes into her notes just as she left it, and the earlier ones don't change.
+  claim if old @activity is :sweeping(current) { identical(@points, old @points + [current.point]) }
+
+  if @activity is :sweeping(current) { @points.push(current.point) }
+  @activity = :walking
+}
+
+// Goes back to walking, and drops any point that's in progress.
+pub fn App.walk_on(edit self) { @activity = :walking }

@@ -3,6 +3,7 @@ import extra/tui { Frame, Style }
 import ./gauge { Diameter, Gauge }
 import ./ground { Position, Spot, pace }
 import ./paint { Paint }
+import ./tally { Point }
 import ./wood { Cover, Wood }
 
 // A cell is twice as tall as it's wide, so a pace is one row or two columns.
@@ -34,7 +35,13 @@ fn ground_paint(wood: Wood, gauge: Gauge, spot: Spot) -> Paint {
 }
 
 // Draws each trunk near the student, who is in the middle of the frame.
-pub fn draw_surroundings(edit frame: Frame, wood: Wood, gauge: Gauge, student: Spot) {
+pub fn draw_surroundings(
+  edit frame: Frame,
+  wood: Wood,
+  gauge: Gauge,
+  points: [Point],
+  student: Spot,
+) {
   left = student.center().east - frame.columns / 2 * cell_width
   top = (student.row - frame.rows / 2) * pace
   for row in 0..frame.rows {
@@ -57,6 +64,11 @@ pub fn draw_surroundings(edit frame: Frame, wood: Wood, gauge: Gauge, student: S
     )
   }
 
+  for place, point in points {
+    column = frame.columns / 2 + 2 * (point.spot.column - student.column)
+    frame.put(column, frame.rows / 2 + point.spot.row - student.row, "{place + 1}", paint.counted)
+  }
+
   frame.put(frame.columns / 2, frame.rows / 2, "@", student_style)
 }
 
@@ -64,7 +76,7 @@ pub fn draw_surroundings(edit frame: Frame, wood: Wood, gauge: Gauge, student: S
 pub fn overview_rows(columns: Size) -> Size { (columns * ground.depth).ceil_div(2 * ground.width) }
 
 // Draws the stands of the whole wood, stretched to fill the frame.
-pub fn draw_overview(edit frame: Frame, wood: Wood, student: Spot) {
+pub fn draw_overview(edit frame: Frame, wood: Wood, points: [Point], student: Spot) {
   for row in 0..frame.rows {
     for column in 0..frame.columns {
       middle = Position {
@@ -75,6 +87,10 @@ pub fn draw_overview(edit frame: Frame, wood: Wood, student: Spot) {
       cover = wood.cover_at(middle.spot())
       frame.put(column, row, cover_glyph(cover), cover_style(cover))
     }
+  }
+
+  for place, point in points {
+    mark_overview(edit frame, point.spot, "{place + 1}", paint.counted)
   }
 
   mark_overview(edit frame, student, "@", student_style)

@@ -3,18 +3,28 @@ import ./fixtures { middle, oak, wood_of }
 test "trunks are drawn by size, with north at the top" {
   wood = wood_of([oak(60, 60, 240), oak(-90, 0, 120), oak(0, -60, 60), oak(900, 0, 240)])
   var frame = Frame.new((7, 3))
-  draw_surroundings(edit frame, wood, :medium, middle)
+  draw_surroundings(edit frame, wood, :medium, [], middle)
   expect frame.text().lines() == ["     ●", "•  @", "   ·"]
 }
 
 test "the ground beyond the edge looks different" {
   var frame = Frame.new((7, 3))
-  draw_surroundings(edit frame, wood_of([]), :medium, Spot { column: 0, row: 0 })
+  draw_surroundings(edit frame, wood_of([]), :medium, [], Spot { column: 0, row: 0 })
   expect frame.text().lines() == ["░░░░░░░", "░░ @", "░░"]
 }
 
 test "the student is always on the overview" (spot: Spot) {
   var frame = Frame.new((26, 8))
-  draw_overview(edit frame, wood_of([]), spot)
+  draw_overview(edit frame, wood_of([]), [], spot)
   expect frame.text().count("@") == 1
+}
+
+test "finished points are numbered" {
+  points = [
+    Point { spot: Spot { column: 54, row: 32 } },
+    Point { spot: Spot { column: 56, row: 34 } },
+  ]
+  var frame = Frame.new((7, 3))
+  draw_surroundings(edit frame, wood_of([]), :medium, points, middle)
+  expect frame.text().lines() == [" 1", "   @", "     2"]
 }

@@ -9,11 +9,12 @@ import ./wood { TreeId, Wood }
 // from the rest, and of a cell's two halves the one with the higher `rank` is inked.
 data Patch { paint: Paint, glyph: Str, ink: Paint, rank: Int }
 
+const handle = Patch { paint: paint.field, glyph: "█", ink: paint.field, rank: Int.max_value() }
 const gauge_columns = gauge_slices / 2
 
-// Heights are squashed, so that the canopy and the ground both fit. A trunk that's this many feet
-// away just reaches the top of the picture, or the bottom.
-const crown_feet = 30.0
+// Heights are squashed, so that the canopy and the ground both fit. Divided by a trunk's distance,
+// these give how much further it reaches up the picture, and down.
+const crown_feet = 20.0
 const foot_feet = 13.0
 
 // Draws the view toward `aim`, or north if there's no trunk to aim at.
@@ -23,8 +24,13 @@ pub fn draw(edit frame: Frame, wood: Wood, view: Panorama, aim: Trunk?, counted:
     slice = (first_slice + 2 * column).floor_mod(view.size())
     for row in 0..frame.rows {
       height = 1.0 - 2.0 * (F64(row) + 0.5) / F64(frame.rows)
-      left = patch_at(wood, view, aim, slice, row, height)
-      right = patch_at(wood, view, aim, slice + 1, row, height)
+      var left = patch_at(wood, view, aim, slice, row, height)
+      var right = patch_at(wood, view, aim, slice + 1, row, height)
+      if row >= frame.rows / 2 {
+        if column == frame.columns / 2 - 1 { right = handle }
+        if column == frame.columns / 2 { left = handle }
+      }
+
       if left.rank == right.rank {
         frame.put(column, row, left.glyph, left.ink.on(left.paint))
       } else if left.rank > right.rank {
@@ -48,9 +54,10 @@ pub fn draw(edit frame: Frame, wood: Wood, view: Panorama, aim: Trunk?, counted:
 fn patch_at(wood: Wood, view: Panorama, aim: Trunk?, slice: Int, row: Int, height: F64) -> Patch {
   trunk = view.seen_at(slice) else return backdrop(slice, row, height)
   feet = F64(trunk.distance).sqrt() / 10.0
-  if not -0.1 - foot_feet / feet < height < 0.35 + crown_feet / feet * 0.6 {
-    return backdrop(slice, row, height)
-  }
+
+  // The leaves hang unevenly over the trunk's top.
+  top = 0.35 + crown_feet / feet + 0.3 * noise(slice / 3, trunk.id)
+  if not -0.1 - foot_feet / feet < height < top { return backdrop(slice, row, height) }
 
   // The light comes from the left, and the bark is rough.
   offset = (slice - trunk.left()).floor_mod(view.size())
@@ -61,7 +68,7 @@ fn patch_at(wood: Wood, view: Panorama, aim: Trunk?, slice: Int, row: Int, heigh
   bark = paint.bark(species).toward(paint.black, shade + roughness)
   if trunk == aim {
     lit = bark.toward(paint.sunlight, 0.3)
-    return Patch { paint: lit, glyph: "█", ink: lit, rank: Int.max_value() }
+    return Patch { paint: lit, glyph: "█", ink: lit, rank: handle.rank - 1 }
   }
 
   faded = bark.toward(paint.haze, min(0.4 + feet / 280.0, 0.9))
@@ -85,14 +92,11 @@ fn backdrop(slice: Int, row: Int, height: F64) -> Patch {
   Patch { paint: leaves, glyph, ink: leaves.toward(paint.sunlight, 0.2), rank: 0 }
 }
 
-// A brass plate on a stick. Its top edge is just above the horizon, so every trunk rises behind it.
+// The brass plate is just above the horizon, so every trunk rises behind it.
 fn draw_gauge(edit frame: Frame) {
   left = frame.columns / 2 - gauge_columns / 2
   plate = Style { ..paint.black.on(paint.brass), bold: true }
   frame.put(left, frame.rows / 2 - 1, "[" + "=".repeat(gauge_columns - 2) + "]", plate)
-  for row in frame.rows / 2..frame.rows {
-    frame.put(frame.columns / 2 - 1, row, "||", paint.brass.on(paint.field))
-  }
 }
 
 // A fixed pattern of numbers from 0 to 1, so that the picture holds still.

@@ -4,6 +4,7 @@ import extra/term_ui as ui
 import ./app { App }
 import ./ground
 import ./paint
+import ./sweep_view
 import ./walk_view
 
 pub fn show(edit state: App) {
@@ -13,6 +14,10 @@ pub fn show(edit state: App) {
     ui.label("wood {state.seed} · {ground.acres} acres · factor {state.gauge.factor}")
   })
 
-  walk_view.show(edit state)
+  match state.activity {
+    :walking => walk_view.show(edit state)
+    :sweeping(_) => sweep_view.show(edit state)
+  }
+
   if ui.is_pressed(:char('q')) { ui.quit() }
 }

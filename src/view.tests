@@ -5,6 +5,7 @@ import ./ground { Spot }
 const up = "\x1b[A"
 const right = "\x1b[C"
 const left = "\x1b[D"
+const escape = "\x1b"
 const shift_left = "\x1b[1;2D"
 
 data Outcome { state: App, screen: Text, has_quit: Bool }
@@ -39,4 +40,33 @@ test "the legend gives each stand's share of the wood" {
 test "g changes the gauge" {
   expect after("").screen.contains("factor 20") and after("g").screen.contains("factor 40")
   expect after("gg").screen.contains("factor 10")
+}
+
+test "a point's tally becomes the estimate" {
+  expect after("\r ll ").screen.contains("= 40 sq ft/acre")
+  outcome = after("\r ll ll\r")
+  expect outcome.state.points.map(point => point.counted) == [Set.of([0, 3])]
+  expect outcome.screen.contains("40.0 sq ft/acre") and outcome.screen.contains("100%       1")
+}
+
+test "she steps aside to reach a hidden tree" {
+  expect after("\r{right}").screen.contains("Tree 3, oak. Is it wider")
+  expect after("\rd{right}").screen.contains("Tree 2, oak. It's partly hidden")
+  expect after("\raa{left}").screen.contains("Tree 2, oak. Is it wider")
+  expect after("\raa").screen.contains("Stepped 4 ft left")
+}
+
+test "a dropped point isn't in her notes" {
+  outcome = after("\r {escape}k")
+  expect outcome.state.points.is_empty() and outcome.state.activity is :walking
+}
+
+test "the gauge can't change once a point is finished" {
+  outcome = after("\rlll\rg")
+  expect outcome.state.gauge is :medium and outcome.screen.contains("the same gauge")
+}
+
+test "there's no point to be taken inside a trunk" {
+  outcome = after("K\r")
+  expect outcome.state.activity is :walking and outcome.screen.contains("A trunk is in the way")
 }

@@ -5,7 +5,9 @@ import ./app { App }
 import ./ground { Direction }
 import ./maps
 import ./paint
+import ./tally
 import ./wood { Cover }
+import ./words { tenths }
 
 const stride = 5
 const min_side_columns = 27
@@ -20,14 +22,18 @@ table keys(direction: Direction) -> (Key, Char, Char) {
 pub fn show(edit state: App) {
   ui.with_size((columns, _) => ui.row(gap: 1, () => {
     ui.canvas((edit frame) => {
-      maps.draw_surroundings(edit frame, state.wood, state.gauge, state.spot)
+      maps.draw_surroundings(edit frame, state.wood, state.gauge, state.points, state.spot)
     })
 
     side_panel(state, max(columns / 3, min_side_columns))
   }))
 
-  ui.label(whereabouts(state))
-  ui.label("arrows walk  Shift+arrows stride  g gauge  q quit", style: paint.quiet)
+  match state.refusal {
+    some(refusal) => ui.label(refusal.message, style: paint.warning)
+    none => ui.label(whereabouts(state))
+  }
+
+  ui.label("arrows walk  Shift faster  Enter take a point  g gauge  q quit", style: paint.quiet)
 
   for direction in Direction.all {
     (arrow, letter, capital) = keys(direction)
@@ -37,28 +43,42 @@ pub fn show(edit state: App) {
     }
   }
 
+  if ui.is_pressed(:enter) { state.start_point() }
   if ui.is_pressed(:char('g')) { state.change_gauge() }
 }
 
 fn side_panel(state: App, columns: Size) {
   ui.column(width: :fixed(columns), () => {
     ui.canvas(height: :fixed(maps.overview_rows(columns)), (edit frame) => {
-      maps.draw_overview(edit frame, state.wood, state.spot)
+      maps.draw_overview(edit frame, state.wood, state.points, state.spot)
     })
 
-    ui.label("Stand          Area", style: paint.quiet)
-    for cover in Cover.all {
-      ui.styled_text(
-        runs: [
-          Run { text: maps.cover_glyph(cover).repeat(2), style: maps.cover_style(cover) },
-          Run {
-            text: " {cover.title.pad_end(12)}" + "{state.wood.percent_of(cover)}%".pad_start(4),
-          },
-        ],
-        wraps: false,
-      )
-    }
+    ui.label("Stand          Area  Points", style: paint.quiet)
+    for cover in Cover.all { legend_row(state, cover) }
+    ui.label("")
+    running_estimate(state)
   })
+}
+
+fn legend_row(state: App, cover: Cover) {
+  share = "{state.wood.percent_of(cover)}%"
+  points = "{state.points.count(point => state.wood.cover_at(point.spot) == cover)}"
+  runs: List<Run> = [
+    Run { text: maps.cover_glyph(cover).repeat(2), style: maps.cover_style(cover) },
+    Run { text: " {cover.title.pad_end(12)}{share.pad_start(4)}{points.pad_start(8)}" },
+  ]
+
+  ui.styled_text(runs, wraps: false)
+}
+
+fn running_estimate(state: App) {
+  if state.points.is_empty() {
+    return ui.text("How much trunk does this wood hold? Take points that stand for all of it.")
+  }
+
+  ui.label("Your estimate", style: paint.quiet)
+  ui.label("{tenths(tally.estimate(state.gauge, state.points))} sq ft/acre", style: paint.heading)
+  ui.text("Tallies: " + state.points.map(point => "{point.counted.size}").join(" "))
 }
 
 fn whereabouts(state: App) -> Text {

@@ -1,0 +1,112 @@
+// The screen on which the student turns at a point and counts trunks.
+import math { tau }
+import extra/term_ui as ui
+import extra/tui { Frame, Style }
+import ./app { App }
+import ./paint
+import ./panorama { Trunk, Visibility }
+import ./scene
+import ./sweep { Sweep }
+
+const side_columns = 21
+
+table visibility_note(visibility: Visibility) -> Str {
+  :clear         => "Is it wider than the gauge?"
+  :partly_hidden => "It's partly hidden. Step aside to see all of it."
+  :hidden        => "It's hidden from here. Step aside to see it."
+}
+
+pub fn show(edit state: App) {
+  if state.activity is :sweeping(current) { draw(state, current) }
+
+  if ui.is_pressed(:left) or ui.is_pressed(:char('h')) { state.turn(:left) }
+  if ui.is_pressed(:right) or ui.is_pressed(:char('l')) { state.turn(:right) }
+  if ui.is_pressed(:char('a')) { state.step_aside(:left) }
+  if ui.is_pressed(:char('d')) { state.step_aside(:right) }
+  if ui.is_pressed(:char(' ')) { state.toggle_count() }
+  if ui.is_pressed(:enter) { state.finish_point() }
+  if ui.is_pressed(:escape) { state.walk_on() }
+}
+
+fn draw(state: App, current: Sweep) {
+  ui.row(gap: 1, () => {
+    ui.canvas((edit frame) => {
+      scene.draw(
+        edit frame,
+        state.wood,
+        current.view,
+        current.sighted_trunk(),
+        current.point.counted,
+      )
+    })
+
+    side_panel(state, current)
+  })
+
+  ui.label(sighting(state, current))
+  ui.label("←→ turn  Space count  a d step aside  Enter finish  Esc drop", style: paint.quiet)
+}
+
+fn side_panel(state: App, current: Sweep) {
+  trees = current.point.counted.size
+  ui.column(width: :fixed(side_columns), () => {
+    ui.label("Point {state.points.size + 1}", style: paint.heading)
+    ui.canvas(height: :fixed(9), (edit frame) => draw_dial(edit frame, current))
+    ui.label(if current.is_full_circle() { "You've turned fully." } else { "Keep turning." })
+    ui.label(stance_note(current.stance))
+    ui.label("")
+    ui.label("{trees.with_noun("tree", "trees")} × {state.gauge.factor}", style: paint.heading)
+    ui.label("= {trees * state.gauge.factor} sq ft/acre")
+    ui.label("")
+  })
+}
+
+// A compass rose with a mark for each trunk that she has sighted.
+fn draw_dial(edit frame: Frame, current: Sweep) {
+  for tick in 0..24 {
+    put_on_dial(edit frame, F64(tick) / 24.0, 1.0, "·", paint.quiet)
+  }
+
+  for quarter, name in ["N", "E", "S", "W"] {
+    put_on_dial(edit frame, F64(quarter) / 4.0, 0.7, name, paint.quiet)
+  }
+
+  put_on_dial(edit frame, 0.0, 0.0, "@", Style {})
+  for trunk in current.view.trunks {
+    if current.point.counted.has(trunk.id) {
+      put_on_dial(edit frame, turn_to(current, trunk), 1.0, "✓", paint.counted)
+    } else if current.visited.has(trunk.id) {
+      put_on_dial(edit frame, turn_to(current, trunk), 1.0, "o", Style {})
+    }
+  }
+
+  if current.sighted_trunk() is some(trunk) {
+    needle = Style { color: paint.brass.color() }
+    for reach in [0.25, 0.5, 0.75] {
+      put_on_dial(edit frame, turn_to(current, trunk), reach, "•", needle)
+    }
+  }
+}
+
+// The share of a full turn from north to this trunk.
+fn turn_to(current: Sweep, trunk: Trunk) -> F64 { F64(trunk.center) / F64(current.view.size()) }
+
+fn put_on_dial(edit frame: Frame, turn: F64, reach: F64, mark: Str, style: Style) {
+  radius = F64(frame.rows / 2) * reach
+  across = (2.25 * radius * (turn * tau).sin()).round().to_int_clamped()
+  up = (radius * (turn * tau).cos()).round().to_int_clamped()
+  frame.put(frame.columns / 2 + across, frame.rows / 2 - up, mark, style)
+}
+
+fn stance_note(stance: panorama.Stance) -> Text {
+  if stance == 0 { return "Over the point." }
+  side = if stance < 0 { "left" } else { "right" }
+  "Stepped {stance.abs() * panorama.step_feet} ft {side}."
+}
+
+fn sighting(state: App, current: Sweep) -> Text {
+  trunk = current.sighted_trunk() else return "No trunk in sight is nearly as wide as the gauge."
+  name = "Tree {trunk.id + 1}, {state.wood.trees[trunk.id].species.title}"
+  if current.point.counted.has(trunk.id) { return "{name}: counted. Space takes it back out." }
+  "{name}. {visibility_note(current.view.visibility(trunk))}"
+}
