@@ -36,3 +36,5 @@
 - A point can't be taken within half a foot of a trunk's bark.
 - The gauge's factor is 10, 20 or 40, and can change only before the first point is finished.
 - A finished point can't be changed or removed.
+- The tape rounds down to a tenth of a foot, except that a tree which is out never reads as a tie.
+  It gives the numbers, and leaves the decision to her.

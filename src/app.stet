@@ -64,6 +64,10 @@ pub fn App.toggle_count(edit self) {
   if edit @activity is :sweeping(current) { current.toggle_count() }
 }
 
+pub fn App.tape(edit self) {
+  if edit @activity is :sweeping(current) { current.tape() }
+}
+
 pub fn App.finish_point(edit self) {
   // The point goes into her notes just as she left it, and the earlier ones don't change.
   claim if old @activity is :sweeping(current) { identical(@points, old @points + [current.point]) }

@@ -39,6 +39,24 @@ pub fn Gauge.limit(self, diameter: Diameter) -> Int {
   (605 * diameter * diameter / (8 * @factor)).isqrt()
 }
 
+// What the tapes and the table of limits say about a tree. The lengths are in tenths of a foot.
+pub data Reading { diameter: Diameter, distance: Int, limit: Int }
+
+pub fn Gauge.tape(self, diameter: Diameter, distance: SquaredDistance) -> Reading {
+  // Comparing the two numbers always gives the right answer, though both are rounded.
+  claim (result.distance <= result.limit) == @takes(diameter, distance)
+  claim result.diameter == diameter and result.limit == @limit(diameter)
+
+  // The distance is out by less than a tenth of a foot.
+  claim result.distance >= 0 and distance < (result.distance + 1) * (result.distance + 1)
+  claim result.distance == 0 or (result.distance - 1) * (result.distance - 1) < distance
+
+  limit = @limit(diameter)
+  rounded_down = distance.isqrt()
+  is_false_tie = rounded_down == limit and not @takes(diameter, distance)
+  Reading { diameter, limit, distance: if is_false_tie { rounded_down + 1 } else { rounded_down } }
+}
+
 // The angle that the gauge fills, in radians.
 pub fn Gauge.angle(self) -> F64 {
   2.0 * (F64(@factor) / F64(square_feet_per_acre)).sqrt().asin()

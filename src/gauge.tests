@@ -27,3 +27,13 @@ test "a trunk is doubtful only within about 4 percent of its limit" {
   expect [316, 317, 344, 345].map(away => Gauge.narrow.apparent_width(120, away * away))
     == [13, 12, 12, 11]
 }
+
+test "a tree that's out by a hair doesn't read as a tie" {
+  expect Gauge.narrow.tape(120, 330 * 330) == Reading { diameter: 120, distance: 330, limit: 330 }
+  expect Gauge.narrow.tape(120, 330 * 330 + 1).distance == 331
+}
+
+test "a tree that's in by a hair doesn't read as out" {
+  // The limit is 19.445 feet, and the tree is 19.444 away.
+  expect Gauge.medium.tape(100, 37_807) == Reading { diameter: 100, distance: 194, limit: 194 }
+}

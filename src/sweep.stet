@@ -65,5 +65,12 @@ pub fn Sweep.toggle_count(edit self) {
   if @point.counted.has(id) { _ = @point.counted.swap_remove(id) } else { @point.counted.add(id) }
 }
 
+// Measures the tree in the gauge. Whether to count it is still up to her.
+pub fn Sweep.tape(edit self) {
+  claim identical(@point.counted, old @point.counted)
+
+  if @sighted is some(id) { @point.taped.add(id) }
+}
+
 // Whether she has sighted every trunk that can be seen without stepping aside.
 pub fn Sweep.is_full_circle(self) -> Bool { @in_plain_sight.all(id => @visited.has(id)) }

@@ -3,10 +3,12 @@ import math { tau }
 import extra/term_ui as ui
 import extra/tui { Frame, Style }
 import ./app { App }
+import ./gauge { Reading }
 import ./paint
 import ./panorama { Trunk, Visibility }
 import ./scene
 import ./sweep { Sweep }
+import ./words { tenths }
 
 const side_columns = 21
 
@@ -24,6 +26,7 @@ pub fn show(edit state: App) {
   if ui.is_pressed(:char('a')) { state.step_aside(:left) }
   if ui.is_pressed(:char('d')) { state.step_aside(:right) }
   if ui.is_pressed(:char(' ')) { state.toggle_count() }
+  if ui.is_pressed(:char('t')) { state.tape() }
   if ui.is_pressed(:enter) { state.finish_point() }
   if ui.is_pressed(:escape) { state.walk_on() }
 }
@@ -44,7 +47,10 @@ fn draw(state: App, current: Sweep) {
   })
 
   ui.label(sighting(state, current))
-  ui.label("←→ turn  Space count  a d step aside  Enter finish  Esc drop", style: paint.quiet)
+  ui.label(
+    "←→ turn  Space count  t tape  a d step aside  Enter finish  Esc drop",
+    style: paint.quiet,
+  )
 }
 
 fn side_panel(state: App, current: Sweep) {
@@ -58,7 +64,16 @@ fn side_panel(state: App, current: Sweep) {
     ui.label("{trees.with_noun("tree", "trees")} × {state.gauge.factor}", style: paint.heading)
     ui.label("= {trees * state.gauge.factor} sq ft/acre")
     ui.label("")
+    if current.sighted is some(id) and current.point.taped.has(id) {
+      tape_reading(state.wood.trees[id].tape(state.gauge, current.point.spot))
+    }
   })
+}
+
+fn tape_reading(reading: Reading) {
+  ui.label("Diameter {tenths(reading.diameter).pad_start(5)} in")
+  ui.label("Limit    {tenths(reading.limit).pad_start(5)} ft", style: paint.heading)
+  ui.label("Distance {tenths(reading.distance).pad_start(5)} ft", style: paint.heading)
 }
 
 // A compass rose with a mark for each trunk that she has sighted.
@@ -108,5 +123,9 @@ fn sighting(state: App, current: Sweep) -> Text {
   trunk = current.sighted_trunk() else return "No trunk in sight is nearly as wide as the gauge."
   name = "Tree {trunk.id + 1}, {state.wood.trees[trunk.id].species.title}"
   if current.point.counted.has(trunk.id) { return "{name}: counted. Space takes it back out." }
+  if current.point.taped.has(trunk.id) {
+    return "{name}. Count it unless its distance is over its limit."
+  }
+
   "{name}. {visibility_note(current.view.visibility(trunk))}"
 }

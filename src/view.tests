@@ -70,3 +70,19 @@ test "there's no point to be taken inside a trunk" {
   outcome = after("K\r")
   expect outcome.state.activity is :walking and outcome.screen.contains("A trunk is in the way")
 }
+
+test "the tape tells two doubtful trees apart, and counts neither" {
+  out = after("\rlt").screen
+  expect out.contains("Diameter  10.0 in") and out.contains("Limit     19.4 ft")
+  expect out.contains("Distance  19.5 ft") and out.contains("0 trees")
+  expect after("\rllt").screen.contains("Distance  19.4 ft")
+}
+
+test "a reading is shown only for a tree that was taped, and is kept" {
+  expect not after("\rltl").screen.contains("Distance")
+  expect after("\rltlh").screen.contains("Distance  19.5 ft")
+}
+
+test "the tape runs from the point, even when she has stepped aside" {
+  expect after("\rdddt").screen.contains("Distance  15.0 ft")
+}

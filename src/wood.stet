@@ -1,5 +1,5 @@
 // A wood's trees and stands, and how much trunk it truly holds.
-import ./gauge { Diameter, Gauge }
+import ./gauge { Diameter, Gauge, Reading }
 import ./ground { Position, Spot, acres }
 
 pub table Species | title: Str {
@@ -27,6 +27,12 @@ pub data Wood { trees: List<Tree>, covers: List<Cover> }
 
 pub fn Tree.is_in(self, gauge: Gauge, spot: Spot) -> Bool {
   gauge.takes(@diameter, @position.squared_distance(spot.center()))
+}
+
+pub fn Tree.tape(self, gauge: Gauge, spot: Spot) -> Reading {
+  claim (result.distance <= result.limit) == @is_in(gauge, spot)
+
+  gauge.tape(@diameter, @position.squared_distance(spot.center()))
 }
 
 // Whether the bark comes within half a foot of this position. Any closer, and one step aside could
