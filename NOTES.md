@@ -38,3 +38,6 @@
 - A finished point can't be changed or removed.
 - The tape rounds down to a tenth of a foot, except that a tree which is out never reads as a tie.
   It gives the numbers, and leaves the decision to her.
+- Miscounts are her estimate less a faultless count at her points. Choice of points is what their
+  kinds of ground read on average over the whole wood, less the truth. Luck is the rest. It's called
+  ordinary within two standard errors.

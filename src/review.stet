@@ -1,0 +1,37 @@
+// All that the student learns at the end of a cruise.
+import ./causes { Causes }
+import ./gauge { Gauge }
+import ./miscounts { Miscount }
+import ./survey { Terrain }
+import ./tally { Point }
+import ./wood { Wood }
+
+// `counted`, `belonging` and `usual` are numbers of trees.
+pub data PointReport { terrain: Terrain, counted: Size, belonging: Size, usual: F64 }
+
+pub data Review { causes: Causes, miscounts: List<Miscount>, points: List<PointReport> }
+
+pub fn Review.new(wood: Wood, gauge: Gauge, points: [Point]) -> Review {
+  require not points.is_empty()
+  claim result.miscounts == miscounts.find(wood, gauge, points)
+  claim result.causes.truth == wood.true_area()
+  claim result.causes.estimate == tally.estimate(gauge, points)
+
+  by_terrain = survey.usual_counts(wood, gauge)
+  usual = points.map(point => by_terrain[survey.terrain_at(wood, gauge, point.spot)])
+  var reports = List<PointReport>()
+  for place, point in points {
+    reports.push(PointReport {
+      terrain: survey.terrain_at(wood, gauge, point.spot),
+      counted: point.counted.size,
+      belonging: wood.sample(gauge, point.spot).size,
+      usual: usual[place].mean,
+    })
+  }
+
+  Review {
+    causes: causes.find(wood, gauge, points, usual),
+    miscounts: miscounts.find(wood, gauge, points),
+    points: reports,
+  }
+}

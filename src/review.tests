@@ -1,0 +1,68 @@
+// Each kind of bad cruising has to show up under its own cause, and under no other.
+import random
+import ./ground { Spot }
+import ./growth
+
+fn faultless(wood: Wood, spots: [Spot]) -> List<Point> {
+  spots.map(spot => Point { spot, counted: Set.of(wood.sample(:medium, spot)) })
+}
+
+fn causes_at(wood: Wood, spots: [Spot]) -> Causes {
+  Review.new(wood, :medium, faultless(wood, spots)).causes
+}
+
+fn inner_spots() -> List<Spot> {
+  ground.all_spots().filter(spot => not spot.is_near_edge(:medium))
+}
+
+test "miscounts move only their own share of the error" {
+  wood = growth.grow(1)
+  spots = [Spot { column: 20, row: 50 }, Spot { column: 60, row: 20 }]
+  careful = causes_at(wood, spots)
+  var points = faultless(wood, spots)
+  for id in points[0].counted.keys()[..3] { _ = points[0].counted.swap_remove(id) }
+  careless = Review.new(wood, :medium, points)
+  expect careful.miscounts() == 0 and careless.causes.miscounts() == -300
+  expect careless.miscounts.size == 3
+  expect careless.causes == Causes { ..careful, estimate: careful.estimate - 300 }
+}
+
+test "keeping to one stand is a bad choice of points, and not luck" {
+  wood = growth.grow(each(1..=3))
+  pine = causes_at(wood, inner_spots().filter(spot => wood.cover_at(spot) is :old_pine))
+  cutover = causes_at(wood, inner_spots().filter(spot => wood.cover_at(spot) is :cutover))
+  expect pine.choice() > 400 and cutover.choice() < -400
+  expect pine.luck() == 0 and cutover.luck() == 0
+}
+
+test "keeping to the edge is a bad choice of points, and not luck" {
+  var wood = growth.grow(1)
+  wood.covers.fill(:oak_wood)
+  edge = causes_at(wood, ground.all_spots().filter(spot => spot.is_near_edge(:medium)))
+  expect edge.choice() < -100 and edge.luck() == 0
+}
+
+test "moving within a stand changes only the luck" {
+  wood = growth.grow(1)
+  pine = inner_spots().filter(spot => wood.cover_at(spot) is :old_pine)
+  results = random.new(1).sample(pine, 10).map(spot => causes_at(wood, [spot]))
+  expect results.all(one => one.choice() == results[0].choice() and one.miscounts() == 0)
+  expect results.any(one => one.luck() != results[0].luck())
+}
+
+test "luck favors neither side, and stays in its range about 19 times in 20" {
+  wood = growth.grow(4)
+  by_terrain = survey.usual_counts(wood, :medium)
+  everywhere = ground.all_spots()
+  var rng = random.new(1), total_luck = 0, ordinary = 0
+  for _ in 0..1000 {
+    spots = List.filled_by(6, _ => everywhere[rng.below(everywhere.size)])
+    usual = spots.map(spot => by_terrain[survey.terrain_at(wood, :medium, spot)])
+    found = causes.find(wood, :medium, faultless(wood, spots), usual)
+    total_luck += found.luck()
+    if found.luck().abs() <= found.luck_range { ordinary += 1 }
+  }
+
+  expect (total_luck / 1000).abs() <= 20
+  expect 930 <= ordinary <= 975
+}
