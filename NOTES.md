@@ -41,3 +41,7 @@
 - Miscounts are her estimate less a faultless count at her points. Choice of points is what their
   kinds of ground read on average over the whole wood, less the truth. Luck is the rest. It's called
   ordinary within two standard errors.
+- The review names a stand that has a whole point more or less than its share of the ground. It
+  also names points that are nearer each other than that 18-inch limit. Those don't bias the
+  estimate, so they get a note and no share of the error.
+- She can go back from a review and add points. Nothing is saved.

@@ -2,15 +2,18 @@
 import ./gauge { Gauge }
 import ./ground { Direction, Spot }
 import ./growth { Seed }
+import ./miscounts
+import ./review { Review }
 import ./sweep { Side, Sweep }
 import ./tally { Point }
 import ./wood { Wood }
 
-pub type Activity = walking | sweeping(Sweep)
+pub type Activity = walking | sweeping(Sweep) | reviewing(Review)
 
 pub table Refusal | message: Str {
   no_room         | "A trunk is in the way. Move a pace."
   gauge_in_use    | "Every point of a cruise has to use the same gauge."
+  no_points       | "There's nothing to review yet. Press Enter to take a point."
 }
 
 pub type App {
@@ -26,6 +29,11 @@ pub type App {
 }
 
 pub fn App.new(seed: Seed, take wood: Wood) -> App { App { seed, wood } }
+
+// Starts again in another wood, with the same gauge.
+pub fn App.visit(edit self, seed: Seed, take wood: Wood) {
+  self = App { seed, wood, gauge: @gauge }
+}
 
 pub fn App.change_gauge(edit self) {
   // Tallies are never judged by a gauge that they weren't made with.
@@ -74,6 +82,19 @@ pub fn App.finish_point(edit self) {
 
   if @activity is :sweeping(current) { @points.push(current.point) }
   @activity = :walking
+}
+
+pub fn App.start_review(edit self) {
+  claim @points.is_empty()
+    or (@activity is :reviewing(found)
+      and found.miscounts == miscounts.find(@wood, @gauge, @points))
+
+  if @points.is_empty() {
+    @refusal = :no_points
+  } else {
+    @refusal = none
+    @activity = :reviewing(Review.new(@wood, @gauge, @points))
+  }
 }
 
 // Goes back to walking, and drops any point that's in progress.

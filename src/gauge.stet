@@ -39,6 +39,9 @@ pub fn Gauge.limit(self, diameter: Diameter) -> Int {
   (605 * diameter * diameter / (8 * @factor)).isqrt()
 }
 
+// How far out a point usually takes its trees, which is the limit of an 18-inch one.
+pub fn Gauge.reach(self) -> Int { @limit(180) }
+
 // What the tapes and the table of limits say about a tree. The lengths are in tenths of a foot.
 pub data Reading { diameter: Diameter, distance: Int, limit: Int }
 

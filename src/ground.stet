@@ -54,11 +54,10 @@ pub fn Spot.neighbor(self, direction: Direction) -> Spot? {
   }
 }
 
-// Whether an 18-inch tree could count from here though it stood outside the wood. No tree grows
-// there, so such spots read low.
+// Whether a point here would reach outside the wood. No tree grows there, so such spots read low.
 pub fn Spot.is_near_edge(self, gauge: Gauge) -> Bool {
   Position { east, south } = @center()
-  min(min(east, width - east), min(south, depth - south)) < gauge.limit(180)
+  min(min(east, width - east), min(south, depth - south)) < gauge.reach()
 }
 
 // This spot's place in `all_spots`.

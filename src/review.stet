@@ -6,8 +6,9 @@ import ./survey { Terrain }
 import ./tally { Point }
 import ./wood { Wood }
 
-// `counted`, `belonging` and `usual` are numbers of trees.
-pub data PointReport { terrain: Terrain, counted: Size, belonging: Size, usual: F64 }
+// `counted`, `belonging` and `usual` are numbers of trees. `crowds` is an earlier point that's too
+// near.
+pub data PointReport { terrain: Terrain, crowds: Size?, counted: Size, belonging: Size, usual: F64 }
 
 pub data Review { causes: Causes, miscounts: List<Miscount>, points: List<PointReport> }
 
@@ -23,6 +24,7 @@ pub fn Review.new(wood: Wood, gauge: Gauge, points: [Point]) -> Review {
   for place, point in points {
     reports.push(PointReport {
       terrain: survey.terrain_at(wood, gauge, point.spot),
+      crowds: tally.crowded_point(gauge, points[..place], point.spot),
       counted: point.counted.size,
       belonging: wood.sample(gauge, point.spot).size,
       usual: usual[place].mean,

@@ -6,6 +6,13 @@ import ./wood { TreeId }
 // What she did at one sample point.
 pub data Point { spot: Spot, counted: Set<TreeId> = Set(), taped: Set<TreeId> = Set() }
 
+// Returns the place of the first of these points that would share many trees with one at this spot.
+pub fn crowded_point(gauge: Gauge, points: [Point], spot: Spot) -> Size? {
+  points.find_where(
+    point => point.spot.center().squared_distance(spot.center()) < gauge.reach().pow(2)
+  )
+}
+
 // Trunk area per acre from a count of trees over so many points, to the nearest tenth of a square
 // foot.
 pub fn area_from_count(gauge: Gauge, trees: Int, points: Int) -> Int {

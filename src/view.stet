@@ -4,6 +4,7 @@ import extra/term_ui as ui
 import ./app { App }
 import ./ground
 import ./paint
+import ./review_view
 import ./sweep_view
 import ./walk_view
 
@@ -17,6 +18,7 @@ pub fn show(edit state: App) {
   match state.activity {
     :walking => walk_view.show(edit state)
     :sweeping(_) => sweep_view.show(edit state)
+    :reviewing(_) => review_view.show(edit state)
   }
 
   if ui.is_pressed(:char('q')) { ui.quit() }

@@ -1,6 +1,7 @@
 // These tests type at the whole interface, which a Session runs with no terminal.
 import ./fixtures { middle, small_wood }
 import ./ground { Spot }
+import ./growth
 
 const up = "\x1b[A"
 const right = "\x1b[C"
@@ -85,4 +86,28 @@ test "a reading is shown only for a tree that was taped, and is kept" {
 
 test "the tape runs from the point, even when she has stepped aside" {
   expect after("\rdddt").screen.contains("Distance  15.0 ft")
+}
+
+// Counts tags 1 and 3, so it misses 2 and 4.
+const careless_point = "\r l ll\r"
+
+test "the review shows the estimate, the truth and each cause" {
+  screen = after("{careless_point}r").screen
+  expect screen.contains("Your estimate       40.0 sq ft/acre, or 240 sq ft in all, from 1 point")
+  expect screen.contains("True total           1.2 sq ft/acre, or 7 sq ft in all, from all 5 trees")
+  expect screen.contains("Error              +38.8")
+  expect screen.contains("Miscounts          -20.0")
+  expect screen.contains("Choice of points    +0.4")
+  expect screen.contains("Sampling luck      +58.4")
+  expect screen.contains("2 missed and 1 wrongly counted")
+}
+
+test "there's no review without a point" { expect after("r").screen.contains("nothing to review") }
+
+test "after a review she can take more points, or start again in a new wood" {
+  more = after("{careless_point}r{escape}L")
+  expect more.state.points.size == 1 and more.screen.contains("close to point 1")
+  fresh = after("g\rlll\rrn").state
+  expect fresh.points.is_empty() and fresh.activity is :walking and fresh.gauge is :wide
+  expect fresh.wood == growth.grow(fresh.seed)
 }

@@ -33,7 +33,10 @@ pub fn show(edit state: App) {
     none => ui.label(whereabouts(state))
   }
 
-  ui.label("arrows walk  Shift faster  Enter take a point  g gauge  q quit", style: paint.quiet)
+  ui.label(
+    "arrows walk  Shift faster  Enter take a point  r review  g gauge  q quit",
+    style: paint.quiet,
+  )
 
   for direction in Direction.all {
     (arrow, letter, capital) = keys(direction)
@@ -44,6 +47,7 @@ pub fn show(edit state: App) {
   }
 
   if ui.is_pressed(:enter) { state.start_point() }
+  if ui.is_pressed(:char('r')) { state.start_review() }
   if ui.is_pressed(:char('g')) { state.change_gauge() }
 }
 
@@ -85,6 +89,8 @@ fn whereabouts(state: App) -> Text {
   stand = state.wood.cover_at(state.spot).title
   if state.spot.is_near_edge(state.gauge) {
     "{stand}, near the edge. Part of your circle would be empty field."
+  } else if tally.crowded_point(state.gauge, state.points, state.spot) is some(place) {
+    "{stand}, close to point {place + 1}. You would count many of the same trees."
   } else {
     "{stand}."
   }

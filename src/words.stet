@@ -6,6 +6,12 @@ pub fn tenths(amount: Int) -> Text {
   "{sign}{(amount.abs() / 10).with_commas()}.{amount.abs() % 10}"
 }
 
+pub fn signed_tenths(amount: Int) -> Text {
+  if amount > 0 { "+" + tenths(amount) } else { tenths(amount) }
+}
+
+expect [-4, 0, 4].map(amount => signed_tenths(amount)) == ["-0.4", "0.0", "+0.4"]
+
 test tenths {
   0     => "0.0"
   275   => "27.5"

@@ -1,0 +1,54 @@
+// What the review says about each cause of error.
+import ./causes { Causes }
+import ./review { Review }
+import ./wood { Cover, Wood }
+import ./words { tenths }
+
+pub fn on_miscounts(found: Review) -> Text {
+  if found.miscounts.is_empty() { return "None. You got every tree right." }
+  missed = found.miscounts.count(miscount => miscount.fault is :missed)
+  counts = "{missed} missed and {found.miscounts.size - missed} wrongly counted."
+  if 2 * missed == found.miscounts.size { return "{counts} They only happened to cancel out." }
+  "{counts} A faultless count gives {tenths(found.causes.faultless)}."
+}
+
+pub fn on_choice(found: Review, wood: Wood) -> List<Text> {
+  var notes = Cover.all.filter_map(cover => on_stand(found, wood, cover))
+  at_edge = found.points.count(point => point.terrain.is_near_edge)
+  if at_edge > 0 {
+    notes.push("{points_are(at_edge)} near the edge, where counts run low.")
+  }
+
+  crowded = found.points.count(point => point.crowds is not none)
+  if crowded > 0 {
+    notes.push("{points_are(crowded)} so near another as to tell you little new.")
+  }
+
+  if found.points.size < Cover.all.size { notes.push("It takes more points to cover every stand.") }
+  if notes.is_empty() {
+    notes.push("Well spread. Each stand is within a point of its fair share.")
+  }
+
+  notes
+}
+
+// Speaks up if a stand has a whole point more or less than its share of the ground calls for.
+fn on_stand(found: Review, wood: Wood, cover: Cover) -> Text? {
+  taken = found.points.count(point => point.terrain.cover == cover)
+  percent = wood.percent_of(cover)
+  if (100 * taken - percent * found.points.size).abs() < 100 { return none }
+  "{cover.title} is {percent}% of the wood, but has {taken} of your {found.points.size} points."
+}
+
+fn points_are(count: Size) -> Text { count.with_noun("point is", "points are") }
+
+pub fn on_luck(found: Causes) -> Text {
+  range = "±{tenths(found.luck_range)}"
+  if found.luck().abs() <= found.luck_range {
+    "Ordinary: {range} is normal here. Four times the points would halve that."
+  } else if found.luck() > 0 {
+    "Beyond the normal {range}. Rare luck, or were you drawn to big trunks?"
+  } else {
+    "Beyond the normal {range}. Rare luck, or were you drawn to openings?"
+  }
+}

@@ -1,0 +1,46 @@
+import ./fixtures { middle, small_wood, wood_of }
+import ./ground { Spot }
+import ./tally { Point }
+
+// The western half is old pine, and the rest is oak.
+fn choice_notes(spots: [(ground.Column, ground.Row)]) -> List<Text> {
+  var wood = wood_of([])
+  for spot in ground.all_spots() {
+    if spot.column < 55 { wood.covers[spot.index()] = :old_pine }
+  }
+
+  points = spots.map(((column, row)) => Point { spot: Spot { column, row } })
+  on_choice(Review.new(wood, :medium, points), wood)
+}
+
+fn miscount_note(counted: [Size]) -> Text {
+  on_miscounts(Review.new(small_wood, :medium, [Point { spot: middle, counted: Set.of(counted) }]))
+}
+
+test miscount_note {
+  [0, 1, 3] => "None. You got every tree right."
+  [0, 3]    => "1 missed and 0 wrongly counted. A faultless count gives 60.0."
+  [0, 2, 3] => "1 missed and 1 wrongly counted. They only happened to cancel out."
+}
+
+test "well spread points are praised, but only if there are enough" {
+  expect choice_notes([(20, 20), (20, 40), (80, 20), (80, 40)])
+    == ["Well spread. Each stand is within a point of its fair share."]
+  expect choice_notes([(20, 20), (80, 20)]) == ["It takes more points to cover every stand."]
+}
+
+test "each way of choosing badly is named" {
+  expect choice_notes([(2, 20), (20, 40), (22, 42), (80, 40)]) == [
+    "Old pine is 50% of the wood, but has 3 of your 4 points.",
+    "Oak wood is 50% of the wood, but has 1 of your 4 points.",
+    "1 point is near the edge, where counts run low.",
+    "1 point is so near another as to tell you little new.",
+  ]
+}
+
+test "luck is ordinary only within its range" {
+  even = Causes { truth: 900, expected: 1000, faultless: 1000, estimate: 1000, luck_range: 200 }
+  expect on_luck(Causes { ..even, faultless: each(800, 1200) }).starts_with("Ordinary: ±20.0")
+  expect on_luck(Causes { ..even, faultless: 1201 }).contains("big trunks")
+  expect on_luck(Causes { ..even, faultless: 799 }).contains("openings")
+}
