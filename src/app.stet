@@ -16,6 +16,11 @@ pub table Refusal | message: Str {
   no_points       | "There's nothing to review yet. Press Enter to take a point."
 }
 
+pub type Page = summary | trees | points
+
+// Her place in a review, with the row that's selected in each list.
+pub data Bookmark { page: Page = :summary, miscount: Size = 0, point: Size = 0 }
+
 pub type App {
   pub readonly seed: Seed,
   pub readonly wood: Wood,
@@ -26,6 +31,7 @@ pub type App {
   pub readonly activity: Activity = :walking,
   // Why the last thing that she tried didn't happen.
   pub readonly refusal: Refusal? = none,
+  pub bookmark: Bookmark = Bookmark {},
 }
 
 pub fn App.new(seed: Seed, take wood: Wood) -> App { App { seed, wood } }
@@ -93,6 +99,7 @@ pub fn App.start_review(edit self) {
     @refusal = :no_points
   } else {
     @refusal = none
+    @bookmark = Bookmark {}
     @activity = :reviewing(Review.new(@wood, @gauge, @points))
   }
 }

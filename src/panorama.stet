@@ -53,6 +53,18 @@ pub fn Panorama.new(wood: Wood, gauge: Gauge, spot: Spot, stance: Stance) -> Pan
   Panorama { front: nearest_in_each_slice(trunks, size), trunks }
 }
 
+// The view from the nearest stance that shows all of this tree, or else from the point itself.
+pub fn best_view(wood: Wood, gauge: Gauge, spot: Spot, id: TreeId) -> Panorama {
+  for steps in 0..=max_steps_aside {
+    for stance in [steps, -steps] {
+      view = Panorama.new(wood, gauge, spot, stance)
+      if view.trunk(id) is some(trunk) and view.visibility(trunk) is :clear { return view }
+    }
+  }
+
+  Panorama.new(wood, gauge, spot, 0)
+}
+
 fn slices_in_circle(gauge: Gauge) -> Size {
   (tau / gauge.angle() * F64(gauge_slices)).round().to_int() else panic("a gauge has an angle")
 }

@@ -2,11 +2,12 @@
 import extra/term_ui as ui
 import extra/tui { Color, Run, Style }
 import ./advice
-import ./app { App }
+import ./app { App, Bookmark, Page }
 import ./ground
 import ./growth
 import ./paint
 import ./review { Review }
+import ./review_lists
 import ./words { signed_tenths, tenths }
 
 // A bar can run this many columns to either side of its axis.
@@ -16,14 +17,29 @@ const bar_columns = 20
 const min_bar_scale = 300
 
 pub fn show(edit state: App) {
-  if state.activity is :reviewing(found) { summary(state, found) }
-  ui.label("Esc take more points  n new wood  q quit", style: paint.quiet)
+  if state.activity is :reviewing(found) { state.bookmark = pages(state, found) }
+  ui.label("←→ page  ↑↓ scroll  Esc take more points  n new wood  q quit", style: paint.quiet)
 
   if ui.is_pressed(:escape) { state.walk_on() }
   if ui.is_pressed(:char('n')) {
     seed = growth.random_seed()
     state.visit(seed, growth.grow(seed))
   }
+}
+
+// Returns her place, which the tabs and lists may have moved.
+fn pages(state: App, found: Review) -> Bookmark {
+  var place = state.bookmark, tab: Size = Int(state.bookmark.page)
+  titles: List<Text> = ["Summary", "Miscounted trees ({found.miscounts.size})", "Points"]
+  ui.tabs("pages", titles.map(title => title[..]), edit tab, takes_focus: false)
+  place.page = Page.all[tab]
+  match place.page {
+    :summary => summary(state, found)
+    :trees => place.miscount = review_lists.trees(state, found, place.miscount)
+    :points => place.point = review_lists.points(state, found, place.point)
+  }
+
+  place
 }
 
 fn summary(state: App, found: Review) {

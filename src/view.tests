@@ -4,6 +4,8 @@ import ./ground { Spot }
 import ./growth
 
 const up = "\x1b[A"
+const down = "\x1b[B"
+const end = "\x1b[F"
 const right = "\x1b[C"
 const left = "\x1b[D"
 const escape = "\x1b"
@@ -110,4 +112,40 @@ test "after a review she can take more points, or start again in a new wood" {
   fresh = after("g\rlll\rrn").state
   expect fresh.points.is_empty() and fresh.activity is :walking and fresh.gauge is :wide
   expect fresh.wood == growth.grow(fresh.seed)
+}
+
+// The screen's rows, with one space between words.
+fn rows_after(keys: Str) -> List<Text> {
+  after(keys).screen.lines().map(line => line.words().list().join(" "))
+}
+
+test "the review lists each miscounted tree, with its measurements" {
+  rows = rows_after("{careless_point}r{right}")
+  expect rows.filter(row => row.contains(" ft ")) == [
+    "1 2 20.0 in 30.0 ft 38.8 ft missed hidden",
+    "1 3 10.0 in 19.5 ft 19.4 ft wrongly counted a close call",
+    "1 4 10.0 in 19.4 ft 19.4 ft missed a close call",
+  ]
+  expect rows.any(row => row.contains("look behind wide trunks"))
+  expect after("{careless_point}r{right}{down}").screen.contains("as the gauge, tape it")
+}
+
+test "a list that's longer than the screen scrolls to its end" {
+  keys = careless_point.repeat(12) + "r{right}"
+  expect after(keys).screen.contains("Miscounted trees (36)")
+  expect rows_after(keys + end).any(row => row.starts_with("12 4 10.0 in"))
+}
+
+test "a faultless cruise has no trees to list" {
+  expect after("\r ddl ll l\rr{right}").screen.contains("You missed no tree")
+}
+
+test "the review lists each point" {
+  rows = rows_after("{careless_point}{careless_point}r{right}{right}")
+  expect rows.has("1 Oak wood 2 3 0.1") and rows.has("2 Oak wood 2 3 0.1 point 1")
+}
+
+test "a new review starts at its first page" {
+  screen = after("{careless_point}r{right}{end}{escape}r").screen
+  expect screen.contains("True total")
 }

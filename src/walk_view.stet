@@ -57,11 +57,15 @@ fn side_panel(state: App, columns: Size) {
       maps.draw_overview(edit frame, state.wood, state.points, state.spot)
     })
 
-    ui.label("Stand          Area  Points", style: paint.quiet)
-    for cover in Cover.all { legend_row(state, cover) }
+    legend(state)
     ui.label("")
     running_estimate(state)
   })
+}
+
+pub fn legend(state: App) {
+  ui.label("Stand          Area  Points", style: paint.quiet)
+  for cover in Cover.all { legend_row(state, cover) }
 }
 
 fn legend_row(state: App, cover: Cover) {

@@ -1,0 +1,112 @@
+// The review's pages that list each miscounted tree and each point.
+import extra/term_ui as ui { TableColumn }
+import ./app { App }
+import ./maps
+import ./miscounts { Miscount, Reason }
+import ./panorama
+import ./review { PointReport, Review }
+import ./scene
+import ./walk_view
+import ./words { tenths }
+
+const tree_columns = [
+  TableColumn { title: "Point", width: :fixed(5), align: :right },
+  TableColumn { title: "Tree", width: :fixed(5), align: :right },
+  TableColumn { title: "Diameter", width: :fixed(8), align: :right },
+  TableColumn { title: "Distance", width: :fixed(8), align: :right },
+  TableColumn { title: "Limit", width: :fixed(8), align: :right },
+  TableColumn { title: "Fault", width: :fixed(15) },
+  TableColumn { title: "It was" },
+]
+
+const point_columns = [
+  TableColumn { title: "Point", width: :fixed(5), align: :right },
+  TableColumn { title: "Stand", width: :fixed(11) },
+  TableColumn { title: "Counted", width: :fixed(7), align: :right },
+  TableColumn { title: "Belong", width: :fixed(6), align: :right },
+  TableColumn { title: "Usual", width: :fixed(5), align: :right },
+  TableColumn { title: "Near" },
+]
+
+const map_columns = 33
+
+// A few words for the list, and then the lesson.
+table explain(reason: Reason) -> (Str, Str) {
+  :misread_tape  => ("taped", "A tree counts when its distance is no more than its limit.")
+  :hidden        => ("hidden", "The rule holds for hidden trees. Step aside to look behind wide trunks.")
+  :partly_hidden => ("partly hidden", "Step aside until you can see both edges of a trunk.")
+  :close_call    => ("a close call", "When a trunk looks about as wide as the gauge, tape it.")
+  :plain         => ("plain to see", "Turn the whole circle, and count just the trunks wider than the gauge.")
+}
+
+// Returns the row that's selected.
+pub fn trees(state: App, found: Review, selected: Size) -> Size {
+  if found.miscounts.is_empty() {
+    ui.text("\nYou missed no tree, and wrongly counted none.", align: :center)
+    ui.spacer()
+    return 0
+  }
+
+  miscount = found.miscounts[selected]
+  ui.canvas((edit frame) => {
+    point = state.points[miscount.point]
+    view = panorama.best_view(state.wood, state.gauge, point.spot, miscount.tree)
+    scene.draw(edit frame, state.wood, view, view.trunk(miscount.tree), point.counted)
+  })
+
+  ui.text(explain(miscount.reason(state.wood, state.gauge, state.points)).1)
+  ui.table_list("trees", tree_columns, found.miscounts.size, selected, (row, column) => {
+    ui.label(tree_cell(state, found.miscounts[row], column), align: tree_columns[column].align)
+  })
+}
+
+fn tree_cell(state: App, miscount: Miscount, column: Size) -> Text {
+  reading = state.wood.trees[miscount.tree].tape(state.gauge, state.points[miscount.point].spot)
+  match column {
+    0 => "{miscount.point + 1}"
+    1 => "{miscount.tree + 1}"
+    2 => "{tenths(reading.diameter)} in"
+    3 => "{tenths(reading.distance)} ft"
+    4 => "{tenths(reading.limit)} ft"
+    5 => miscount.fault.title
+    else => explain(miscount.reason(state.wood, state.gauge, state.points)).0
+  }
+}
+
+// Returns the row that's selected.
+pub fn points(state: App, found: Review, selected: Size) -> Size {
+  ui.row(gap: 2, () => {
+    ui.canvas(
+      width: :fixed(map_columns),
+      height: :fixed(maps.overview_rows(map_columns)),
+      (edit frame) => {
+        maps.draw_overview(edit frame, state.wood, state.points, state.points[selected].spot)
+      },
+    )
+    ui.column(width: :fill, () => {
+      walk_view.legend(state)
+      ui.text("\nBelong is a faultless count at your point.")
+      ui.text("Usual is the mean count on all ground of that kind. The gap between them is luck.")
+    })
+  })
+
+  ui.table_list("points", point_columns, found.points.size, selected, (row, column) => {
+    ui.label(point_cell(found.points[row], row, column), align: point_columns[column].align)
+  })
+}
+
+fn point_cell(report: PointReport, row: Size, column: Size) -> Text {
+  match column {
+    0 => "{row + 1}"
+    1 => report.terrain.cover.title
+    2 => "{report.counted}"
+    3 => "{report.belonging}"
+    4 => report.usual.to_fixed(1)
+    else => {
+      var near = List<Text>()
+      if report.terrain.is_near_edge { near.push("the edge") }
+      if report.crowds is some(place) { near.push("point {place + 1}") }
+      near.join(" and ")
+    }
+  }
+}
