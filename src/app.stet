@@ -16,6 +16,7 @@ pub table Refusal | message: Str {
   no_points       | "There's nothing to review yet. Press Enter to take a point."
 }
 
+pub type Dialog = help | finish_early | drop_point | quit
 pub type Page = summary | trees | points
 
 // Her place in a review, with the row that's selected in each list.
@@ -32,6 +33,7 @@ pub type App {
   // Why the last thing that she tried didn't happen.
   pub readonly refusal: Refusal? = none,
   pub bookmark: Bookmark = Bookmark {},
+  pub dialog: Dialog? = none,
 }
 
 pub fn App.new(seed: Seed, take wood: Wood) -> App { App { seed, wood } }
@@ -82,6 +84,22 @@ pub fn App.tape(edit self) {
   if edit @activity is :sweeping(current) { current.tape() }
 }
 
+pub fn App.ask_to_finish_point(edit self) {
+  if @activity is :sweeping(current) and not current.is_full_circle() {
+    @dialog = :finish_early
+  } else {
+    @finish_point()
+  }
+}
+
+pub fn App.ask_to_drop_point(edit self) {
+  if @activity is :sweeping(current) and not current.point.counted.is_empty() {
+    @dialog = :drop_point
+  } else {
+    @walk_on()
+  }
+}
+
 pub fn App.finish_point(edit self) {
   // The point goes into her notes just as she left it, and the earlier ones don't change.
   claim if old @activity is :sweeping(current) { identical(@points, old @points + [current.point]) }
@@ -106,3 +124,11 @@ pub fn App.start_review(edit self) {
 
 // Goes back to walking, and drops any point that's in progress.
 pub fn App.walk_on(edit self) { @activity = :walking }
+
+pub fn App.has_work_to_lose(self) -> Bool {
+  match @activity {
+    :walking => not @points.is_empty()
+    :sweeping(_) => true
+    :reviewing(_) => false
+  }
+}

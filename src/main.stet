@@ -37,6 +37,7 @@ fn main() -> u8 {
   options = cli.read<Options>("cruise") catch e { return cli.report(e) }
   seed = options.wood else growth.random_seed()
   var app = App.new(seed, growth.grow(seed))
+  app.dialog = :help
   ending = run_on_screen(edit app) catch e {
     return io.report(1, "cruise: can't use the terminal: {e}")
   }

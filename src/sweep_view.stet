@@ -27,8 +27,8 @@ pub fn show(edit state: App) {
   if ui.is_pressed(:char('d')) { state.step_aside(:right) }
   if ui.is_pressed(:char(' ')) { state.toggle_count() }
   if ui.is_pressed(:char('t')) { state.tape() }
-  if ui.is_pressed(:enter) { state.finish_point() }
-  if ui.is_pressed(:escape) { state.walk_on() }
+  if ui.is_pressed(:enter) { state.ask_to_finish_point() }
+  if ui.is_pressed(:escape) { state.ask_to_drop_point() }
 }
 
 fn draw(state: App, current: Sweep) {
@@ -48,7 +48,7 @@ fn draw(state: App, current: Sweep) {
 
   ui.label(sighting(state, current))
   ui.label(
-    "←→ turn  Space count  t tape  a d step aside  Enter finish  Esc drop",
+    "←→ turn  Space count  t tape  a d step aside  Enter finish  Esc drop  ? help",
     style: paint.quiet,
   )
 }

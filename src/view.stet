@@ -2,6 +2,7 @@
 // handler.
 import extra/term_ui as ui
 import ./app { App }
+import ./dialogs
 import ./ground
 import ./paint
 import ./review_view
@@ -21,5 +22,7 @@ pub fn show(edit state: App) {
     :reviewing(_) => review_view.show(edit state)
   }
 
-  if ui.is_pressed(:char('q')) { ui.quit() }
+  if ui.is_pressed(:char('?')) { state.dialog = :help }
+  if ui.is_pressed(:char('q')) { dialogs.ask_to_quit(edit state) }
+  if state.dialog is some(dialog) { dialogs.show(edit state, dialog) }
 }

@@ -60,7 +60,7 @@ test "she steps aside to reach a hidden tree" {
 }
 
 test "a dropped point isn't in her notes" {
-  outcome = after("\r {escape}k")
+  outcome = after("\r {escape}yk")
   expect outcome.state.points.is_empty() and outcome.state.activity is :walking
 }
 
@@ -148,4 +148,87 @@ test "the review lists each point" {
 test "a new review starts at its first page" {
   screen = after("{careless_point}r{right}{end}{escape}r").screen
   expect screen.contains("True total")
+}
+
+test "she's asked before finishing a point that she hasn't turned all the way round" {
+  expect after("\r\r\r").screen.contains("haven't turned the whole circle")
+  expect after("\r\r\rn").state.activity is :sweeping(_)
+  expect after("\r\ry").state.points.size == 1
+}
+
+test "she's asked before losing a tally" {
+  expect after("q").has_quit and after("{careless_point}rq").has_quit
+  expect not after("{careless_point}q").has_quit and after("{careless_point}qy").has_quit
+  expect after("\r{escape}").state.activity is :walking
+  expect after("\r {escape}{escape}").screen.contains("1 tree ×")
+}
+
+test "the help fits the screen, and has the limits for her gauge" {
+  screen = after("gg?").screen
+  expect screen.contains("12 in, 33.0 ft") and screen.contains("Enter closes this")
+  expect after("?k\r").screen == after("").screen
+}
+
+table Press  | keys: Str {
+  north      | "\x1b[A"
+  south      | "\x1b[B"
+  west       | "\x1b[D"
+  east       | "\x1b[C"
+  stride     | "K"
+  enter      | "\r"
+  finish     | "\ry"
+  count      | " "
+  tape       | "t"
+  step_left  | "a"
+  step_right | "d"
+  review     | "r"
+  gauge      | "g"
+  back       | "\x1b"
+  yes        | "y"
+  no         | "n"
+  help       | "?"
+}
+
+type Cells = Int where 0 <= it <= 130
+type Step = press(Press) | press_twice(Press, Press) | resize(Cells, Cells)
+
+test "any keys at any size leave a review that's true to her notes" (
+  seed: growth.Seed,
+  steps: List<Step>,
+) {
+  var state = App.new(seed, growth.grow(seed)), session = ui.Session.new((80, 24))
+  session.send_keys("\r l\ry")
+  for step in steps {
+    match step {
+      :press(key) => session.send_keys(key.keys)
+      :press_twice(first, second) => session.send_keys(first.keys + second.keys, uses_alt: false)
+      :resize(columns, rows) => session.resize((columns, rows / 2))
+    }
+
+    _ = render(edit session, edit state)
+    if state.activity is :reviewing(found) {
+      wrong = state.points.sum(point => {
+        belonging = Set.of(state.wood.sample(state.gauge, point.spot))
+        belonging.difference(point.counted).size + point.counted.difference(belonging).size
+      })
+
+      expect found.miscounts.size == wrong and found.points.size == state.points.size
+    }
+  }
+}
+
+test "every screen can be drawn at any size" {
+  keys = each(
+    "",
+    "?",
+    "\rt",
+    "{careless_point}r",
+    "{careless_point}r{right}",
+    "{careless_point}r{right}{right}",
+  )
+  for size in [(0, 0), (1, 1), (20, 5), (30, 40), (300, 4), (250, 70)] {
+    var state = App.new(1, small_wood), session = ui.Session.new(size)
+    session.send_keys(keys)
+    expect render(edit session, edit state).lines().size <= size.1
+  }
 }

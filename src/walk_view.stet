@@ -34,7 +34,7 @@ pub fn show(edit state: App) {
   }
 
   ui.label(
-    "arrows walk  Shift faster  Enter take a point  r review  g gauge  q quit",
+    "arrows walk  Shift faster  Enter take a point  r review  g gauge  ? help  q quit",
     style: paint.quiet,
   )
 

@@ -28,8 +28,8 @@ fn main() {
   :started(child) = exec.start(program, options) else panic("it didn't start")
   terminal = Exec.stream(child, :input) else panic("it has no terminal")
   var screen = tui.Pane.new(80, 24, 0)
-  wait_for(terminal, edit screen, "factor 20")
-  terminal.add("g".bytes)
+  wait_for(terminal, edit screen, "How to cruise")
+  terminal.add("\rg".bytes)
   wait_for(terminal, edit screen, "factor 40")
   terminal.add("q".bytes)
 

@@ -1,0 +1,77 @@
+// The instructions, and the questions that keep one stray key from losing the student's work.
+import extra/term_ui as ui
+import ./app { App, Dialog }
+import ./paint
+import ./words { tenths }
+
+pub fn show(edit state: App, dialog: Dialog) {
+  match dialog {
+    :help => help(edit state)
+    :finish_early => {
+      if confirm(edit state, "You haven't turned the whole circle.", "finish the point") {
+        state.finish_point()
+      }
+    }
+    :drop_point => {
+      if confirm(edit state, "This point's tally will be lost.", "drop it") { state.walk_on() }
+    }
+    :quit => {
+      if confirm(edit state, "This cruise isn't saved.", "quit") { ui.quit() }
+    }
+  }
+}
+
+// Returns true when she answers yes.
+fn confirm(edit state: App, warning: Str, action: Str) -> Bool {
+  var is_confirmed = false
+  ui.dialog("confirm", "Are you sure?", gap: 1, () => {
+    ui.text(warning)
+    ui.text("y {action}  n go back", style: paint.quiet)
+    is_confirmed = ui.is_pressed(:char('y'))
+    if is_confirmed or ui.is_pressed(:char('n')) or ui.is_pressed(:escape) { state.dialog = none }
+  })
+
+  is_confirmed
+}
+
+fn help(edit state: App) {
+  limits = [60, 120, 180, 240].map(
+    diameter => "{diameter / 10} in, {tenths(state.gauge.limit(diameter))} ft"
+  )
+  ui.dialog("help", "How to cruise a wood", width: :fixed(76), gap: 1, () => {
+    ui.text("Estimate the wood's trunk area per acre, without measuring every tree.")
+    section("1. Walk to a point, and press Enter", [
+      "Arrows or h j k l walk, faster with Shift. Spread six or more",
+      "points over the stands by their area, and keep off the edge.",
+    ])
+    section("2. Turn, and count each trunk that looks wider than the gauge", [
+      "← and → turn, and Space counts a trunk, as {state.gauge.factor} sq ft per acre.",
+      "Hidden trees count too, so step aside with a and d to look",
+      "behind wide trunks. Enter finishes the point.",
+    ])
+    section("3. Tape the doubtful ones with t", [
+      "A tree is in if it's within the limit for its diameter:",
+      limits.join("   "),
+    ])
+    section("4. Press r for the review", [
+      "It gives the true total, and shows where your error came from.",
+    ])
+    ui.text("Enter closes this, and ? brings it back.", style: paint.quiet)
+    if ui.is_pressed(:enter) or ui.is_pressed(:escape) or ui.is_pressed(:char('?')) {
+      state.dialog = none
+    }
+
+    if ui.is_pressed(:char('q')) { ask_to_quit(edit state) }
+  })
+}
+
+fn section(title: Str, lines: [Text]) {
+  ui.column(() => {
+    ui.text(title, style: paint.heading)
+    ui.column(padding: (3, 0), () => ui.text(lines.join("\n")))
+  })
+}
+
+pub fn ask_to_quit(edit state: App) {
+  if state.has_work_to_lose() { state.dialog = :quit } else { ui.quit() }
+}
