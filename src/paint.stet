@@ -1,5 +1,5 @@
 // The program's colors. Pictures are drawn so that their glyphs alone can be read, for a terminal
-// with no color.
+// with no color. The greens and browns are strong enough not to turn gray on one with 256.
 import extra/tui { Color, Style }
 import ./wood { Cover, Species }
 
@@ -12,9 +12,9 @@ pub const white = rgb(255, 255, 255)
 pub const field = rgb(30, 30, 36)
 pub const brass = rgb(255, 205, 70)
 
-pub const haze = rgb(34, 58, 52)
-pub const litter = rgb(62, 48, 26)
-pub const fern = rgb(70, 140, 50)
+pub const haze = rgb(18, 58, 40)
+pub const litter = rgb(92, 66, 8)
+pub const fern = rgb(40, 160, 0)
 pub const sunlight = rgb(255, 232, 180)
 
 pub const counted = Style { ..white.on(rgb(30, 110, 230)), bold: true }
@@ -23,15 +23,15 @@ pub const heading = Style { bold: true }
 pub const quiet = Style { dim: true }
 
 pub table floor(cover: Cover) -> Paint {
-  :old_pine    => rgb(14, 72, 66)
-  :oak_wood    => rgb(44, 88, 30)
+  :old_pine    => rgb(8, 80, 76)
+  :oak_wood    => rgb(28, 98, 14)
   :young_birch => rgb(96, 116, 44)
-  :cutover     => rgb(112, 84, 52)
+  :cutover     => rgb(128, 88, 22)
 }
 
 pub table bark(species: Species) -> Paint {
   :pine  => rgb(168, 94, 56)
-  :oak   => rgb(122, 104, 86)
+  :oak   => rgb(146, 116, 78)
   :birch => rgb(232, 228, 214)
 }
 

@@ -94,12 +94,15 @@ pub fn Panorama.seen_at(self, slice: Int) -> Trunk? {
 
 pub fn Panorama.trunk(self, id: TreeId) -> Trunk? { @trunks.first_where(trunk => trunk.id == id) }
 
-pub fn Panorama.visibility(self, trunk: Trunk) -> Visibility {
-  var showing = 0
-  for slice in trunk.left()..trunk.left() + trunk.width {
-    if @seen_at(slice) == trunk { showing += 1 }
-  }
+// The slices in which this trunk can be seen, counted on from its left edge without wrapping.
+pub fn Panorama.showing(self, trunk: Trunk) -> List<Int> {
+  List
+    .filled_by(trunk.width, offset => trunk.left() + offset)
+    .filter(slice => @seen_at(slice) == trunk)
+}
 
+pub fn Panorama.visibility(self, trunk: Trunk) -> Visibility {
+  showing = @showing(trunk).size
   if showing == trunk.width { :clear } else if showing > 0 { :partly_hidden } else { :hidden }
 }
 

@@ -33,21 +33,37 @@ pub fn draw(edit frame: Frame, wood: Wood, view: Panorama, aim: Trunk?, counted:
 
       if left.rank == right.rank {
         frame.put(column, row, left.glyph, left.ink.on(left.paint))
-      } else if left.rank > right.rank {
+      } else if inks_left(view, aim, slice, left.rank > right.rank) {
         frame.put(column, row, "▌", left.paint.on(right.paint))
       } else {
         frame.put(column, row, "▐", right.paint.on(left.paint))
       }
     }
+  }
 
-    if view.seen_at(slice) is some(trunk) and counted.has(trunk.id) {
-      if (slice - trunk.center).floor_mod(view.size()) < 2 {
-        frame.put(column, frame.rows / 2 - 3, "✓", paint.counted)
-      }
-    }
+  for trunk in view.trunks.filter(trunk => counted.has(trunk.id)) {
+    slice = view.showing(trunk).min_by(slice => (slice - trunk.center).abs()) else continue
+    frame.put(
+      (slice - first_slice).floor_mod(view.size()) / 2,
+      frame.rows / 2 - 3,
+      "✓",
+      paint.counted,
+    )
   }
 
   draw_gauge(edit frame)
+}
+
+// Either half of a cell can be the inked one. Without color, ink that touched the sighted trunk
+// would make it look wider, so there the far half is chosen.
+fn inks_left(view: Panorama, aim: Trunk?, slice: Int, left_ranks_higher: Bool) -> Bool {
+  if shows(view, aim, slice - 1) and not shows(view, aim, slice) { return false }
+  if shows(view, aim, slice + 2) and not shows(view, aim, slice + 1) { return true }
+  left_ranks_higher
+}
+
+fn shows(view: Panorama, aim: Trunk?, slice: Int) -> Bool {
+  aim is not none and view.seen_at(slice) == aim
 }
 
 // `height` runs from -1 at the bottom of the picture, through 0 at the horizon, to 1 at the top.

@@ -44,8 +44,18 @@ test "a hidden trunk is drawn only once she steps aside" {
   }
 }
 
-test "a counted trunk has one tick on it" {
-  view = Panorama.new(small_wood, :medium, middle, 2)
+test "a counted trunk has one tick on it, even if its middle is hidden" {
+  view = Panorama.new(small_wood, :medium, middle, each(1, 2))
   expect picture(small_wood, view, view.trunk(0), Set.of([1])).join("").count("✓") == 1
   expect picture(small_wood, view, view.trunk(0)).join("").count("✓") == 0
+}
+
+test "a thin trunk that touches the sighted one doesn't add to its ink" {
+  side = each(-1, 1)
+  for east in 25..45 {
+    wood = wood_of([oak(0, 233, 120), oak(side * east, 1400, 120)])
+    view = Panorama.new(wood, :medium, middle, 0)
+    row = picture(wood, view, view.trunk(0))[4]
+    expect row.contains("██████") and not row.contains("▐█") and not row.contains("█▌")
+  }
 }
