@@ -33,11 +33,14 @@ pub fn Sweep.new(wood: Wood, gauge: Gauge, spot: Spot) -> Sweep {
 
 pub fn Sweep.sighted_trunk(self) -> Trunk? { @view.trunk(try @sighted) }
 
-// Turns to the next trunk. She can go back to one that she has sighted, even if it's hidden now.
+// Turns to the next trunk. A step aside may hide one that she has sighted, or that's in sight from
+// the point. She still stops there, or she could turn for ever and not complete the circle.
 pub fn Sweep.turn(edit self, side: Side) {
   claim identical(@point, old @point)
 
-  stops = @view.trunks.filter(trunk => @visited.has(trunk.id) or @view.is_target(trunk))
+  stops = @view.trunks.filter(
+    trunk => @visited.has(trunk.id) or @in_plain_sight.has(trunk.id) or @view.is_target(trunk)
+  )
   if stops.is_empty() { return }
   place = match stops.find_where(trunk => trunk.id == @sighted) {
     some(current) => (current + side.sign).floor_mod(stops.size)

@@ -1,4 +1,4 @@
-import ./fixtures { middle, small_wood, wood_of }
+import ./fixtures { middle, oak, small_wood, wood_of }
 
 // The trees that come into the gauge as she turns so many times.
 fn turns(edit sweep: Sweep, side: Side, count: Size) -> List<TreeId> {
@@ -46,4 +46,12 @@ test "in a clearing there's nothing to turn to or count" {
   sweep.turn(:left)
   sweep.toggle_count()
   expect sweep.sighted is none and sweep.point.counted.is_empty() and sweep.is_full_circle()
+}
+
+test "she can complete the circle though her step aside has hidden a trunk" {
+  wood = wood_of([oak(150, 0, 300), oak(300, 40, 200), oak(0, 100, 100)])
+  var sweep = Sweep.new(wood, :medium, middle)
+  for _ in 0..2 { sweep.step_aside(:right, wood, :medium) }
+  expect sweep.view.targets().all(trunk => trunk.id != 1)
+  expect Set.of(turns(edit sweep, :right, 3)).size == 3 and sweep.is_full_circle()
 }
