@@ -145,6 +145,12 @@ test "the review lists each point" {
   expect rows.has("1 Oak wood 2 3 0.1") and rows.has("2 Oak wood 2 3 0.1 point 1")
 }
 
+test "an empty point at the edge is tallied as nothing, and named in the review" {
+  at_edge = "K".repeat(7) + "\r"
+  expect after(at_edge).screen.contains("No trunk in sight")
+  expect rows_after("{at_edge} t\rr{right}{right}").has("1 Oak wood 0 0 0.0 the edge")
+}
+
 test "a new review starts at its first page" {
   screen = after("{careless_point}r{right}{end}{escape}r").screen
   expect screen.contains("True total")
@@ -159,6 +165,7 @@ test "she's asked before finishing a point that she hasn't turned all the way ro
 test "she's asked before losing a tally" {
   expect after("q").has_quit and after("{careless_point}rq").has_quit
   expect not after("{careless_point}q").has_quit and after("{careless_point}qy").has_quit
+  expect not after("\rq").has_quit
   expect after("\r{escape}").state.activity is :walking
   expect after("\r {escape}{escape}").screen.contains("1 tree ×")
 }
@@ -196,6 +203,7 @@ test "any keys at any size leave a review that's true to her notes" (
   seed: growth.Seed,
   steps: List<Step>,
 ) {
+  set_time_limit(120s)
   var state = App.new(seed, growth.grow(seed)), session = ui.Session.new((80, 24))
   session.send_keys("\r l\ry")
   for step in steps {

@@ -1,0 +1,41 @@
+// A careful student, who uses only what the keys let her do, has to be able to get it all right.
+import ./panorama
+
+fn sweep_of(state: App) -> Sweep {
+  :sweeping(current) = state.activity else panic("she's at a point")
+  current
+}
+
+// Turns the whole circle, tapes each trunk that she hasn't yet, and goes by the tape.
+fn tape_all_round(edit state: App) {
+  var met = Set<Size>()
+  loop {
+    state.turn(:right)
+    current = sweep_of(state)
+    id = current.sighted else return
+    if met.has(id) { return }
+    met.add(id)
+    if current.point.taped.has(id) { continue }
+    state.tape()
+    reading = state.wood.trees[id].tape(state.gauge, state.spot)
+    if reading.distance <= reading.limit { state.toggle_count() }
+  }
+}
+
+test "a careful student is never charged with a miscount" (seed: Seed, gauge: Gauge, spot: Spot) {
+  var state = App { seed, wood: growth.grow(seed), gauge, spot }
+  state.start_point()
+  if state.refusal == :no_room { return }
+
+  for _ in 0..panorama.max_steps_aside { state.step_aside(:left) }
+  for _ in 0..=2 * panorama.max_steps_aside {
+    tape_all_round(edit state)
+    state.step_aside(:right)
+  }
+
+  state.ask_to_finish_point()
+  state.start_review()
+  expect state.activity is :reviewing(found)
+    and found.miscounts.is_empty()
+    and found.causes.miscounts() == 0
+}

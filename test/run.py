@@ -1,0 +1,59 @@
+#!/usr/bin/env python3
+"""Plays a cruise in the built program, $PROGRAM, on a pseudo-terminal."""
+import fcntl
+import os
+import pty
+import re
+import select
+import struct
+import subprocess
+import termios
+
+keyboard, terminal = pty.openpty()
+fcntl.ioctl(terminal, termios.TIOCSWINSZ, struct.pack("4H", 24, 80, 0, 0))
+program = subprocess.Popen([os.environ["PROGRAM"], "--wood", "1"], stdin=terminal, stdout=terminal)
+os.close(terminal)
+
+
+def read():
+    assert select.select([keyboard], [], [], 20)[0], "the program went quiet"
+    return os.read(keyboard, 65536)
+
+
+def wait_for(text):
+    """Reads until the text is drawn. Escape sequences and runs of spaces count as one space."""
+    output = b""
+    while text.encode() not in re.sub(rb"(\x1b\[[0-9;?]*[A-Za-z]| )+", b" ", output):
+        output += read()
+
+
+def press(keys, text):
+    # Only changes are drawn, so Ctrl-L asks for the whole screen.
+    os.write(keyboard, keys.encode() + b"\x0c")
+    wait_for(text)
+
+
+try:
+    wait_for("How to cruise")
+    press("\rg", "factor 40")
+    press("LL\rt ", "1 tree × 40")
+    press("\ryr", "True total 109.1 sq ft/acre, or 655 sq ft in all, from all 744 trees")
+
+    # A far longer cruise than anyone would make, with nothing more counted.
+    os.write(keyboard, b"\x1b")  # With Ctrl-L right behind it, Esc would be read as Alt.
+    wait_for("Tallies: 1")
+    for number in range(2, 302):
+        press("\r", f"Point {number} ")
+        press("\ry", "Tallies: 1 0")
+    press("r", "from 301 points")
+    press("\x1b[C\x1b[F", " 301 ")
+
+    os.write(keyboard, b"q")
+    try:
+        while read():
+            pass
+    except OSError:
+        pass  # On Linux, this is how a read says that the program has closed the terminal.
+    assert program.wait(20) == 0
+finally:
+    program.kill()
