@@ -29,13 +29,15 @@
   the wood, and isn't stopped by trunks.
 - A spot is near the edge if an 18-inch tree outside the wood could count from it: 49.5, 35 or 24.7
   feet for factors 10, 20 and 40.
-- The gauge stops only at trunks that are at least partly in sight and look at least three quarters
-  as wide as it does. Others can't be counted or taped.
+- The gauge stops only at trunks that look at least three quarters as wide as it does, and that are
+  at least partly in sight from the point or from where she stands, or that she has already sighted.
+  Others can't be counted or taped.
 - She can step aside up to 16 feet either way, in steps of 2. As in the field, she keeps her distance
   from the tree, so a step changes what's hidden and never how wide a trunk looks.
 - A point can't be taken within half a foot of a trunk's bark.
 - The gauge's factor is 10, 20 or 40, and can change only before the first point is finished.
-- A finished point can't be changed or removed.
+- A finished point can't be changed or removed. She's asked before finishing one without turning
+  fully, dropping one with a tally, or quitting with work in hand from anywhere but the review.
 - The tape rounds down to a tenth of a foot, except that a tree which is out never reads as a tie.
   It gives the numbers, and leaves the decision to her.
 - Miscounts are her estimate less a faultless count at her points. Choice of points is what their
