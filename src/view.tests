@@ -2,27 +2,9 @@
 import ./fixtures { middle, small_wood }
 import ./ground { Spot }
 import ./growth
+import ./typing { Outcome, down, end, escape, left, render, right, shift_left, up }
 
-const up = "\x1b[A"
-const down = "\x1b[B"
-const end = "\x1b[F"
-const right = "\x1b[C"
-const left = "\x1b[D"
-const escape = "\x1b"
-const shift_left = "\x1b[1;2D"
-
-data Outcome { state: App, screen: Text, has_quit: Bool }
-
-fn render(edit session: ui.Session, edit state: App) -> Text {
-  session.render((edit provider) => with ui.View = edit provider { show(edit state) }).text()
-}
-
-fn after(keys: Str) -> Outcome {
-  var state = App.new(1, small_wood), session = ui.Session.new((80, 24))
-  session.send_keys(keys, uses_alt: false)
-  screen = render(edit session, edit state)
-  Outcome { state, screen, has_quit: session.has_quit() }
-}
+fn after(keys: Str) -> Outcome { typing.press(App.new(1, small_wood), keys) }
 
 test "arrows and letters walk a pace, and with Shift five" {
   expect after("{up}{right}{right}").state.spot == Spot { column: 57, row: 32 }
@@ -114,10 +96,7 @@ test "after a review she can take more points, or start again in a new wood" {
   expect fresh.wood == growth.grow(fresh.seed)
 }
 
-// The screen's rows, with one space between words.
-fn rows_after(keys: Str) -> List<Text> {
-  after(keys).screen.lines().map(line => line.words().list().join(" "))
-}
+fn rows_after(keys: Str) -> List<Text> { after(keys).rows() }
 
 test "the review lists each miscounted tree, with its measurements" {
   rows = rows_after("{careless_point}r{right}")
@@ -173,6 +152,7 @@ test "she's asked before losing a tally" {
 test "the help fits the screen, and has the limits for her gauge" {
   screen = after("gg?").screen
   expect screen.contains("12 in, 33.0 ft") and screen.contains("Enter closes this")
+  expect screen.contains("as 10 sq ft per acre")
   expect after("?k\r").screen == after("").screen
 }
 

@@ -1,0 +1,67 @@
+import ./fixtures { small_wood }
+import ./gauge { Gauge }
+import ./ground { Spot }
+import ./growth { Seed }
+import ./plain
+import ./typing { holding, press, walk_to }
+
+// The number that follows this label on the screen.
+fn number_after(label: Str, screen: Str) -> F64 {
+  rest = screen.cut_text(label).1 else panic("the label is on the screen")
+  rest.words().first()?.trim_suffix(",").to_float() else panic("a number follows the label")
+}
+
+// How wide the sighted trunk is drawn in the row above the gauge, in half cells.
+fn drawn_width(screen: Str) -> Int {
+  rows = screen.lines()
+  above = rows[(rows.find_where(row => row.contains("[====]")) else panic("there's a gauge")) - 1]
+  2 * above.count("█") + above.count("▐█") + above.count("█▌")
+}
+
+test "the tape's limit and the tally's worth are those of her gauge" {
+  for (gauge, limit, factor) in [
+    (Gauge.narrow, "66.0", 10),
+    (:medium, "46.6", 20),
+    (:wide, "33.0", 40),
+  ] {
+    screen = press(holding(gauge, small_wood), "\rt ddl h").screen
+    expect screen.contains("Diameter  24.0 in") and screen.contains("Limit     {limit} ft")
+    expect screen.contains("2 trees × {factor}") and screen.contains("= {2 * factor} sq ft/acre")
+  }
+}
+
+test "neither the picture nor the tape misleads her, with any gauge and from any stance" (
+  seed: Seed,
+  spot: Spot,
+  stance: panorama.Stance,
+) {
+  set_time_limit(120s)
+  wood = growth.grow(seed)
+  if not wood.is_open(spot) { return }
+  steps = (if stance < 0 { "a" } else { "d" }).repeat(stance.abs())
+  for gauge in Gauge.all {
+    var state = holding(gauge, wood), met = Set<Int>()
+    walk_to(edit state, spot)
+    var sighted = press(state, "\r{steps}")
+    while sighted.screen.contains("\nTree ") {
+      tag = number_after("\nTree ", sighted.screen).to_int() else panic("a tag is a number")
+      if met.has(tag) { break }
+      met.add(tag)
+      tree = wood.trees[tag - 1]
+      belongs = plain.belongs(tree, gauge, spot)
+
+      width = drawn_width(sighted.screen)
+      if width > 12 { expect belongs }
+      if width < 12 and not sighted.screen.contains("hidden") { expect not belongs }
+
+      taped = press(sighted.state, "t")
+      distance = number_after("Distance", taped.screen)
+      limit = number_after("Limit", taped.screen)
+      expect (distance <= limit) == belongs
+      expect number_after("Diameter", taped.screen) == plain.inches(tree)
+      expect distance.is_near(plain.feet_away(tree, spot), 0.1)
+      expect limit.is_near(plain.limit_feet(gauge, plain.inches(tree)), 0.1)
+      sighted = press(taped.state, "l")
+    }
+  }
+}

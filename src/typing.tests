@@ -1,0 +1,47 @@
+// Types at the whole interface, which a Session runs with no terminal.
+import extra/term_ui as ui
+import ./app { App }
+import ./gauge { Gauge }
+import ./ground { Spot }
+import ./view
+import ./wood { Wood }
+
+pub const up = "\x1b[A"
+pub const down = "\x1b[B"
+pub const end = "\x1b[F"
+pub const right = "\x1b[C"
+pub const left = "\x1b[D"
+pub const escape = "\x1b"
+pub const shift_left = "\x1b[1;2D"
+
+pub data Outcome { state: App, screen: Text, has_quit: Bool }
+
+// The screen's rows, with one space between words.
+pub fn Outcome.rows(self) -> List<Text> {
+  @screen.lines().map(line => line.words().list().join(" "))
+}
+
+pub fn render(edit session: ui.Session, edit state: App) -> Text {
+  session.render((edit provider) => with ui.View = edit provider { view.show(edit state) }).text()
+}
+
+pub fn press(take state: App, keys: Str) -> Outcome {
+  var session = ui.Session.new((80, 24))
+  session.send_keys(keys, uses_alt: false)
+  screen = render(edit session, edit state)
+  Outcome { state, screen, has_quit: session.has_quit() }
+}
+
+// She has chosen this gauge, and is in the middle of the wood.
+pub fn holding(gauge: Gauge, wood: Wood) -> App {
+  var state = App.new(1, wood)
+  while state.gauge != gauge { state.change_gauge() }
+  state
+}
+
+pub fn walk_to(edit state: App, spot: Spot) {
+  across = spot.column - state.spot.column
+  along = spot.row - state.spot.row
+  state.walk(if across < 0 { :west } else { :east }, across.abs())
+  state.walk(if along < 0 { :north } else { :south }, along.abs())
+}

@@ -1,0 +1,32 @@
+import ./fixtures { small_wood, wood_of }
+import ./gauge { Gauge }
+import ./ground { Spot }
+import ./typing { holding, press, walk_to }
+
+test "the running estimate is her gauge's factor times her mean tally" {
+  for (gauge, estimate) in [(Gauge.narrow, "15.0"), (:medium, "30.0"), (:wide, "60.0")] {
+    screen = press(holding(gauge, small_wood), "\r ddl \ryk\r \ry").screen
+    expect screen.contains(" {estimate} sq ft/acre") and screen.contains("Tallies: 2 1")
+  }
+}
+
+// An 18-inch tree's limit is 49.5, 35 or 24.7 feet, and a pace is 6. The first spot is 3 feet in.
+test "the warning about the edge reaches as far in as her gauge does, on every side" {
+  for (gauge, warned) in [(Gauge.narrow, 8), (:medium, 6), (:wide, 4)] {
+    var state = holding(gauge, wood_of([]))
+    for paces in [warned - 1, warned] {
+      for (column, row) in [(paces, 33), (109 - paces, 33), (55, paces), (55, 65 - paces)] {
+        walk_to(edit state, Spot { column, row })
+        expect press(state, "").screen.contains("near the edge") == (paces < warned)
+      }
+    }
+  }
+}
+
+test "the warning about an earlier point reaches as far as her gauge does" {
+  for (gauge, paces) in [(Gauge.narrow, 8), (:medium, 5), (:wide, 4)] {
+    near = press(holding(gauge, wood_of([])), "\r\r" + "l".repeat(paces))
+    expect near.screen.contains("close to point 1")
+    expect not press(near.state, "l").screen.contains("close to point")
+  }
+}
