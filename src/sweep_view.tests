@@ -3,19 +3,12 @@ import ./gauge { Gauge }
 import ./ground { Spot }
 import ./growth { Seed }
 import ./plain
-import ./typing { holding, press, walk_to }
+import ./typing { drawn_width, holding, press, walk_to }
 
 // The number that follows this label on the screen.
 fn number_after(label: Str, screen: Str) -> F64 {
   rest = screen.cut_text(label).1 else panic("the label is on the screen")
   rest.words().first()?.trim_suffix(",").to_float() else panic("a number follows the label")
-}
-
-// How wide the sighted trunk is drawn in the row above the gauge, in half cells.
-fn drawn_width(screen: Str) -> Int {
-  rows = screen.lines()
-  above = rows[(rows.find_where(row => row.contains("[====]")) else panic("there's a gauge")) - 1]
-  2 * above.count("█") + above.count("▐█") + above.count("█▌")
 }
 
 test "the tape's limit and the tally's worth are those of her gauge" {

@@ -45,3 +45,29 @@ pub fn walk_to(edit state: App, spot: Spot) {
   state.walk(if across < 0 { :west } else { :east }, across.abs())
   state.walk(if along < 0 { :north } else { :south }, along.abs())
 }
+
+pub type Route = List<Spot> where 2 <= it.size <= 4
+
+// At each open spot she counts every other trunk in sight, whatever its width.
+pub fn careless_cruise(gauge: Gauge, wood: Wood, route: [Spot]) -> App {
+  var state = holding(gauge, wood)
+  for spot in route.filter(spot => wood.is_open(spot)) {
+    walk_to(edit state, spot)
+    state.start_point()
+    while state.activity is :sweeping(current) and not current.is_full_circle() {
+      if current.visited.size % 2 == 1 { state.toggle_count() }
+      state.turn(:right)
+    }
+
+    state.finish_point()
+  }
+
+  state
+}
+
+// How wide the sighted trunk is drawn in the row above the gauge, in half cells.
+pub fn drawn_width(screen: Str) -> Int {
+  rows = screen.lines()
+  above = rows[(rows.find_where(row => row.contains("[====]")) else panic("there's a gauge")) - 1]
+  2 * above.count("█") + above.count("▐█") + above.count("█▌")
+}

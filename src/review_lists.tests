@@ -1,0 +1,82 @@
+import ./fixtures { oak, wood_of }
+import ./gauge { Gauge }
+import ./growth { Seed }
+import ./plain
+import ./typing { Outcome, Route, careless_cruise, down, drawn_width, holding, press, right }
+
+// With factor 10, from the middle of the wood, and then from 30 feet east of it:
+const two_point_wood = wood_of([
+  oak(-150, 0, 240),   // Tag 1 is plainly in from both.
+  oak(-300, 0, 200),   // Tag 2 is in and hidden behind tag 1, and then out.
+  oak(100, 0, 60),     // Tag 3 is plainly in, and then out, where it partly hides tag 1.
+  oak(300, 270, 100),  // Tag 4 is out, and then just in.
+])
+
+// She counts tag 1 at her first point and tag 3 at her second, walks off, and selects this row.
+fn selecting(row: Size) -> Outcome {
+  press(holding(:narrow, two_point_wood), "\rl \ryL\rll \ryJr{right}" + down.repeat(row))
+}
+
+test "each miscount is measured and explained from its own point" {
+  expect selecting(0).rows().filter(row => row.contains(" ft ")) == [
+    "1 2 20.0 in 30.0 ft 55.0 ft missed hidden",
+    "1 3 6.0 in 10.0 ft 16.5 ft missed plain to see",
+    "2 1 24.0 in 45.0 ft 66.0 ft missed partly hidden",
+    "2 3 6.0 in 20.0 ft 16.5 ft wrongly counted plain to see",
+    "2 4 10.0 in 27.0 ft 27.5 ft missed a close call",
+  ]
+}
+
+test "the lesson is that of the selected miscount" {
+  for row, lesson in ["look behind", "whole circle", "both edges", "whole circle", "tape it"] {
+    expect selecting(row).screen.contains(lesson)
+  }
+}
+
+// The gauge is 12 half cells wide, so a trunk's width is 12 times its limit over its distance.
+test "the picture has all of the selected tree behind the gauge, as wide as it looked" {
+  for row, width in [22, 20, 18, 10, 12] {
+    screen = selecting(row).screen
+    expect drawn_width(screen) == width and screen.contains("█▐▌█")
+  }
+}
+
+test "the picture ticks the trees that she counted at the selected point" {
+  expect selecting(3).screen.contains("█✓█")
+  expect not selecting(each(1, 2)).screen.contains("█✓█")
+}
+
+test "the list has just the trees that plain working finds, and the picture follows it" (
+  seed: Seed,
+  gauge: Gauge,
+  route: Route,
+) {
+  set_time_limit(120s)
+  state = careless_cruise(gauge, growth.grow(seed), route)
+  if state.points.is_empty() { return }
+  var shown = press(state, "r{right}"), miscounted = 0
+  for place, point in state.points {
+    for id, tree in state.wood.trees {
+      belongs = plain.belongs(tree, gauge, point.spot)
+      if belongs == point.counted.has(id) { continue }
+      miscounted += 1
+
+      start = "{place + 1} {id + 1} {plain.inches(tree).to_fixed(1)} in "
+      rows = shown.rows()
+      row = rows.first_where(row => row.starts_with(start)) else panic("the tree is listed")
+      [distance, limit] = row[start.size..].words().filter_map(word => word.to_float()) else {
+        panic("a row has a distance and a limit")
+      }
+
+      true_distance = plain.feet_away(tree, point.spot)
+      true_limit = plain.limit_feet(gauge, plain.inches(tree))
+      expect row.contains(if belongs { " ft missed " } else { " ft wrongly counted " })
+      expect (distance <= limit) == belongs
+      expect distance.is_near(true_distance, 0.1) and limit.is_near(true_limit, 0.1)
+      expect F64(drawn_width(shown.screen)) <= 12.0 * true_limit / true_distance + 0.501
+      shown = press(shown.state, down)
+    }
+  }
+
+  expect shown.screen.contains("Miscounted trees ({miscounted})")
+}
