@@ -31,7 +31,8 @@
   feet for factors 10, 20 and 40.
 - The gauge stops only at trunks that look at least three quarters as wide as it does, and that are
   at least partly in sight from the point or from where she stands, or that she has already sighted.
-  Others can't be counted or taped.
+  Once she's the full 16 feet aside, it stops at wholly hidden ones of that width too, since a rare
+  tree is hidden wherever she stands. Others can't be counted or taped.
 - She can step aside up to 16 feet either way, in steps of 2. As in the field, she keeps her distance
   from the tree, so a step changes what's hidden and never how wide a trunk looks.
 - A point can't be taken within half a foot of a trunk's bark.

@@ -22,11 +22,8 @@ fn tape_all_round(edit state: App) {
   }
 }
 
-test "a careful student is never charged with a miscount" (seed: Seed, gauge: Gauge, spot: Spot) {
-  var state = App { seed, wood: growth.grow(seed), gauge, spot }
+fn take_careful_point(edit state: App) {
   state.start_point()
-  if state.refusal == :no_room { return }
-
   for _ in 0..panorama.max_steps_aside { state.step_aside(:left) }
   for _ in 0..=2 * panorama.max_steps_aside {
     tape_all_round(edit state)
@@ -34,8 +31,24 @@ test "a careful student is never charged with a miscount" (seed: Seed, gauge: Ga
   }
 
   state.ask_to_finish_point()
+}
+
+test "a careful student is never charged with a miscount" (seed: Seed, gauge: Gauge, spot: Spot) {
+  var state = App { seed, wood: growth.grow(seed), gauge, spot }
+  if not state.wood.is_open(spot) { return }
+
+  take_careful_point(edit state)
   state.start_review()
   expect state.activity is :reviewing(found)
     and found.miscounts.is_empty()
     and found.causes.miscounts() == 0
+}
+
+test "she can count a tree that's hidden wherever she stands" {
+  for (seed, column, row) in [(8027, 103, 28), (10_251, 87, 13), (78_437, 11, 22)] {
+    var state = App { seed, wood: growth.grow(seed), gauge: :narrow, spot: Spot { column, row } }
+    take_careful_point(edit state)
+    state.start_review()
+    expect state.activity is :reviewing(found) and found.miscounts.is_empty()
+  }
 }

@@ -84,6 +84,8 @@ fn nearest_in_each_slice(trunks: [Trunk], size: Size) -> List<Size?> {
 
 pub fn Trunk.left(self) -> Int { @center - @width / 2 }
 
+pub fn Trunk.is_worth_sighting(self) -> Bool { @width >= min_sighted_width }
+
 // The number of slices in the whole circle.
 pub fn Panorama.size(self) -> Size { @front.size }
 
@@ -108,7 +110,7 @@ pub fn Panorama.visibility(self, trunk: Trunk) -> Visibility {
 
 // Whether she can turn the gauge to this trunk from here.
 pub fn Panorama.is_target(self, trunk: Trunk) -> Bool {
-  trunk.width >= min_sighted_width and @visibility(trunk) is not :hidden
+  trunk.is_worth_sighting() and @visibility(trunk) is not :hidden
 }
 
 pub fn Panorama.targets(self) -> List<Trunk> { @trunks.filter(trunk => @is_target(trunk)) }

@@ -40,6 +40,7 @@ fn unreachable(wood: Wood, gauge: Gauge, spot: Spot) -> List<TreeId> {
   left
 }
 
+// A few spots in all the woods are exceptions. app.tests has them, as she can still count there.
 test "every tree that belongs can be found by stepping aside" (
   seed: growth.Seed,
   spots: List<Spot>,

@@ -1,7 +1,7 @@
 // A point in progress: the student turns on the spot, and decides about each trunk.
 import ./gauge { Gauge }
 import ./ground { Spot }
-import ./panorama { Panorama, Stance, Trunk }
+import ./panorama { Panorama, Stance, Trunk, max_steps_aside }
 import ./tally { Point }
 import ./wood { TreeId, Wood }
 
@@ -33,14 +33,21 @@ pub fn Sweep.new(wood: Wood, gauge: Gauge, spot: Spot) -> Sweep {
 
 pub fn Sweep.sighted_trunk(self) -> Trunk? { @view.trunk(try @sighted) }
 
-// Turns to the next trunk. A step aside may hide one that she has sighted, or that's in sight from
-// the point. She still stops there, or she could turn for ever and not complete the circle.
+// Whether the gauge stops at this trunk as she turns.
+fn Sweep.stops_at(self, trunk: Trunk) -> Bool {
+  // A rare tree is hidden from every stance. So at her last step, nothing wide is passed over.
+  if @stance.abs() == max_steps_aside and trunk.is_worth_sighting() { return true }
+
+  // A step aside may hide a trunk that she has sighted, or that's in sight from the point. She
+  // still stops there, or she could turn for ever and not complete the circle.
+  @visited.has(trunk.id) or @in_plain_sight.has(trunk.id) or @view.is_target(trunk)
+}
+
+// Turns to the next trunk.
 pub fn Sweep.turn(edit self, side: Side) {
   claim identical(@point, old @point)
 
-  stops = @view.trunks.filter(
-    trunk => @visited.has(trunk.id) or @in_plain_sight.has(trunk.id) or @view.is_target(trunk)
-  )
+  stops = @view.trunks.filter(trunk => @stops_at(trunk))
   if stops.is_empty() { return }
   place = match stops.find_where(trunk => trunk.id == @sighted) {
     some(current) => (current + side.sign).floor_mod(stops.size)

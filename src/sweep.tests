@@ -1,4 +1,5 @@
 import ./fixtures { middle, oak, small_wood, wood_of }
+import ./growth
 
 // The trees that come into the gauge as she turns so many times.
 fn turns(edit sweep: Sweep, side: Side, count: Size) -> List<TreeId> {
@@ -54,4 +55,23 @@ test "she can complete the circle though her step aside has hidden a trunk" {
   for _ in 0..2 { sweep.step_aside(:right, wood, :medium) }
   expect sweep.view.targets().all(trunk => trunk.id != 1)
   expect Set.of(turns(edit sweep, :right, 3)).size == 3 and sweep.is_full_circle()
+}
+
+test "only at her last step does the gauge stop at a trunk that has always been hidden" {
+  side = each(Side.all)
+  wood = growth.grow(8027)
+  var sweep = Sweep.new(wood, :narrow, Spot { column: 103, row: 28 })
+  for step in 1..=8 {
+    sweep.step_aside(side, wood, :narrow)
+    expect turns(edit sweep, :right, 60).has(395) == (step == 8)
+  }
+}
+
+test "the gauge passes over a trunk that's plainly too thin, however far she steps" {
+  wood = wood_of([oak(0, 270, 100), oak(280, 0, 100)])
+  var sweep = Sweep.new(wood, :medium, middle)
+  for _ in 0..=8 {
+    expect turns(edit sweep, :right, 2) == [0, 0]
+    sweep.step_aside(:left, wood, :medium)
+  }
 }

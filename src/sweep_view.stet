@@ -15,7 +15,7 @@ const side_columns = 21
 table visibility_note(visibility: Visibility) -> Str {
   :clear         => "Is it wider than the gauge?"
   :partly_hidden => "It's partly hidden. Step aside to see all of it."
-  :hidden        => "It's hidden from here. Step aside to see it."
+  :hidden        => "It's hidden from here. Step aside to see it, or tape it."
 }
 
 pub fn show(edit state: App) {
