@@ -16,6 +16,9 @@ pub fn wood_of(trees: [Tree]) -> Wood {
   Wood { trees: copy trees, covers: ground.all_spots().map(_ => Cover.oak_wood) }
 }
 
+// The same stands with fewer trees, for tests that ask about every tree from every spot.
+pub fn thinned(wood: Wood) -> Wood { Wood { ..wood, trees: copy wood.trees[..200] } }
+
 // With the factor-20 gauge, from the middle of the wood:
 pub const small_wood = wood_of([
   oak(0, 150, 240),   // Tag 1 is plainly in.

@@ -1,8 +1,10 @@
 // The forestry worked the slow way, from README.md and NOTES.md. It calls none of the program's
 // functions, so that a slip in one of them can't be here too.
+import math { pi }
 import ./gauge { Gauge }
 import ./ground { Spot }
-import ./wood { Tree }
+import ./tally { Point }
+import ./wood { Cover, Tree, Wood }
 
 pub table factor(gauge: Gauge) -> Int {
   :narrow => 10
@@ -28,4 +30,74 @@ pub fn limit_feet(gauge: Gauge, diameter_inches: F64) -> F64 {
 // This compares `feet_away` with `limit_feet`, in whole numbers, so that a tie is exact.
 pub fn belongs(tree: Tree, gauge: Gauge, spot: Spot) -> Bool {
   1000 * factor(gauge) * squared_distance(tree, spot) <= 275 * 275 * tree.diameter * tree.diameter
+}
+
+pub fn belonging(wood: Wood, gauge: Gauge, spot: Spot) -> Int {
+  wood.trees.count(tree => belongs(tree, gauge, spot))
+}
+
+pub fn cover(wood: Wood, spot: Spot) -> Cover { wood.covers[110 * spot.row + spot.column] }
+
+// An 18-inch tree's limit, as NOTES.md gives it.
+table reach_feet(gauge: Gauge) -> F64 {
+  :narrow => 49.5
+  :medium => 35.0
+  :wide   => 24.7
+}
+
+pub fn is_near_edge(gauge: Gauge, spot: Spot) -> Bool {
+  paces = min(min(spot.column, 109 - spot.column), min(spot.row, 65 - spot.row))
+  F64(6 * paces + 3) < reach_feet(gauge)
+}
+
+pub fn are_crowded(gauge: Gauge, one: Spot, other: Spot) -> Bool {
+  6.0 * F64(one.column - other.column).hypot(F64(one.row - other.row)) < reach_feet(gauge)
+}
+
+// A faultless count at each spot that looks like this one on the map.
+pub fn counts_on_like_ground(wood: Wood, gauge: Gauge, spot: Spot) -> List<F64> {
+  var counts = List<F64>()
+  for row in 0..66 {
+    for column in 0..110 {
+      other = Spot { column, row }
+      if cover(wood, other) != cover(wood, spot) { continue }
+      if is_near_edge(gauge, other) != is_near_edge(gauge, spot) { continue }
+      counts.push(F64(belonging(wood, gauge, other)))
+    }
+  }
+
+  counts
+}
+
+pub fn mean(values: [F64]) -> F64 { values.sum() / F64(values.size) }
+
+fn variance(values: [F64]) -> F64 {
+  mean(values.map(value => value * value)) - mean(values).powi(2)
+}
+
+// All are in square feet per acre.
+pub data Figures {
+  truth: F64,
+  estimate: F64,
+  miscounts: F64,
+  choice: F64,
+  luck: F64,
+  standard_error: F64,
+}
+
+pub fn figures(wood: Wood, gauge: Gauge, points: [Point]) -> Figures {
+  per_tree = F64(factor(gauge)) / F64(points.size)
+  grounds = points.map(point => counts_on_like_ground(wood, gauge, point.spot))
+  truth = wood.trees.sum(tree => pi * (inches(tree) / 24.0).powi(2)) / 6.0
+  estimate = per_tree * F64(points.sum(point => point.counted.size))
+  miscounts = estimate - per_tree * F64(points.sum(point => belonging(wood, gauge, point.spot)))
+  choice = per_tree * grounds.sum(counts => mean(counts)) - truth
+  Figures {
+    truth,
+    estimate,
+    miscounts,
+    choice,
+    luck: estimate - truth - miscounts - choice,
+    standard_error: per_tree * grounds.sum(counts => variance(counts)).sqrt(),
+  }
 }

@@ -1,4 +1,4 @@
-import ./fixtures { oak, wood_of }
+import ./fixtures { oak, thinned, wood_of }
 import ./gauge { Gauge }
 import ./growth { Seed }
 import ./plain
@@ -79,4 +79,34 @@ test "the list has just the trees that plain working finds, and the picture foll
   }
 
   expect shown.screen.contains("Miscounted trees ({miscounted})")
+}
+
+test "each point's row agrees with plain working, with any gauge" (
+  seed: Seed,
+  gauge: Gauge,
+  route: Route,
+) {
+  set_time_limit(120s)
+  wood = thinned(growth.grow(seed))
+  state = careless_cruise(gauge, wood, route)
+  rows = press(state, "r{right}{right}").rows()
+  for place, point in state.points {
+    var near = List<Text>()
+    if plain.is_near_edge(gauge, point.spot) { near.push("the edge") }
+    crowded =
+      state.points[..place].find_where(other => plain.are_crowded(gauge, other.spot, point.spot))
+    if crowded is some(earlier) { near.push("point {earlier + 1}") }
+
+    stand = plain.cover(wood, point.spot).title
+    belonging = plain.belonging(wood, gauge, point.spot)
+    usual = plain.mean(plain.counts_on_like_ground(wood, gauge, point.spot)).to_fixed(1)
+    counts = "{point.counted.size} {belonging} {usual}"
+    expect rows.has("{place + 1} {stand} {counts} {near.join(" and ")}".trim())
+  }
+}
+
+test "the map marks the selected point, and numbers the others" {
+  first = press(holding(:medium, wood_of([])), "HHHH\r\rLLLLLLLL\r\rKr{right}{right}")
+  expect first.screen.contains(`"@"""""""""""2"`)
+  expect press(first.state, down).screen.contains(`"1"""""""""""@"`)
 }

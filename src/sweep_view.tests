@@ -3,13 +3,7 @@ import ./gauge { Gauge }
 import ./ground { Spot }
 import ./growth { Seed }
 import ./plain
-import ./typing { drawn_width, holding, press, walk_to }
-
-// The number that follows this label on the screen.
-fn number_after(label: Str, screen: Str) -> F64 {
-  rest = screen.cut_text(label).1 else panic("the label is on the screen")
-  rest.words().first()?.trim_suffix(",").to_float() else panic("a number follows the label")
-}
+import ./typing { drawn_width, holding, number_after, press, walk_to }
 
 test "the tape's limit and the tally's worth are those of her gauge" {
   for (gauge, limit, factor) in [

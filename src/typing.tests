@@ -71,3 +71,10 @@ pub fn drawn_width(screen: Str) -> Int {
   above = rows[(rows.find_where(row => row.contains("[====]")) else panic("there's a gauge")) - 1]
   2 * above.count("█") + above.count("▐█") + above.count("█▌")
 }
+
+// The number that follows this label on the screen.
+pub fn number_after(label: Str, screen: Str) -> F64 {
+  rest = screen.cut_text(label).1 else panic("the label is on the screen")
+  rest.words().first()?.replace(",", "").trim_suffix(".").to_float()
+    else panic("a number follows the label")
+}

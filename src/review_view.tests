@@ -1,0 +1,55 @@
+import ./fixtures { small_wood, thinned }
+import ./gauge { Gauge }
+import ./plain
+import ./typing { Route, careless_cruise, holding, number_after, press }
+
+const cause_titles: List<Text> = ["Miscounts", "Choice of points", "Sampling luck"]
+
+// How far a cause's bar runs toward "high", or toward "low" if it's negative.
+fn bar_length(title: Str, screen: Str) -> Int {
+  rows = screen.lines()
+  row = rows.first_where(row => row.starts_with(title)) else panic("each cause has a row")
+  (low, some(high)) = row.cut_text("│") else panic("a bar has an axis")
+  expect low.contains(" low ") and high.ends_with(" high")
+  high.count("■") - low.count("■")
+}
+
+test "the largest cause fills its side of the axis, and the others are in proportion" {
+  // The shares are -20.0, +0.4 and +58.4.
+  screen = press(holding(:medium, small_wood), "\r l ll\rr").screen
+  expect cause_titles.map(title => bar_length(title, screen)) == [-7, 1, 20]
+  expect screen.contains(" ■■■■■■■│ ") and screen.contains(" │■ ")
+}
+
+test "small errors have small bars, and no error has none" {
+  // The shares are 0.0, +0.4 and -1.6, and a full bar would be 30.
+  screen = press(holding(:medium, small_wood), "LLLL\r\rr").screen
+  expect cause_titles.map(title => bar_length(title, screen)) == [0, 1, -2]
+}
+
+test "each figure and bar in the summary agrees with plain working, with any gauge" (
+  seed: growth.Seed,
+  gauge: Gauge,
+  route: Route,
+) {
+  set_time_limit(120s)
+  state = careless_cruise(gauge, thinned(growth.grow(seed)), route)
+  if state.points.is_empty() { return }
+  screen = press(state, "r").screen
+  figures = plain.figures(state.wood, gauge, state.points)
+
+  // A total is rounded to a tenth, and a share is the difference of two such totals.
+  rounding = 0.0501
+  expect number_after("Your estimate", screen).is_near(figures.estimate, rounding)
+  expect number_after("True total", screen).is_near(figures.truth, rounding)
+  expect number_after("±", screen).is_near(2.0 * figures.standard_error, rounding)
+  expect number_after("Error", screen).is_near(figures.estimate - figures.truth, 2.0 * rounding)
+
+  shown = cause_titles.map(title => number_after(title, screen))
+  expect shown.sum().is_near(number_after("Error", screen), 1e-9)
+  for place, share in [figures.miscounts, figures.choice, figures.luck] {
+    expect shown[place].is_near(share, 2.0 * rounding)
+    bar = bar_length(cause_titles[place], screen)
+    expect (bar < 0) == (shown[place] < 0.0) and (bar > 0) == (shown[place] > 0.0)
+  }
+}
