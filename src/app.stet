@@ -35,6 +35,22 @@ pub type App {
   pub bookmark: Bookmark = Bookmark {},
   pub dialog: Dialog? = none,
 }
+  // A finished point stays as it is until she leaves the wood, and only finishing adds one.
+  claim every method except [finish_point, ask_to_finish_point, visit] {
+    identical(@points, old @points)
+  }
+  claim every method except [visit] {
+    identical(@points, old @points)
+      or (old @activity is :sweeping(current) and identical(@points, old @points + [current.point]))
+  }
+  // Her tallies are judged in the wood, and by the gauge, that they were made with.
+  claim every method except [visit] {
+    @seed == old @seed and @wood == old @wood and ((old @points).is_empty() or @gauge == old @gauge)
+  }
+  // A review is never out of date.
+  claim if @activity is :reviewing(found) {
+    not @points.is_empty() and identical(found, Review.new(@wood, @gauge, @points))
+  }
 
 pub fn App.new(seed: Seed, take wood: Wood) -> App { App { seed, wood } }
 

@@ -2,6 +2,7 @@
 import ./fixtures { middle, small_wood }
 import ./ground { Spot }
 import ./growth
+import ./tally { Point }
 import ./typing { Outcome, down, end, escape, left, render, right, shift_left, up }
 
 fn after(keys: Str) -> Outcome { typing.press(App.new(1, small_wood), keys) }
@@ -44,6 +45,13 @@ test "she steps aside to reach a hidden tree" {
 test "a dropped point isn't in her notes" {
   outcome = after("\r {escape}yk")
   expect outcome.state.points.is_empty() and outcome.state.activity is :walking
+}
+
+test "a finished point stays as it is, whatever she does next in that wood" {
+  finished = after("\r lt ll\r").state
+  keys = each("KLjh", "g", "?\r", "n", "qn", "\rl t{escape}y", "\r \rn", "r{right}{down}{escape}")
+  expect finished.points == [Point { spot: middle, counted: Set.of([0, 2]), taped: Set.of([2]) }]
+  expect typing.press(finished, keys).state.points == finished.points
 }
 
 test "the gauge can't change once a point is finished" {
@@ -187,6 +195,7 @@ test "any keys at any size leave a review that's true to her notes" (
   var state = App.new(seed, growth.grow(seed)), session = ui.Session.new((80, 24))
   session.send_keys("\r l\ry")
   for step in steps {
+    before = state
     match step {
       :press(key) => session.send_keys(key.keys)
       :press_twice(first, second) => session.send_keys(first.keys + second.keys, uses_alt: false)
@@ -194,6 +203,10 @@ test "any keys at any size leave a review that's true to her notes" (
     }
 
     _ = render(edit session, edit state)
+    if state.seed == before.seed {
+      expect state.points.first_items(before.points.size) == before.points
+    }
+
     if state.activity is :reviewing(found) {
       wrong = state.points.sum(point => {
         belonging = Set.of(state.wood.sample(state.gauge, point.spot))
