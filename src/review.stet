@@ -18,10 +18,30 @@ pub fn Review.new(wood: Wood, gauge: Gauge, points: [Point]) -> Review {
   claim result.causes.truth == wood.true_area()
   claim result.causes.estimate == tally.estimate(gauge, points)
 
+  // Each point is reported by her gauge, at its own spot.
+  claim result.points.size == points.size
+  claim every place, point in points {
+    report = result.points[place]
+    report.counted == point.counted.size
+      and report.belonging == wood.trees.count(tree => tree.is_in(gauge, point.spot))
+      and report.terrain == survey.terrain_at(wood, gauge, point.spot)
+      and survey.is_mean_count(report.usual, wood, gauge, report.terrain)
+  }
+
+  // Two of the shares are pinned down here, and luck is what they leave of the error.
+  claim causes.is_worth_of_slips(result.causes.miscounts(), wood, gauge, points)
+  claim causes.is_area_of(
+    result.causes.truth + result.causes.choice(),
+    gauge,
+    result.points.sum(report => report.usual) / F64(points.size),
+  )
+
   by_terrain = survey.usual_counts(wood, gauge)
   usual = points.map(point => by_terrain[survey.terrain_at(wood, gauge, point.spot)])
   var reports = List<PointReport>()
   for place, point in points {
+    invariant identical(reports.sum(report => report.usual), usual[..place].sum(one => one.mean))
+
     reports.push(PointReport {
       terrain: survey.terrain_at(wood, gauge, point.spot),
       crowds: tally.crowded_point(gauge, points[..place], point.spot),

@@ -1,7 +1,7 @@
 // A faultless count at every spot in the wood, which shows what each kind of ground usually reads.
-import ./gauge { Gauge }
+import ./gauge { Diameter, Gauge, SquaredDistance }
 import ./ground { Spot, pace }
-import ./wood { Cover, Wood }
+import ./wood { Cover, Tree, Wood }
 
 // All that the map tells the student about a spot before she takes a point there.
 pub data Terrain { cover: Cover, is_near_edge: Bool }
@@ -13,11 +13,31 @@ pub fn terrain_at(wood: Wood, gauge: Gauge, spot: Spot) -> Terrain {
 // The mean and variance of the number of trees in a sample.
 pub data Usual { mean: F64, variance: F64 }
 
+// The faultless count at each of these spots that has this terrain.
+spec fn counts_on(wood: Wood, gauge: Gauge, terrain: Terrain, spots: [Spot]) -> [Int] {
+  spots
+    .filter(spot => terrain_at(wood, gauge, spot) == terrain)
+    .map(spot => wood.trees.count(tree => tree.is_in(gauge, spot)))
+}
+
+// Whether this is the mean faultless count over all the ground that has this terrain.
+pub spec fn is_mean_count(mean: F64, wood: Wood, gauge: Gauge, terrain: Terrain) -> Bool {
+  counts = counts_on(wood, gauge, terrain, ground.all_spots())
+  counts.sum().abs() <= Int.max_value() and identical(mean, F64(counts.sum()) / F64(counts.size))
+}
+
 // Returns an entry for each terrain that the wood has.
 pub fn usual_counts(wood: Wood, gauge: Gauge) -> Map<Terrain, Usual> {
+  claim every terrain, usual in result { is_mean_count(usual.mean, wood, gauge, terrain) }
+
   counts = count_everywhere(wood, gauge)
   var by_terrain = Map<Terrain, List<Int>>()
-  for spot in ground.all_spots() {
+  spots = ground.all_spots()
+  for place, spot in spots {
+    invariant every terrain: Terrain {
+      (by_terrain.get(terrain) else []) == counts_on(wood, gauge, terrain, spots[..place])
+    }
+
     by_terrain.get_or_insert(terrain_at(wood, gauge, spot), []).push(counts[spot.index()])
   }
 
@@ -32,12 +52,41 @@ fn summarize(counts: [Int]) -> Usual {
 // The size of the sample at each of `ground.all_spots`. Each tree visits the spots within its
 // limit, which is far quicker than asking every spot about every tree.
 fn count_everywhere(wood: Wood, gauge: Gauge) -> List<Int> {
+  claim result.size == ground.spot_columns * ground.spot_rows
+  claim every spot: Spot {
+    result[spot.index()] == wood.trees.count(tree => tree.is_in(gauge, spot))
+  }
+
   var counts = List.filled(ground.spot_columns * ground.spot_rows, 0)
-  for tree in wood.trees {
+  for id, tree in wood.trees {
+    invariant every spot: Spot {
+      counts[spot.index()] == wood.trees[..id].count(other => other.is_in(gauge, spot))
+    }
+
+    spec before = counts
     home = tree.position.spot()
     paces = gauge.limit(tree.diameter) / pace + 1
+    prove every spot: Spot {
+      if tree.is_in(gauge, spot) {
+        (spot.row - home.row).abs() <= paces and (spot.column - home.column).abs() <= paces
+      }
+    } by {
+      is_in_only_nearby(tree, gauge, spot)
+    }
+
     for row in max(home.row - paces, 0)..min(home.row + paces + 1, ground.spot_rows) {
+      invariant every spot: Spot {
+        counts[spot.index()]
+          == before[spot.index()] + if spot.row < row and tree.is_in(gauge, spot) { 1 } else { 0 }
+      }
+
       for column in max(home.column - paces, 0)..min(home.column + paces + 1, ground.spot_columns) {
+        invariant every other: Spot {
+          is_done = other.row < row or (other.row == row and other.column < column)
+          counts[other.index()]
+            == before[other.index()] + if is_done and tree.is_in(gauge, other) { 1 } else { 0 }
+        }
+
         spot = Spot { column, row }
         if tree.is_in(gauge, spot) { counts[spot.index()] += 1 }
       }
@@ -45,4 +94,23 @@ fn count_everywhere(wood: Wood, gauge: Gauge) -> List<Int> {
   }
 
   counts
+}
+
+proof fn is_in_only_nearby(tree: Tree, gauge: Gauge, spot: Spot) {
+  claim if tree.is_in(gauge, spot) {
+    (tree.position.east - spot.center().east).abs() <= gauge.limit(tree.diameter)
+      and (tree.position.south - spot.center().south).abs() <= gauge.limit(tree.diameter)
+  }
+
+  distance = tree.position.squared_distance(spot.center())
+  is_within_limit(gauge, tree.diameter, distance, tree.position.east - spot.center().east)
+  is_within_limit(gauge, tree.diameter, distance, tree.position.south - spot.center().south)
+}
+
+proof fn is_within_limit(gauge: Gauge, diameter: Diameter, distance: SquaredDistance, offset: Int) {
+  require offset * offset <= distance
+  claim if gauge.takes(diameter, distance) { offset.abs() <= gauge.limit(diameter) }
+
+  beyond = gauge.limit(diameter) + 1
+  prove if gauge.takes(diameter, distance) { distance < beyond * beyond }
 }

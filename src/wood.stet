@@ -26,6 +26,14 @@ pub data Wood { trees: List<Tree>, covers: List<Cover> }
   where covers.size == ground.spot_columns * ground.spot_rows
 
 pub fn Tree.is_in(self, gauge: Gauge, spot: Spot) -> Bool {
+  // The limit is 2.75 feet for each inch of diameter with factor 10, and its square falls as the
+  // factor rises. Spots are the middles of six-foot squares.
+  spec across = @position.east - (60 * spot.column + 30)
+  spec along = @position.south - (60 * spot.row + 30)
+  claim result
+    == (1000 * gauge.factor * (across * across + along * along)
+      <= 275 * 275 * @diameter * @diameter)
+
   gauge.takes(@diameter, @position.squared_distance(spot.center()))
 }
 
@@ -57,6 +65,7 @@ pub fn Wood.percent_of(self, cover: Cover) -> Int {
 pub fn Wood.sample(self, gauge: Gauge, spot: Spot) -> List<TreeId> {
   claim every id in result { id < @trees.size }
   claim every id, tree in @trees { result.has(id) == tree.is_in(gauge, spot) }
+  claim result.size == @trees.count(tree => tree.is_in(gauge, spot))
 
   var ids = List<TreeId>()
   for id, tree in @trees {
