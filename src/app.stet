@@ -6,7 +6,7 @@ import ./miscounts
 import ./review { Review }
 import ./sweep { Side, Sweep }
 import ./tally { Point }
-import ./wood { Wood }
+import ./wood { TreeId, Wood }
 
 pub type Activity = walking | sweeping(Sweep) | reviewing(Review)
 
@@ -46,6 +46,16 @@ pub type App {
   // Her tallies are judged in the wood, and by the gauge, that they were made with.
   claim every method except [visit] {
     @seed == old @seed and @wood == old @wood and ((old @points).is_empty() or @gauge == old @gauge)
+  }
+  // At a point, only counting changes her tally.
+  claim every method except [start_point, toggle_count] {
+    if old @activity is :sweeping(before) and @activity is :sweeping(current) {
+      identical(current.point.counted, before.point.counted)
+    }
+  }
+  // At a point she sees that spot through her own gauge, wherever she has stepped.
+  claim if @activity is :sweeping(current) {
+    current.view.is_true_to(@wood, @gauge, current.point.spot)
   }
   // A review is never out of date.
   claim if @activity is :reviewing(found) {
@@ -93,6 +103,12 @@ pub fn App.step_aside(edit self, side: Side) {
 }
 
 pub fn App.toggle_count(edit self) {
+  claim if old @activity is :sweeping(before) {
+    @activity is :sweeping(current) and every id: TreeId {
+      current.point.counted.has(id) == (before.point.counted.has(id) != (before.sighted == id))
+    }
+  }
+
   if edit @activity is :sweeping(current) { current.toggle_count() }
 }
 

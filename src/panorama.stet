@@ -23,21 +23,55 @@ const min_drawn_width = 2
 // The gauge stops at trunks that look at least three quarters as wide as it does.
 const min_sighted_width = gauge_slices * 3 / 4
 
+// The thickest trunk would work out this wide from a tenth of a foot, through the narrowest gauge.
+pub type Width = Int where 0 <= it <= 1100 * gauge_slices
+
 // `center` and `width` are in slices.
-pub data Trunk { id: TreeId, distance: SquaredDistance, center: Int, width: Int }
+pub data Trunk { id: TreeId, distance: SquaredDistance, center: Size, width: Width }
 
 pub type Visibility = clear | partly_hidden | hidden
 
 // `trunks` go clockwise. `front` has the place in `trunks` of the one that's seen in each slice.
 pub type Panorama { pub readonly trunks: List<Trunk>, front: List<Size?> }
+  claim @trunks.all_distinct(trunk => trunk.id)
+  claim @trunks.is_empty() or not @front.is_empty()
+  claim every seen in @front {
+    if seen is some(place) { place < @trunks.size }
+  }
+
+// Whether this view has every tree that belongs at the spot, and no trunk's width would mislead
+// her.
+pub spec fn Panorama.is_true_to(self, wood: Wood, gauge: Gauge, spot: Spot) -> Bool {
+  has_all = every id, tree in wood.trees {
+    if tree.is_in(gauge, spot) {
+      any trunk in @trunks { trunk.id == id }
+    }
+  }
+
+  has_all and every trunk in @trunks { trunk.is_true_to(wood, gauge, spot) }
+}
+
+spec fn Trunk.is_true_to(self, wood: Wood, gauge: Gauge, spot: Spot) -> Bool {
+  @id < wood.trees.size
+    and (@width == gauge_slices or (@width > gauge_slices) == wood.trees[@id].is_in(gauge, spot))
+}
 
 pub fn Panorama.new(wood: Wood, gauge: Gauge, spot: Spot, stance: Stance) -> Panorama {
   require wood.is_open(spot)
+  claim result.is_true_to(wood, gauge, spot)
 
   size = slices_in_circle(gauge)
   eye = spot.center()
   var trunks = List<Trunk>()
   for id, tree in wood.trees {
+    invariant trunks.all_distinct(trunk => trunk.id)
+    invariant every trunk in trunks { trunk.id < id and trunk.is_true_to(wood, gauge, spot) }
+    invariant every earlier in 0..id {
+      if wood.trees[earlier].is_in(gauge, spot) {
+        any trunk in trunks { trunk.id == earlier }
+      }
+    }
+
     distance = tree.position.squared_distance(eye)
     width = gauge.apparent_width(tree.diameter, distance)
     if width < min_drawn_width { continue }

@@ -1,4 +1,6 @@
 // A point in progress: the student turns on the spot, and decides about each trunk.
+part proofs/sweep
+
 import ./gauge { Gauge }
 import ./ground { Spot }
 import ./panorama { Panorama, Stance, Trunk, max_steps_aside }
@@ -43,9 +45,25 @@ fn Sweep.stops_at(self, trunk: Trunk) -> Bool {
   @visited.has(trunk.id) or @in_plain_sight.has(trunk.id) or @view.is_target(trunk)
 }
 
+spec fn Sweep.stops(self) -> [Trunk] {
+  claim result.all_distinct(trunk => trunk.id)
+
+  @view.trunks.filter(trunk => @stops_at(trunk))
+}
+
 // Turns to the next trunk.
 pub fn Sweep.turn(edit self, side: Side) {
   claim identical(@point, old @point)
+
+  // She moves one place round a circle of stops that turning doesn't change.
+  spec circle = (old self).stops()
+  claim @stops() == circle
+  claim circle.is_empty() or any trunk in circle { @sighted == trunk.id }
+  claim every from, trunk in circle {
+    if old @sighted == trunk.id {
+      @sighted == circle[(from + side.sign).floor_mod(circle.size)].id
+    }
+  }
 
   stops = @view.trunks.filter(trunk => @stops_at(trunk))
   if stops.is_empty() { return }
@@ -56,6 +74,8 @@ pub fn Sweep.turn(edit self, side: Side) {
 
   @sighted = stops[place].id
   @visited.add(stops[place].id)
+  prove every trunk in @view.trunks { @stops_at(trunk) == (old self).stops_at(trunk) }
+  proof filter_same(@view.trunks, trunk => @stops_at(trunk), trunk => (old self).stops_at(trunk))
 }
 
 pub fn Sweep.step_aside(edit self, side: Side, wood: Wood, gauge: Gauge) {

@@ -64,6 +64,7 @@ test "only at her last step does the gauge stop at a trunk that has always been 
   for step in 1..=8 {
     sweep.step_aside(side, wood, :narrow)
     expect turns(edit sweep, :right, 60).has(395) == (step == 8)
+    expect can_count(sweep, wood, :narrow, 395)
   }
 }
 
