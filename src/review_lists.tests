@@ -1,8 +1,11 @@
 import ./fixtures { oak, thinned, wood_of }
 import ./gauge { Gauge }
+import ./ground { Spot }
 import ./growth { Seed }
 import ./plain
-import ./typing { Outcome, Route, careless_cruise, down, drawn_width, holding, press, right }
+import ./typing {
+  Outcome, Route, careless_cruise, down, drawn_width, holding, press, right, walk_to,
+}
 
 // With factor 10, from the middle of the wood, and then from 30 feet east of it:
 const two_point_wood = wood_of([
@@ -109,4 +112,13 @@ test "the map marks the selected point, and numbers the others" {
   first = press(holding(:medium, wood_of([])), "HHHH\r\rLLLLLLLL\r\rKr{right}{right}")
   expect first.screen.contains(`"@"""""""""""2"`)
   expect press(first.state, down).screen.contains(`"1"""""""""""@"`)
+}
+
+test "a tree that's hidden wherever she stands is listed like any other" {
+  var state = holding(:narrow, growth.grow(8027))
+  walk_to(edit state, Spot { column: 103, row: 28 })
+  row = state.wood.sample(:narrow, state.spot).find(395) else panic("tree 396 belongs")
+  shown = press(state, "\r\ryr{right}" + down.repeat(row))
+  expect shown.rows().any(line => line.starts_with("1 396 ") and line.ends_with("missed hidden"))
+  expect shown.screen.contains("The rule holds for hidden trees")
 }
