@@ -29,6 +29,14 @@ test "well spread points are praised, but only if there are enough" {
   expect choice_notes([(20, 20), (80, 20)]) == ["It takes more points to cover every stand."]
 }
 
+test "a stand isn't named for less than a whole point too many or too few" {
+  // A hundredth of the ground is old pine, so one point there is 0.96 more than its share of four.
+  var wood = wood_of([])
+  for column in 0..73 { wood.covers[Spot { column, row: 20 }.index()] = :old_pine }
+  points = [20, 30, 40, 50].map(row => Point { spot: Spot { column: 20, row } })
+  expect on_choice(Review.new(wood, :medium, points), wood)[0].starts_with("Well spread")
+}
+
 test "each way of choosing badly is named" {
   expect choice_notes([(2, 20), (20, 40), (22, 42), (80, 40)]) == [
     "Old pine is 50% of the wood, but has 3 of your 4 points.",

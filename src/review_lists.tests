@@ -1,4 +1,4 @@
-import ./fixtures { oak, thinned, wood_of }
+import ./fixtures { oak, small_wood, thinned, wood_of }
 import ./gauge { Gauge }
 import ./ground { Spot }
 import ./growth { Seed }
@@ -6,6 +6,7 @@ import ./plain
 import ./typing {
   Outcome, Route, careless_cruise, down, drawn_width, holding, press, right, walk_to,
 }
+import ./wood { Cover, Wood }
 
 // With factor 10, from the middle of the wood, and then from 30 feet east of it:
 const two_point_wood = wood_of([
@@ -42,6 +43,11 @@ test "the picture has all of the selected tree behind the gauge, as wide as it l
     screen = selecting(row).screen
     expect drawn_width(screen) == width and screen.contains("█▐▌█")
   }
+}
+
+test "the picture steps aside for the selected tree, though an earlier one needs no step" {
+  shown = press(holding(:medium, small_wood), "\r\ryr{right}{down}")
+  expect shown.screen.contains("look behind") and drawn_width(shown.screen) == 16
 }
 
 test "the picture ticks the trees that she counted at the selected point" {
@@ -84,13 +90,7 @@ test "the list has just the trees that plain working finds, and the picture foll
   expect shown.screen.contains("Miscounted trees ({miscounted})")
 }
 
-test "each point's row agrees with plain working, with any gauge" (
-  seed: Seed,
-  gauge: Gauge,
-  route: Route,
-) {
-  set_time_limit(120s)
-  wood = thinned(growth.grow(seed))
+fn check_point_rows(wood: Wood, gauge: Gauge, route: [Spot]) {
   state = careless_cruise(gauge, wood, route)
   rows = press(state, "r{right}{right}").rows()
   for place, point in state.points {
@@ -106,6 +106,30 @@ test "each point's row agrees with plain working, with any gauge" (
     counts = "{point.counted.size} {belonging} {usual}"
     expect rows.has("{place + 1} {stand} {counts} {near.join(" and ")}".trim())
   }
+
+  for cover in Cover.all {
+    percent = (F64(100 * wood.covers.count(other => other == cover)) / F64(110 * 66)).to_fixed(0)
+    taken = state.points.count(point => plain.cover(wood, point.spot) == cover)
+    expect rows.any(row => row.ends_with("{cover.title} {percent}% {taken}"))
+  }
+}
+
+test "each point's row agrees with plain working, with any gauge" (
+  seed: Seed,
+  gauge: Gauge,
+  route: Route,
+) {
+  set_time_limit(120s)
+  wood = thinned(growth.grow(seed))
+  check_point_rows(wood, gauge, route)
+}
+
+test "a point's row says that it's near the edge or another point by her gauge's reach" {
+  // The first two are near both only with factor 10, and the last two with 10 or 20.
+  route = [(7, 30), (7, 37), (5, 50), (5, 55)].map(((column, row)) => Spot { column, row })
+  wood = thinned(growth.grow(1))
+  expect route.all(spot => wood.is_open(spot))
+  check_point_rows(wood, each(Gauge.all), route)
 }
 
 test "the map marks the selected point, and numbers the others" {

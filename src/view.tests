@@ -92,6 +92,7 @@ test "the review shows the estimate, the truth and each cause" {
   expect screen.contains("Choice of points    +0.4")
   expect screen.contains("Sampling luck      +58.4")
   expect screen.contains("2 missed and 1 wrongly counted")
+  expect screen.contains("It takes more points") and screen.contains("drawn to big trunks")
 }
 
 test "there's no review without a point" { expect after("r").screen.contains("nothing to review") }

@@ -23,6 +23,15 @@ test "the warning about the edge reaches as far in as her gauge does, on every s
   }
 }
 
+test "the map shades the same ground, two columns to a pace" {
+  for (gauge, shaded) in [(Gauge.narrow, 16), (:medium, 12), (:wide, 8)] {
+    var state = holding(gauge, wood_of([])), session = ui.Session.new((80, 24))
+    walk_to(edit state, Spot { column: 10, row: 33 })
+    frame = session.render((edit provider) => with ui.View = edit provider { show(edit state) })
+    expect frame.runs()[0][..2].map(run => run.text) == ["░░░░░", " ".repeat(shaded)]
+  }
+}
+
 test "the warning about an earlier point reaches as far as her gauge does" {
   for (gauge, paces) in [(Gauge.narrow, 8), (:medium, 5), (:wide, 4)] {
     near = press(holding(gauge, wood_of([])), "\r\r" + "l".repeat(paces))
