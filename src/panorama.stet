@@ -64,7 +64,6 @@ pub fn Panorama.new(wood: Wood, gauge: Gauge, spot: Spot, stance: Stance) -> Pan
   eye = spot.center()
   var trunks = List<Trunk>()
   for id, tree in wood.trees {
-    invariant trunks.all_distinct(trunk => trunk.id)
     invariant every trunk in trunks { trunk.id < id and trunk.is_true_to(wood, gauge, spot) }
     invariant every earlier in 0..id {
       if wood.trees[earlier].is_in(gauge, spot) {

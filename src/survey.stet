@@ -110,7 +110,4 @@ proof fn is_in_only_nearby(tree: Tree, gauge: Gauge, spot: Spot) {
 proof fn is_within_limit(gauge: Gauge, diameter: Diameter, distance: SquaredDistance, offset: Int) {
   require offset * offset <= distance
   claim if gauge.takes(diameter, distance) { offset.abs() <= gauge.limit(diameter) }
-
-  beyond = gauge.limit(diameter) + 1
-  prove if gauge.takes(diameter, distance) { distance < beyond * beyond }
 }

@@ -74,7 +74,6 @@ pub fn Sweep.turn(edit self, side: Side) {
 
   @sighted = stops[place].id
   @visited.add(stops[place].id)
-  prove every trunk in @view.trunks { @stops_at(trunk) == (old self).stops_at(trunk) }
   proof filter_same(@view.trunks, trunk => @stops_at(trunk), trunk => (old self).stops_at(trunk))
 }
 

@@ -15,9 +15,9 @@ pub fn can_count(take current: Sweep, wood: Wood, gauge: Gauge, id: TreeId) -> B
     current.step_aside(:right, wood, gauge)
   }
 
+  // At her last step, the tree is one of the gauge's stops even if it's hidden.
   spec circle = current.stops()
   prove any trunk in current.view.trunks { trunk.id == id and current.stops_at(trunk) }
-  prove any trunk in circle { trunk.id == id }
   spec goal = circle.find_where(trunk => trunk.id == id) else 0
 
   current.turn(:right)
@@ -25,6 +25,8 @@ pub fn can_count(take current: Sweep, wood: Wood, gauge: Gauge, id: TreeId) -> B
   for turns in 0..current.view.trunks.size {
     invariant current.stops() == circle
     invariant at < circle.size and current.sighted == circle[at].id
+
+    // The turns that she has made, and those still to go, come to less than a whole circle.
     invariant turns + goal - at + (if goal < at { circle.size } else { 0 }) < circle.size
 
     if current.sighted == id {
