@@ -7,6 +7,8 @@
 - **What happens at the wood's edge?** Nothing grows beyond it, and no correction is made, since the
   spec's rule for a tree has no exceptions. So a point near the edge reads low, and the review puts
   that down to the choice of points.
+- **How does she find a tree that's hidden wherever she stands?** The spec says that it belongs. Here
+  the gauge stops at it once she has stepped as far as she can, and she tapes it without seeing it.
 - **Is "timber" more than trunk area?** The program gives trunk area (basal area) per acre and for
   the whole wood. It has no heights or board feet.
 
@@ -21,6 +23,7 @@
 6. The gauge and the tape never mislead me. A trunk that looks wider than the gauge is in, one that
    looks narrower is out, and the tape settles the rest.
 7. I can find and count every tree that belongs, if I step aside to look.
+8. A point that I've finished is never changed or removed, until I start a new wood.
 
 ## Other rules
 - Distance runs from the point to the trunk's center, on flat ground. A tree exactly at its limit
@@ -37,8 +40,8 @@
   from the tree, so a step changes what's hidden and never how wide a trunk looks.
 - A point can't be taken within half a foot of a trunk's bark.
 - The gauge's factor is 10, 20 or 40, and can change only before the first point is finished.
-- A finished point can't be changed or removed. She's asked before finishing one without turning
-  fully, dropping one with a tally, or quitting with work in hand from anywhere but the review.
+- She's asked before finishing a point without turning fully, dropping one with a tally, or quitting
+  with work in hand from anywhere but the review.
 - The tape rounds down to a tenth of a foot, except that a tree which is out never reads as a tie.
   It gives the numbers, and leaves the decision to her.
 - Miscounts are her estimate less a faultless count at her points. Choice of points is what their
@@ -47,4 +50,6 @@
 - The review names a stand that has a whole point more or less than its share of the ground. It
   also names points that are nearer each other than that 18-inch limit. Those don't bias the
   estimate, so they get a note and no share of the error.
+- The review pictures a miscounted tree from the nearest step that shows all of it. If none does,
+  the view is from the point, where the tree may be hidden.
 - She can go back from a review and add points. Nothing is saved.

@@ -23,21 +23,39 @@ each inch of diameter, with a gauge of factor 10, 20 or 40. Each counted tree st
 in square feet per acre. NOTES.md has the other rules.
 
 ## What's proved
-- A spot's true sample has exactly the trees that are within their limits, whatever hides them.
+These hold for every wood and gauge. They're about what the program works out and remembers, and
+stop short of the screen and the keys. They don't rule out a crash.
+
+- A spot's true sample has exactly the trees whose straight-line distance is within their limits,
+  whatever hides them.
 - The review's list has every missed or wrongly counted tree, under the right fault, and no tree
-  that you got right.
+  that you got right. An open review is always that of your present points and gauge.
 - The true total is the trunk area of all the trees, and your estimate is the factor times your
   mean tally, each to the nearest tenth.
-- Miscounts, choice of points and luck add up to the whole error. If you count the right number of
-  trees at every point, the miscounts' share is zero.
-- A trunk whose width works out greater than the gauge's is in, and one that works out less is out.
-  Comparing the tape's distance with its limit always gives the right answer.
+- A point's Belong is the size of its true sample. Its Usual is the mean of that over the spots
+  with the same kind of ground. Listing the spots, and telling their kinds apart, is only tested.
+- The miscounts' share is what the trees that you counted too many or too few are worth, to within
+  a tenth. It's zero if you count the right number at every point. Choice of points is the factor
+  times your points' mean Usual, less the true total. Luck is the rest of the error.
+- At a point, a trunk whose width works out greater than your gauge's is in, and one that works out
+  less is out, wherever you've stepped. Comparing a tape reading's distance with its limit always
+  gives the right answer. That the screen has the reading for your gauge and tree is only tested.
+- You can count every tree that belongs, by stepping as far to the right as you can and turning.
+  That you also get to see it is only tested.
 - Counting changes only the tree in the gauge. Turning, stepping aside and taping don't change your
   tally, and finishing a point records it as you left it.
+- Once you've finished a point, nothing changes it, the wood or the gauge until you start a new wood.
 
 ## What's only tested
-- That the distance between two places is measured correctly, which the proofs above take as given.
-- That the screen shows those numbers, lists and widths, and that the keys do what's said here.
-- Which trunks hide which, and that stepping aside can bring every tree that belongs into sight.
-- How the error is divided between choice of points and luck, luck's normal range, and the advice.
+- That the keys do what's said here, and that the screen shows those numbers, lists and widths. The
+  tape, the picture and the review's three pages are compared with separate, plain working
+  (src/plain.tests), with each gauge and with points at different spots.
+- The summary's bars, the picture of a miscounted tree, and the reason that's given for it.
+- Which points are near the edge or each other, luck's normal range, and the advice.
+- Which trunks hide which, and that stepping aside brings some of each tree that belongs into sight.
+  test/every_spot.stet tries every open spot of 8 woods with each gauge, and slow/many_woods.sh of
+  300. There are rare exceptions, in woods 8027, 10251 and 78437 with factor 10. There the gauge
+  stops at the tree once you're 16 feet aside, and you tape it unseen.
 - That woods are believable, and that the same number grows the same one.
+
+To check a change, run `stet prove --thorough` and `stet test --thorough --scripts`.
