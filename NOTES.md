@@ -52,4 +52,5 @@
   estimate, so they get a note and no share of the error.
 - The review pictures a miscounted tree from the nearest step that shows all of it. If none does,
   the view is from the point, where the tree may be hidden.
-- She can go back from a review and add points. Nothing is saved.
+- She can go back from a review and add points. A new wood is never the one that she has just
+  left. Nothing is saved.

@@ -31,7 +31,14 @@ const min_spacing = 40
 const throws_per_acre = 320
 
 // Seeds that the program chooses are short enough to read off the screen and share.
-pub fn random_seed() -> Seed { 1 + Random.below(99_999) }
+const max_random_seed = 99_999
+
+pub fn random_seed(other_than: Seed? = none) -> Seed {
+  claim result != other_than
+
+  drawn = 1 + Random.below(max_random_seed)
+  if drawn == other_than { drawn % max_random_seed + 1 } else { drawn }
+}
 
 pub fn grow(seed: Seed) -> Wood {
   var rng = random.new(seed)

@@ -22,7 +22,7 @@ pub fn show(edit state: App) {
 
   if ui.is_pressed(:escape) { state.walk_on() }
   if ui.is_pressed(:char('n')) {
-    seed = growth.random_seed()
+    seed = growth.random_seed(other_than: state.seed)
     state.visit(seed, growth.grow(seed))
   }
 }

@@ -105,6 +105,11 @@ test "after a review she can take more points, or start again in a new wood" {
   expect fresh.wood == growth.grow(fresh.seed)
 }
 
+test "a new wood is never the one that she has just reviewed" {
+  Random.below.answer_next(0)  // This draws wood 1, which she's in.
+  expect after("{careless_point}rn").state.seed == 2
+}
+
 fn rows_after(keys: Str) -> List<Text> { after(keys).rows() }
 
 test "the review lists each miscounted tree, with its measurements" {
