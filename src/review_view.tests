@@ -53,3 +53,10 @@ test "each figure and bar in the summary agrees with plain working, with any gau
     expect (bar < 0) == (shown[place] < 0.0) and (bar > 0) == (shown[place] > 0.0)
   }
 }
+
+test "ordinary luck at a spot doesn't become rare because she takes the spot again" {
+  times = each(1, 6)
+  screen = press(holding(:medium, growth.grow(7)), "\r\ry".repeat(times) + "r").screen
+  expect number_after("Sampling luck", screen) == 52.1
+  expect screen.contains("Ordinary: ±93.5")
+}
