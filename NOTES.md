@@ -46,7 +46,9 @@
   It gives the numbers, and leaves the decision to her.
 - Miscounts are her estimate less a faultless count at her points. Choice of points is what their
   kinds of ground read on average over the whole wood, less the truth. Luck is the rest. It's called
-  ordinary within two standard errors.
+  ordinary within two standard errors. Two points' luck is taken to be correlated by the share of
+  ground that their circles have in common, out to that 18-inch limit. So taking one spot again and
+  again doesn't narrow the range.
 - The review names a stand that has a whole point more or less than its share of the ground. It
   also names points that are nearer each other than that 18-inch limit. Those don't bias the
   estimate, so they get a note and no share of the error.

@@ -1,5 +1,7 @@
 // Splits the error in an estimate into miscounts, choice of points and luck.
+import math { pi }
 import ./gauge { Gauge }
+import ./ground { Spot }
 import ./survey { Usual }
 import ./tally { Point }
 import ./wood { Wood }
@@ -13,7 +15,7 @@ pub data Causes {
   // What her own points read when they're counted without a fault.
   faultless: Int,
   estimate: Int,
-  // Luck stays within this about 19 times in 20, if the points are well apart.
+  // Luck stays within this about 19 times in 20.
   luck_range: Int,
 }
 
@@ -51,8 +53,29 @@ pub fn find(wood: Wood, gauge: Gauge, points: [Point], usual: [Usual]) -> Causes
     expected: area(gauge, usual.sum(one => one.mean) / F64(points.size)),
     faultless: tally.area_from_count(gauge, belonging, points.size),
     estimate: tally.estimate(gauge, points),
-    luck_range: area(gauge, 2.0 * usual.sum(one => one.variance).sqrt() / F64(points.size)),
+    luck_range: area(gauge, 2.0 * standard_error(gauge, points, usual)),
   }
+}
+
+// The standard error of her mean count. Points that reach the same ground tend to be lucky
+// together, so they narrow it less than points that are well apart.
+fn standard_error(gauge: Gauge, points: [Point], usual: [Usual]) -> F64 {
+  var variance = 0.0
+  for first, one in points {
+    for second, other in points {
+      if_coincident = (usual[first].variance * usual[second].variance).sqrt()
+      variance += overlap(gauge, one.spot, other.spot) * if_coincident
+    }
+  }
+
+  variance.sqrt() / F64(points.size)
+}
+
+// The share of the ground within the gauge's reach of one spot that's also within reach of another.
+fn overlap(gauge: Gauge, one: Spot, other: Spot) -> F64 {
+  gap = F64(one.center().squared_distance(other.center())).sqrt() / F64(2 * gauge.reach())
+  if gap >= 1.0 { return 0.0 }
+  (gap.acos() - gap * (1.0 - gap * gap).sqrt()) * 2.0 / pi
 }
 
 // Whether this is what the trees that she counted too many or too few are worth, to within a tenth.

@@ -50,8 +50,20 @@ pub fn is_near_edge(gauge: Gauge, spot: Spot) -> Bool {
   F64(6 * paces + 3) < reach_feet(gauge)
 }
 
+fn feet_apart(one: Spot, other: Spot) -> F64 {
+  6.0 * F64(one.column - other.column).hypot(F64(one.row - other.row))
+}
+
 pub fn are_crowded(gauge: Gauge, one: Spot, other: Spot) -> Bool {
-  6.0 * F64(one.column - other.column).hypot(F64(one.row - other.row)) < reach_feet(gauge)
+  feet_apart(one, other) < reach_feet(gauge)
+}
+
+// How much of the circle that one spot reaches is in the other's. That's two equal segments.
+fn shared_ground(gauge: Gauge, one: Spot, other: Spot) -> F64 {
+  radius = reach_feet(gauge)
+  angle = 2.0 * min(feet_apart(one, other) / 2.0 / radius, 1.0).acos()
+  segment = radius * radius * (angle - angle.sin()) / 2.0
+  2.0 * segment / (pi * radius * radius)
 }
 
 // A faultless count at each spot that looks like this one on the map.
@@ -92,12 +104,21 @@ pub fn figures(wood: Wood, gauge: Gauge, points: [Point]) -> Figures {
   estimate = per_tree * F64(points.sum(point => point.counted.size))
   miscounts = estimate - per_tree * F64(points.sum(point => belonging(wood, gauge, point.spot)))
   choice = per_tree * grounds.sum(counts => mean(counts)) - truth
+  spreads = grounds.map(counts => variance(counts).sqrt())
+  var total_variance = spreads.sum(spread => spread * spread)
+  for later, point in points {
+    for earlier in 0..later {
+      correlation = shared_ground(gauge, points[earlier].spot, point.spot)
+      total_variance += 2.0 * correlation * spreads[earlier] * spreads[later]
+    }
+  }
+
   Figures {
     truth,
     estimate,
     miscounts,
     choice,
     luck: estimate - truth - miscounts - choice,
-    standard_error: per_tree * grounds.sum(counts => variance(counts)).sqrt(),
+    standard_error: per_tree * total_variance.sqrt(),
   }
 }

@@ -1,5 +1,6 @@
 import ./fixtures { small_wood, thinned }
 import ./gauge { Gauge }
+import ./ground { Spot }
 import ./plain
 import ./typing { Route, careless_cruise, holding, number_after, press }
 
@@ -59,4 +60,13 @@ test "ordinary luck at a spot doesn't become rare because she takes the spot aga
   screen = press(holding(:medium, growth.grow(7)), "\r\ry".repeat(times) + "r").screen
   expect number_after("Sampling luck", screen) == 52.1
   expect screen.contains("Ordinary: ±93.5")
+}
+
+test "the normal range agrees with plain working where the points' circles overlap" {
+  gauge = each(Gauge.all)
+  route = [(50, 30), (52, 31), (55, 34), (60, 30)].map(((column, row)) => Spot { column, row })
+  state = careless_cruise(gauge, thinned(growth.grow(1)), route)
+  range = 2.0 * plain.figures(state.wood, gauge, state.points).standard_error
+  expect state.points.size == 4
+  expect number_after("±", press(state, "r").screen).is_near(range, 0.0501)
 }
