@@ -2,6 +2,10 @@
 import sockets { FakeSignals }
 import system { FakeEnv, FakeLog, FakeStdin, FakeStdout }
 import unix { FakeTerminal }
+import ./gauge { Gauge }
+import ./ground { Spot }
+import ./monitor
+import ./typing
 
 with Env = FakeEnv.new(),
   Log = FakeLog.new(),
@@ -47,4 +51,41 @@ test "a wood's number can't be negative"
     with Env = FakeEnv { vars: Map(), arguments: ["--wood=-1"] } {
   run_as_written()
   expect main() == 2
+}
+
+// Types each of these in turn, in this wood and on this kind of terminal.
+fn play(seed: Seed, term: Str, keys: [Text]) -> List<monitor.Screen> {
+  run_as_written()
+  for place, typed in keys + ["qy"] { Stdin.after(1s * (place + 1), typed) }
+  with Env = FakeEnv {
+    vars: Map.of_pairs([(Text("TERM"), Text(term))]),
+    arguments: ["--wood", "{seed}"],
+    trusts_arguments: true,
+  } {
+    expect main() == 0
+  }
+
+  monitor.screens(Stdout.out)
+}
+
+test "with 16 colors, a trunk that's plainly out doesn't look wider than the gauge" {
+  screens = play(7, "xterm", ["\rggLLLL\r"] + List.filled(15, Text("l")))
+  screen = screens.first_where(screen => screen.text().contains("Tree 71, oak. Is it wider"))
+    else panic("tree 71 is in plain sight")
+  expect typing.drawn_width(screen.text()) + screen.false_width() == 9
+}
+
+// The keys that close the help, choose a gauge, and take a point at this spot.
+fn keys_to_point(gauge: Gauge, spot: Spot) -> Text {
+  across = (if spot.column < 55 { "h" } else { "l" }).repeat((spot.column - 55).abs())
+  along = (if spot.row < 33 { "k" } else { "j" }).repeat((spot.row - 33).abs())
+  "\r{"g".repeat(Int(gauge) + 2)}{across}{along}\r"
+}
+
+test "with 256 colors, a birch's dark marks don't join it to the trunk beside it" {
+  start = keys_to_point(:narrow, Spot { column: 65, row: 50 })
+  screens = play(57, "xterm-256color", [start] + List.filled(30, Text("l")))
+  screen = screens.first_where(screen => screen.text().contains("Tree 361, birch. Is it wider"))
+    else panic("tree 361 is in plain sight")
+  expect typing.drawn_width(screen.text()) + screen.false_width() == 9
 }
