@@ -89,3 +89,16 @@ test "with 256 colors, a birch's dark marks don't join it to the trunk beside it
     else panic("tree 361 is in plain sight")
   expect typing.drawn_width(screen.text()) + screen.false_width() == 9
 }
+
+test "the sighted trunk never blends into what's beside it, on any kind of terminal" (
+  seed: Seed,
+  gauge: Gauge,
+  spot: Spot,
+) {
+  set_time_limit(120s)
+  term = each("dumb", "xterm", "xterm-256color", "xterm-direct")
+  turns = List.filled_by(80, turn => Text(if turn % 10 == 9 { "dl" } else { "l" }))
+  for screen in play(seed, term, [keys_to_point(gauge, spot)] + turns) {
+    expect screen.false_width() == 0
+  }
+}

@@ -59,3 +59,32 @@ test "a thin trunk that touches the sighted one doesn't add to its ink" {
     expect row.contains("██████") and not row.contains("▐█") and not row.contains("█▌")
   }
 }
+
+fn in_256_colors(color: tui.Color) -> Text {
+  tui.format_runs([tui.Run { text: " ", style: Style { color } }], :ansi256)
+}
+
+// Two trunks seldom touch in just the wrong shades, so this compares colors from many pictures.
+test "with 256 colors, no color of a sighted trunk is ever that of anything else in the wood" {
+  set_time_limit(120s)
+  wood = growth.grow(1)
+  var sighted = Set<Text>(), others = Set<Text>()
+  for place, spot in ground.all_spots() {
+    if place % 37 != 0 or not wood.is_open(spot) { continue }
+    view = Panorama.new(wood, :medium, spot, 0)
+    for aim in view.targets() {
+      var frame = Frame.new((30, 12))
+      draw(edit frame, wood, view, aim, Set())
+      for run in frame.runs()[..5].flat_map(row => row) {
+        if run.text.contains("█") {
+          sighted.add(in_256_colors(run.style.color))
+        } else if run.text.contains("▒") or run.text.contains(" ") {
+          others.add(in_256_colors(run.style.background))
+        }
+      }
+    }
+  }
+
+  expect sighted.size > 5 and others.size > 5
+  expect sighted.intersection(others).size == 0
+}
