@@ -9,7 +9,8 @@ missed or wrongly counted, and splits your error into miscounts, choice of point
     tmp/main             # a new wood
     tmp/main --wood 7    # the same wood every time, to retry or to set for a class
 
-It's laid out for a UTF-8 terminal of 80 by 24 or more, and looks best in full color.
+It's laid out for a UTF-8 terminal of 80 by 24 or more, and looks best in full color. On a terminal
+with only 16 colors it uses none, since they can't keep one trunk apart from the next.
 
 | Where | Keys |
 |-|-|

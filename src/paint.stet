@@ -1,5 +1,6 @@
 // The program's colors. Pictures are drawn so that their glyphs alone can be read, for a terminal
 // with no color. The greens and browns are strong enough not to turn gray on one with 256.
+import colors { ColorSupport }
 import extra/tui { Color, Style }
 import ./wood { Cover, Species }
 
@@ -33,6 +34,11 @@ pub table bark(species: Species) -> Paint {
   :pine  => rgb(168, 94, 56)
   :oak   => rgb(146, 116, 78)
   :birch => rgb(232, 228, 214)
+}
+
+// With 16 colors, two trunks that touch can look like one wide one. The glyphs alone are truer.
+pub fn usable(offered: ColorSupport) -> ColorSupport {
+  if offered is :ansi16 { :no_color } else { offered }
 }
 
 // Moves this color toward another, by a share from 0 to 1.

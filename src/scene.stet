@@ -83,7 +83,8 @@ fn patch_at(wood: Wood, view: Panorama, aim: Trunk?, slice: Int, row: Int, heigh
   roughness = if species is :birch and grain > 0.88 { 0.45 } else { 0.14 * grain }
   bark = paint.bark(species).toward(paint.black, shade + roughness)
   if trunk == aim {
-    lit = bark.toward(paint.sunlight, 0.3)
+    // With less light, 256 colors can round its darkest bark to the shade of a birch beside it.
+    lit = bark.toward(paint.sunlight, 0.55)
     return Patch { paint: lit, glyph: "█", ink: lit, rank: handle.rank - 1 }
   }
 
