@@ -25,8 +25,8 @@ pub fn render(edit session: ui.Session, edit state: App) -> Text {
   session.render((edit provider) => with ui.View = edit provider { view.show(edit state) }).text()
 }
 
-pub fn press(take state: App, keys: Str) -> Outcome {
-  var session = ui.Session.new((80, 24))
+pub fn press(take state: App, keys: Str, size: (Int, Int) = (80, 24)) -> Outcome {
+  var session = ui.Session.new(size)
   session.send_keys(keys, uses_alt: false)
   screen = render(edit session, edit state)
   Outcome { state, screen, has_quit: session.has_quit() }

@@ -39,3 +39,9 @@ test "the warning about an earlier point reaches as far as her gauge does" {
     expect not press(near.state, "l").screen.contains("close to point")
   }
 }
+
+test "a wide terminal still has room for the legend and her estimate" {
+  screen = press(holding(:medium, small_wood), "\r \ry", (each(132, 200), 24)).screen
+  expect screen.contains("Cutover") and screen.contains("20.0 sq ft/acre")
+  expect screen.contains("Tallies: 1")
+}
