@@ -75,6 +75,9 @@ pub fn draw_surroundings(
 // How many rows the whole wood needs to keep its shape at this width.
 pub fn overview_rows(columns: Size) -> Size { (columns * ground.depth).ceil_div(2 * ground.width) }
 
+// The widest that it can be in this many rows.
+pub fn overview_columns(rows: Size) -> Size { rows * 2 * ground.width / ground.depth }
+
 // Draws the stands of the whole wood, stretched to fill the frame.
 pub fn draw_overview(edit frame: Frame, wood: Wood, points: [Point], student: Spot) {
   for row in 0..frame.rows {

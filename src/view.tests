@@ -246,8 +246,9 @@ type Rows = Int where 24 <= it <= 80
 // An element that's short of room ends in an ellipsis.
 test "no screen is cut short on a terminal of 80 by 24 or more" (columns: Columns, rows: Rows) {
   set_time_limit(120s)
-  cruise = careless_point.repeat(12)
-  for keys in ["", "?", "\rt", cruise, "{cruise}r", "{cruise}r{right}", "{cruise}r{right}{right}"] {
-    expect not typing.press(App.new(1, small_wood), keys, (columns, rows)).screen.contains("…")
+  cruise = typing.careless_cruise(:medium, small_wood, List.filled(12, middle))
+  expect not typing.press(App.new(1, small_wood), "", (columns, rows)).screen.contains("…")
+  for keys in ["", "?", "\rt", "r", "r{right}", "r{right}{right}"] {
+    expect not typing.press(cruise, keys, (columns, rows)).screen.contains("…")
   }
 }

@@ -12,6 +12,9 @@ import ./words { tenths }
 const stride = 5
 const min_side_columns = 27
 
+// The overview leaves this much for the legend, her estimate and her tallies.
+const rows_below_overview = 12
+
 table keys(direction: Direction) -> (Key, Char, Char) {
   :north => (:up, 'k', 'K')
   :south => (:down, 'j', 'J')
@@ -20,12 +23,13 @@ table keys(direction: Direction) -> (Key, Char, Char) {
 }
 
 pub fn show(edit state: App) {
-  ui.with_size((columns, _) => ui.row(gap: 1, () => {
+  ui.with_size((columns, rows) => ui.row(gap: 1, () => {
     ui.canvas((edit frame) => {
       maps.draw_surroundings(edit frame, state.wood, state.gauge, state.points, state.spot)
     })
 
-    side_panel(state, max(columns / 3, min_side_columns))
+    widest = maps.overview_columns(max(rows - rows_below_overview, 0))
+    side_panel(state, max(min(columns / 3, widest), min_side_columns))
   }))
 
   match state.refusal {
