@@ -146,3 +146,12 @@ test "a tree that's hidden wherever she stands is listed like any other" {
   expect shown.rows().any(line => line.starts_with("1 396 ") and line.ends_with("missed hidden"))
   expect shown.screen.contains("The rule holds for hidden trees")
 }
+
+test "a tree that no step shows whole is pictured from the step that shows the most" {
+  // Tree 41 is 16 half cells wide. It's hidden from the point, and the best step shows 15.
+  var state = holding(:medium, growth.grow(3))
+  walk_to(edit state, Spot { column: 108, row: 2 })
+  shown = press(state, "\r\ryr{right}")
+  expect shown.rows().has("1 41 25.2 in 36.7 ft 49.0 ft missed hidden")
+  expect drawn_width(shown.screen) == 15
+}
