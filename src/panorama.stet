@@ -88,6 +88,11 @@ pub fn Panorama.new(wood: Wood, gauge: Gauge, spot: Spot, stance: Stance) -> Pan
 
 // The view from the nearest stance that shows all of this tree, or else from the point itself.
 pub fn best_view(wood: Wood, gauge: Gauge, spot: Spot, id: TreeId) -> Panorama {
+  // She couldn't have seen more of the tree from anywhere else.
+  claim every stance: Stance {
+    Panorama.new(wood, gauge, spot, stance).width_in_sight(id) <= result.width_in_sight(id)
+  }
+
   for steps in 0..=max_steps_aside {
     for stance in [steps, -steps] {
       view = Panorama.new(wood, gauge, spot, stance)
@@ -134,6 +139,10 @@ pub fn Panorama.showing(self, trunk: Trunk) -> List<Int> {
   List
     .filled_by(trunk.width, offset => trunk.left() + offset)
     .filter(slice => @seen_at(slice) == trunk)
+}
+
+fn Panorama.width_in_sight(self, id: TreeId) -> Size {
+  if @trunk(id) is some(trunk) { @showing(trunk).size } else { 0 }
 }
 
 pub fn Panorama.visibility(self, trunk: Trunk) -> Visibility {
