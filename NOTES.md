@@ -52,7 +52,7 @@
 - The review names a stand that has a whole point more or less than its share of the ground. It
   also names points that are nearer each other than that 18-inch limit. Those don't bias the
   estimate, so they get a note and no share of the error.
-- The review pictures a miscounted tree from the nearest step that shows all of it. If none does,
-  the view is from the point, where the tree may be hidden.
+- The review pictures a miscounted tree from the nearest step that shows the most of it. That's
+  nearly always all of it.
 - She can go back from a review and add points. A new wood is never the one that she has just
   left. Nothing is saved.

@@ -86,21 +86,28 @@ pub fn Panorama.new(wood: Wood, gauge: Gauge, spot: Spot, stance: Stance) -> Pan
   Panorama { front: nearest_in_each_slice(trunks, size), trunks }
 }
 
-// The view from the nearest stance that shows all of this tree, or else from the point itself.
+// The view from the nearest stance that shows the most of this tree.
 pub fn best_view(wood: Wood, gauge: Gauge, spot: Spot, id: TreeId) -> Panorama {
   // She couldn't have seen more of the tree from anywhere else.
   claim every stance: Stance {
     Panorama.new(wood, gauge, spot, stance).width_in_sight(id) <= result.width_in_sight(id)
   }
 
-  for steps in 0..=max_steps_aside {
-    for stance in [steps, -steps] {
-      view = Panorama.new(wood, gauge, spot, stance)
-      if view.trunk(id) is some(trunk) and view.visibility(trunk) is :clear { return view }
+  var best = Panorama.new(wood, gauge, spot, 0)
+  for steps in 1..=max_steps_aside {
+    invariant every stance: Stance {
+      if stance.abs() < steps {
+        Panorama.new(wood, gauge, spot, stance).width_in_sight(id) <= best.width_in_sight(id)
+      }
     }
+
+    right = Panorama.new(wood, gauge, spot, steps)
+    if right.width_in_sight(id) > best.width_in_sight(id) { best = right }
+    left = Panorama.new(wood, gauge, spot, -steps)
+    if left.width_in_sight(id) > best.width_in_sight(id) { best = left }
   }
 
-  Panorama.new(wood, gauge, spot, 0)
+  best
 }
 
 fn slices_in_circle(gauge: Gauge) -> Size {
