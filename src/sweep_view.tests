@@ -52,3 +52,13 @@ test "neither the picture nor the tape misleads her, with any gauge and from any
     }
   }
 }
+
+test "a step that uncovers the only wide trunk puts it in the gauge" {
+  // From this spot, thin trunks cover the only one that's nearly as wide as the gauge.
+  var state = holding(:medium, growth.grow(143))
+  walk_to(edit state, Spot { column: 80, row: 60 })
+  expect press(state, "\r").screen.contains("No trunk in sight")
+  stepped = press(state, "\rddd")
+  expect stepped.state.activity is :sweeping(current) and current.view.targets().size == 1
+  expect stepped.screen.contains("Is it wider than the gauge?")
+}
