@@ -23,9 +23,17 @@ pub type Sweep {
   // The trees that can be sighted without stepping aside.
   in_plain_sight: List<TreeId>,
 }
+  claim every method {
+    if (old self).is_aimed() { @is_aimed() }
+  }
+
+// Whether a trunk is in the gauge, or else she's rightly told that there's none to turn to.
+spec fn Sweep.is_aimed(self) -> Bool { @sighted is not none or @stops().is_empty() }
 
 // She starts with the first trunk clockwise from north.
 pub fn Sweep.new(wood: Wood, gauge: Gauge, spot: Spot) -> Sweep {
+  claim result.is_aimed()
+
   view = Panorama.new(wood, gauge, spot, 0)
   in_plain_sight = view.targets().map(trunk => trunk.id)
   var sweep = Sweep { point: Point { spot }, view, in_plain_sight }
