@@ -90,6 +90,7 @@ pub fn Sweep.step_aside(edit self, side: Side, wood: Wood, gauge: Gauge) {
 
   @stance = Stance.of(@stance + side.sign) else return
   @view = Panorama.new(wood, gauge, @point.spot, @stance)
+  if @sighted is none { @turn(:right) }
 }
 
 // Counts the tree in the gauge, or takes it back out. That's her decision, right or wrong.
