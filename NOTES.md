@@ -4,13 +4,19 @@
 - **Where does a badly chosen point end and luck begin?** The spec doesn't say. Here the student
   answers for what the map shows her: which kind of stand a point is in, and whether it's near the
   wood's edge. How her exact spot differs from other such ground is luck.
+- **Should "Well spread" depend on the size of the error?** It's said when each stand is within a
+  point of its share. With four to seven points, choice of points can still be a third of the true
+  total. The praise could be held back then, or whenever a stand has no point.
 - **What happens at the wood's edge?** Nothing grows beyond it, and no correction is made, since the
   spec's rule for a tree has no exceptions. So a point near the edge reads low, and the review puts
-  that down to the choice of points.
+  that down to the choice of points. Points scattered at random read about 8%, 6% or 4% low with
+  factors 10, 20 and 40, and under 1% low if they keep off the edge.
 - **How does she find a tree that's hidden wherever she stands?** The spec says that it belongs. Here
   the gauge stops at it once she has stepped as far as she can, and she tapes it without seeing it.
 - **Is "timber" more than trunk area?** The program gives trunk area (basal area) per acre and for
   the whole wood. It has no heights or board feet.
+- **Should `n` and `q` ask first in the review?** They don't, since the cruise is taken to be over.
+  But she can go back from a review for more points, and one stray key loses them all.
 
 ## Rules that must always hold
 1. A tree belongs in my sample exactly when its distance is within the limit set by its diameter,
@@ -39,11 +45,14 @@
 - She can step aside up to 16 feet either way, in steps of 2. As in the field, she keeps her distance
   from the tree, so a step changes what's hidden and never how wide a trunk looks.
 - A point can't be taken within half a foot of a trunk's bark.
+- If there's no trunk to turn to from the point, the first that a step uncovers goes into the gauge.
 - The gauge's factor is 10, 20 or 40, and can change only before the first point is finished.
 - She's asked before finishing a point without turning fully, dropping one with a tally, or quitting
   with work in hand from anywhere but the review.
 - The tape rounds down to a tenth of a foot, except that a tree which is out never reads as a tie.
   It gives the numbers, and leaves the decision to her.
+- A figure for the whole wood is six times the rounded figure per acre, so it can be a square foot
+  away from the exact one.
 - Miscounts are her estimate less a faultless count at her points. Choice of points is what their
   kinds of ground read on average over the whole wood, less the truth. Luck is the rest. It's called
   ordinary within two standard errors. Two points' luck is taken to be correlated by the share of

@@ -31,6 +31,7 @@ stop short of the screen and the keys. They don't rule out a crash.
   whatever hides them.
 - The review's list has every missed or wrongly counted tree, under the right fault, and no tree
   that you got right. An open review is always that of your present points and gauge.
+- The view that's chosen for a miscounted tree shows as much of it as any step aside would.
 - The true total is the trunk area of all the trees, and your estimate is the factor times your
   mean tally, each to the nearest tenth.
 - A point's Belong is the size of its true sample. Its Usual is the mean of that over the spots
@@ -43,6 +44,7 @@ stop short of the screen and the keys. They don't rule out a crash.
   gives the right answer. That the screen has the reading for your gauge and tree is only tested.
 - You can count every tree that belongs, by stepping as far to the right as you can and turning.
   That you also get to see it is only tested.
+- The gauge is empty only when there's no trunk to turn to.
 - Counting changes only the tree in the gauge. Turning, stepping aside and taping don't change your
   tally, and finishing a point records it as you left it.
 - Once you've finished a point, nothing changes it, the wood or the gauge until you start a new wood.
@@ -51,7 +53,10 @@ stop short of the screen and the keys. They don't rule out a crash.
 - That the keys do what's said here, and that the screen shows those numbers, lists and widths. The
   tape, the picture and the review's three pages are compared with separate, plain working
   (src/plain.tests), with each gauge and with points at different spots.
-- The summary's bars, the picture of a miscounted tree, and the reason that's given for it.
+- That a point is taken at the spot where you stand, and starts with an empty tally.
+- That colors don't join the sighted trunk to its neighbors, and that no screen is cut short at
+  80 by 24 or more.
+- The summary's bars, the drawing of a miscounted tree, and the reason that's given for it.
 - Which points are near the edge or each other, luck's normal range, and the advice.
 - Which trunks hide which, and that stepping aside brings some of each tree that belongs into sight.
   test/every_spot.stet tries every open spot of 8 woods with each gauge, and slow/many_woods.sh of
