@@ -37,6 +37,22 @@ test "a stand isn't named for less than a whole point too many or too few" {
   expect on_choice(Review.new(wood, :medium, points), wood)[0].starts_with("Well spread")
 }
 
+// The notes on four points that are well apart in a wood that's all oak, whose true total is 100.0.
+fn notes_at_cost(choice: Int) -> List<Text> {
+  wood = wood_of([])
+  points = [20, 30, 40, 50].map(row => Point { spot: Spot { column: 20, row } })
+  var found = Review.new(wood, :medium, points)
+  found.causes = Causes { ..found.causes, truth: 1000, expected: 1000 + choice }
+  on_choice(found, wood)
+}
+
+test "praise stops once choice of points is over a tenth of the true total" {
+  expect notes_at_cost(each(100, -100))
+    == ["Well spread. Each stand is within a point of its fair share."]
+  expect notes_at_cost(101)[0] == "Your points' ground is richer than the wood as a whole."
+  expect notes_at_cost(-101)[0] == "Your points' ground is poorer than the wood as a whole."
+}
+
 test "each way of choosing badly is named" {
   expect choice_notes([(2, 20), (20, 40), (22, 42), (80, 40)]) == [
     "Old pine is 50% of the wood, but has 3 of your 4 points.",

@@ -2,7 +2,9 @@ import ./fixtures { small_wood, thinned }
 import ./gauge { Gauge }
 import ./ground { Spot }
 import ./plain
-import ./typing { Route, careless_cruise, holding, number_after, press }
+import ./typing {
+  Outcome, Route, careless_cruise, holding, number_after, pine_and_oak, press, reviewing,
+}
 
 const cause_titles: List<Text> = ["Miscounts", "Choice of points", "Sampling luck"]
 
@@ -69,4 +71,48 @@ test "the normal range agrees with plain working where the points' circles overl
   range = 2.0 * plain.figures(state.wood, gauge, state.points).standard_error
   expect state.points.size == 4
   expect number_after("±", press(state, "r").screen).is_near(range, 0.0501)
+}
+
+// The rows between the bar for choice of points and the one for luck.
+fn choice_notes(shown: Outcome) -> List<Text> {
+  rows = shown.rows()
+  choice = rows.find_where(row => row.starts_with("Choice of points")) else panic("it has a row")
+  luck = rows.find_where(row => row.starts_with("Sampling luck")) else panic("it has a row")
+  rows[choice + 1..luck].filter(row => not row.is_blank())
+}
+
+test "points on poor ground aren't praised, and the stand that she left out is named" {
+  shown = reviewing(10, [(10, 5), (0, -15), (5, 10), (-15, -15)])
+  expect number_after("Choice of points", shown.screen) == -46.9
+  expect number_after("True total", shown.screen) == 114.4
+  expect choice_notes(shown) == [
+    "Your points' ground is poorer than the wood as a whole.",
+    "Old pine is 20% of the wood, but has 0 of your 4 points.",
+  ]
+}
+
+test "points on rich ground aren't praised, and their notes leave room for luck's" {
+  shown = reviewing(4, pine_and_oak)
+  expect number_after("Choice of points", shown.screen) == 40.6
+  expect number_after("True total", shown.screen) == 112.6
+  expect choice_notes(shown) == [
+    "Your points' ground is richer than the wood as a whole.",
+    "Young birch is 10% of the wood, but has 0 of your 4 points.",
+    "Cutover is 20% of the wood, but has 0 of your 4 points.",
+  ]
+  expect shown.screen.contains("is normal here. Four times the points would halve that.")
+}
+
+test "a point in every stand isn't enough for praise" {
+  shown = reviewing(7, [(-5, -10), (-5, 15), (-30, -10), (-5, 5)])
+  expect number_after("Choice of points", shown.screen) == -16.1
+  expect number_after("True total", shown.screen) == 105.7
+  expect choice_notes(shown) == ["Your points' ground is poorer than the wood as a whole."]
+}
+
+test "points that stand for the wood are praised, though a small stand has none" {
+  shown = reviewing(7, [(0, -5), (25, 0), (0, 15), (5, -5)])
+  expect shown.state.points.all(point => shown.state.wood.cover_at(point.spot) is not :cutover)
+  expect number_after("Choice of points", shown.screen) == 3.3
+  expect choice_notes(shown) == ["Well spread. Each stand is within a point of its fair share."]
 }

@@ -3,6 +3,7 @@ import extra/term_ui as ui
 import ./app { App }
 import ./gauge { Gauge }
 import ./ground { Spot }
+import ./growth { Seed }
 import ./view
 import ./wood { Wood }
 
@@ -45,6 +46,25 @@ pub fn walk_to(edit state: App, spot: Spot) {
   state.walk(if across < 0 { :west } else { :east }, across.abs())
   state.walk(if along < 0 { :north } else { :south }, along.abs())
 }
+
+// So many paces east, and then so many south. West and north are negative.
+pub type Walk = (Int, Int)
+
+// The keys that walk to a point and finish it, with nothing counted.
+pub fn point_after(walk: Walk) -> Text {
+  (east, south) = walk
+  across = (if east < 0 { "h" } else { "l" }).repeat(east.abs())
+  along = (if south < 0 { "k" } else { "j" }).repeat(south.abs())
+  "{across}{along}\r\ry"
+}
+
+// She has taken a point after each of these walks in this wood, and opened the review.
+pub fn reviewing(seed: Seed, walks: [Walk]) -> Outcome {
+  press(App.new(seed, growth.grow(seed)), walks.map(walk => point_after(walk)).join("") + "r")
+}
+
+// In wood 4, two of these points are in the old pine and two in the oak.
+pub const pine_and_oak: List<Walk> = [(0, -5), (5, 5), (5, 15), (-20, 0)]
 
 pub type Route = List<Spot> where 2 <= it.size <= 4
 
