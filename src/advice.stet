@@ -12,7 +12,12 @@ pub fn on_miscounts(found: Review) -> Text {
   "{counts} A faultless count gives {tenths(found.causes.faultless)}."
 }
 
+const praise = "Well spread. Each stand is within a point of its fair share."
+
 pub fn on_choice(found: Review, wood: Wood) -> List<Text> {
+  // She's never praised for a choice that cost her more than a tenth of the true total.
+  claim if result.has(praise) { 10 * found.causes.choice().abs() <= found.causes.truth }
+
   var notes = Cover.all.filter_map(cover => on_stand(found, wood, cover))
   at_edge = found.points.count(point => point.terrain.is_near_edge)
   if at_edge > 0 {
@@ -25,10 +30,7 @@ pub fn on_choice(found: Review, wood: Wood) -> List<Text> {
   }
 
   if found.points.size < Cover.all.size { notes.push("It takes more points to cover every stand.") }
-  if notes.is_empty() {
-    notes.push("Well spread. Each stand is within a point of its fair share.")
-  }
-
+  if notes.is_empty() { notes.push(praise) }
   notes
 }
 

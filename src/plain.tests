@@ -58,6 +58,29 @@ pub fn are_crowded(gauge: Gauge, one: Spot, other: Spot) -> Bool {
   feet_apart(one, other) < reach_feet(gauge)
 }
 
+// A stand's share of the wood, as the legend gives it.
+pub fn percent(wood: Wood, stand: Cover) -> F64 {
+  (F64(100 * wood.covers.count(other => other == stand)) / F64(110 * 66)).round()
+}
+
+pub fn points_in(wood: Wood, stand: Cover, points: [Point]) -> Int {
+  points.count(point => cover(wood, point.spot) == stand)
+}
+
+// Whether there are four points or more, off the edge and apart, and each stand is within a point
+// of its share.
+pub fn are_evenly_spread(wood: Wood, gauge: Gauge, points: [Point]) -> Bool {
+  for place, point in points {
+    if is_near_edge(gauge, point.spot) { return false }
+    if points[..place].any(other => are_crowded(gauge, other.spot, point.spot)) { return false }
+  }
+
+  points.size >= 4 and Cover.all.all(stand => {
+    fair_share = percent(wood, stand) * F64(points.size) / 100.0
+    (F64(points_in(wood, stand, points)) - fair_share).abs() < 1.0
+  })
+}
+
 // How much of the circle that one spot reaches is in the other's. That's two equal segments.
 fn shared_ground(gauge: Gauge, one: Spot, other: Spot) -> F64 {
   radius = reach_feet(gauge)

@@ -5,6 +5,7 @@ import ./plain
 import ./typing {
   Outcome, Route, careless_cruise, holding, number_after, pine_and_oak, press, reviewing,
 }
+import ./wood { Cover, Wood }
 
 const cause_titles: List<Text> = ["Miscounts", "Choice of points", "Sampling luck"]
 
@@ -115,4 +116,46 @@ test "points that stand for the wood are praised, though a small stand has none"
   expect shown.state.points.all(point => shown.state.wood.cover_at(point.spot) is not :cutover)
   expect number_after("Choice of points", shown.screen) == 3.3
   expect choice_notes(shown) == ["Well spread. Each stand is within a point of its fair share."]
+}
+
+type PointCount = Int where 4 <= it <= 7
+type Percent = Int where 0 <= it < 100
+
+// Spots that are off the edge, and shared among the stands by their area. Random ones seldom are.
+fn fair_route(wood: Wood, gauge: Gauge, count: PointCount, start: Percent) -> List<Spot> {
+  inner = ground.all_spots().filter(spot => not plain.is_near_edge(gauge, spot))
+  by_stand = inner.sorted_by(spot => Int(plain.cover(wood, spot)))
+  List.filled_by(count, place => by_stand[(100 * place + start) * by_stand.size / (100 * count)])
+}
+
+test "the notes on choice of points agree with plain working, and with the figures above them" (
+  seed: growth.Seed,
+  gauge: Gauge,
+  count: PointCount,
+  start: Percent,
+) {
+  set_time_limit(120s)
+  wood = growth.grow(seed)
+  state = careless_cruise(gauge, wood, fair_route(wood, gauge, count, start))
+  shown = press(state, "r")
+  notes = choice_notes(shown)
+  if not plain.are_evenly_spread(wood, gauge, state.points) {
+    expect not notes.any(note => note.contains("Well spread") or note.contains("ground is"))
+    return
+  }
+
+  choice = (10.0 * number_after("Choice of points", shown.screen)).round()
+  truth = (10.0 * number_after("True total", shown.screen)).round()
+  if choice.abs() <= truth / 10.0 {
+    expect notes == ["Well spread. Each stand is within a point of its fair share."]
+    return
+  }
+
+  ground_is = if choice > 0.0 { "richer" } else { "poorer" }
+  left_out = Cover.all.filter(cover => plain.points_in(wood, cover, state.points) == 0)
+  expect notes[0] == "Your points' ground is {ground_is} than the wood as a whole."
+  expect notes[1..] == left_out.map(cover => {
+    share = plain.percent(wood, cover)
+    "{cover.title} is {share}% of the wood, but has 0 of your {state.points.size} points."
+  })
 }
