@@ -4,9 +4,6 @@
 - **Where does a badly chosen point end and luck begin?** The spec doesn't say. Here the student
   answers for what the map shows her: which kind of stand a point is in, and whether it's near the
   wood's edge. How her exact spot differs from other such ground is luck.
-- **Should "Well spread" depend on the size of the error?** It's said when each stand is within a
-  point of its share. With four to seven points, choice of points can still be a third of the true
-  total. The praise could be held back then, or whenever a stand has no point.
 - **What happens at the wood's edge?** Nothing grows beyond it, and no correction is made, since the
   spec's rule for a tree has no exceptions. So a point near the edge reads low, and the review puts
   that down to the choice of points. Points scattered at random read about 8%, 6% or 4% low with
@@ -30,6 +27,7 @@
    looks narrower is out, and the tape settles the rest.
 7. I can find and count every tree that belongs, if I step aside to look.
 8. A point that I've finished is never changed or removed, until I start a new wood.
+9. I'm never told "Well spread" while choice of points is more than a tenth of the true total.
 
 ## Other rules
 - Distance runs from the point to the trunk's center, on flat ground. A tree exactly at its limit
@@ -61,6 +59,10 @@
 - The review names a stand that has a whole point more or less than its share of the ground. It
   also names points that are nearer each other than that 18-inch limit. Those don't bias the
   estimate, so they get a note and no share of the error.
+- Four or more points are "Well spread" if they get neither of those notes, none is near the edge,
+  and choice of points, high or low, is at most a tenth of the true total, as both are shown. If
+  only that last part fails, she's told that their ground is richer or poorer than the wood as a
+  whole, and each stand that has no point is named, in the legend's order.
 - The review pictures a miscounted tree from the nearest step that shows the most of it. That's
   nearly always all of it.
 - She can go back from a review and add points. A new wood is never the one that she has just

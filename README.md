@@ -39,6 +39,8 @@ stop short of the screen and the keys. They don't rule out a crash.
 - The miscounts' share is what the trees that you counted too many or too few are worth, to within
   a tenth. It's zero if you count the right number at every point. Choice of points is the factor
   times your points' mean Usual, less the true total. Luck is the rest of the error.
+- "Well spread" is never among the notes on choice of points when that share, high or low, is more
+  than a tenth of the true total. That you do get it when it's deserved is only tested.
 - At a point, a trunk whose width works out greater than your gauge's is in, and one that works out
   less is out, wherever you've stepped. Comparing a tape reading's distance with its limit always
   gives the right answer. That the screen has the reading for your gauge and tree is only tested.
@@ -57,7 +59,7 @@ stop short of the screen and the keys. They don't rule out a crash.
 - That colors don't join the sighted trunk to its neighbors, and that no screen is cut short at
   80 by 24 or more.
 - The summary's bars, the drawing of a miscounted tree, and the reason that's given for it.
-- Which points are near the edge or each other, luck's normal range, and the advice.
+- Which points are near the edge or each other, luck's normal range, and the rest of the advice.
 - Which trunks hide which, and that stepping aside brings some of each tree that belongs into sight.
   test/every_spot.stet tries every open spot of 8 woods with each gauge, and slow/many_woods.sh of
   300. There are rare exceptions, in woods 8027, 10251 and 78437 with factor 10. There the gauge

@@ -30,16 +30,40 @@ pub fn on_choice(found: Review, wood: Wood) -> List<Text> {
   }
 
   if found.points.size < Cover.all.size { notes.push("It takes more points to cover every stand.") }
-  if notes.is_empty() { notes.push(praise) }
+  if notes.is_empty() { on_even_spread(found, wood) } else { notes }
+}
+
+// With few points, a spread that has none of those faults can still be far from the truth.
+fn on_even_spread(found: Review, wood: Wood) -> List<Text> {
+  claim result.has(praise) == (10 * found.causes.choice().abs() <= found.causes.truth)
+
+  choice = found.causes.choice()
+  if 10 * choice.abs() <= found.causes.truth { return [praise] }
+
+  comparison = if choice > 0 { "richer" } else { "poorer" }
+  var notes: List<Text> = ["Your points' ground is {comparison} than the wood as a whole."]
+  for cover in Cover.all {
+    if points_in(found, cover) == 0 { notes.push(stand_share(found, wood, cover)) }
+  }
+
   notes
 }
 
 // Speaks up if a stand has a whole point more or less than its share of the ground calls for.
 fn on_stand(found: Review, wood: Wood, cover: Cover) -> Text? {
-  taken = found.points.count(point => point.terrain.cover == cover)
+  excess = 100 * points_in(found, cover) - wood.percent_of(cover) * found.points.size
+  if excess.abs() < 100 { return none }
+  stand_share(found, wood, cover)
+}
+
+fn stand_share(found: Review, wood: Wood, cover: Cover) -> Text {
+  taken = points_in(found, cover)
   percent = wood.percent_of(cover)
-  if (100 * taken - percent * found.points.size).abs() < 100 { return none }
   "{cover.title} is {percent}% of the wood, but has {taken} of your {found.points.size} points."
+}
+
+fn points_in(found: Review, cover: Cover) -> Size {
+  found.points.count(point => point.terrain.cover == cover)
 }
 
 fn points_are(count: Size) -> Text { count.with_noun("point is", "points are") }
