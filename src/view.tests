@@ -163,6 +163,48 @@ test "she's asked before losing a tally" {
   expect after("\r {escape}{escape}").screen.contains("1 tree ×")
 }
 
+// She's on the Points page of a review in wood 4, at the third of her four points.
+fn at_third_point() -> Outcome {
+  typing.press(typing.reviewing(4, typing.pine_and_oak).state, "{right}{right}{down}{down}")
+}
+
+test "n in the review asks first, and no other key gets past the question" {
+  before = at_third_point()
+  asked = typing.press(before.state, "n")
+  expect asked.screen.contains("This cruise isn't saved.")
+  expect asked.screen.contains("y start a new wood  n go back")
+  expect typing.press(before.state, "n{right}{down}\r").screen == asked.screen
+
+  back = typing.press(before.state, "n{right}{down}\r" + each("n", escape))
+  expect back.screen == before.screen and back.state == before.state
+  expect back.state.seed == 4 and back.state.points.size == 4
+  expect back.state.bookmark.page is :points and back.state.bookmark.point == 2
+}
+
+test "y to that question starts another wood, with the same gauge" {
+  fresh = typing.press(at_third_point().state, "ny")
+  expect fresh.state.seed != 4 and fresh.state.points.is_empty()
+  expect fresh.screen.contains("factor 20") and fresh.screen.contains("Enter take a point")
+}
+
+test "q in the review asks first, even from the instructions" {
+  before = at_third_point()
+  keys = each("q", "?q")
+  asked = typing.press(before.state, keys)
+  expect not asked.has_quit
+  expect asked.screen.contains("This cruise isn't saved.")
+  expect asked.screen.contains("y quit  n go back")
+  expect typing.press(before.state, "{keys}y").has_quit
+
+  back = typing.press(before.state, keys + each("n", escape))
+  expect not back.has_quit and back.screen == before.screen and back.state == before.state
+}
+
+test "q quits at once in a fresh wood" {
+  expect after(each("q", "?q")).has_quit
+  expect typing.press(at_third_point().state, "nyq").has_quit
+}
+
 test "the help fits the screen, and has the limits for her gauge" {
   screen = after("gg?").screen
   expect screen.contains("12 in, 33.0 ft") and screen.contains("Enter closes this")
