@@ -158,6 +158,9 @@ pub fn App.start_review(edit self) {
 pub fn App.walk_on(edit self) { @activity = :walking }
 
 pub fn App.has_work_to_lose(self) -> Bool {
+  // Nothing is saved, so a finished point is work to lose, whatever she's doing.
+  claim @points.is_empty() or result
+
   match @activity {
     :walking => not @points.is_empty()
     :sweeping(_) => true

@@ -23,6 +23,8 @@ pub fn show(edit state: App, dialog: Dialog) {
 
 // Returns true when she answers yes.
 fn confirm(edit state: App, warning: Str, action: Str) -> Bool {
+  claim if result { ui.is_pressed(:char('y')) returned true }
+
   var is_confirmed = false
   ui.dialog("confirm", "Are you sure?", gap: 1, () => {
     ui.text(warning)

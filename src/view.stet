@@ -10,6 +10,12 @@ import ./sweep_view
 import ./walk_view
 
 pub fn show(edit state: App) {
+  // She leaves a wood only by her own yes, and quits without one only if she has nothing to lose.
+  claim before App.visit(_, _, _) { last dialogs.confirm returned true }
+  claim before ui.quit() {
+    last dialogs.confirm returned true or last App.has_work_to_lose returned false
+  }
+
   ui.row(gap: 2, () => {
     ui.label("Counting Trees by Angle", style: paint.heading)
     ui.spacer()

@@ -1,4 +1,5 @@
 // These tests type at the whole interface, which a Session runs with no terminal.
+import extra/tui
 import ./fixtures { middle, small_wood }
 import ./ground { Spot }
 import ./growth
@@ -264,6 +265,28 @@ test "any keys at any size leave a review that's true to her notes" (
       expect found.miscounts.size == wrong and found.points.size == state.points.size
     }
   }
+}
+
+// Tries each key that the screen listens for, from where these steps leave her.
+test "only y to a question loses a finished point, on any screen" (steps: List<Press>) {
+  set_time_limit(120s)
+  start = each("", "q", "\r", "r", "r?", "rn", "rq", "r{right}", "r{right}{right}")
+  var state = after(careless_point).state, session = ui.Session.new((80, 24))
+  for keys in [Text(start)] + steps.map(step => Text(step.keys)) {
+    session.send_keys(keys)
+    is_asked = render(edit session, edit state).contains("This cruise isn't saved.")
+    if session.has_quit() or state.points.is_empty() { return }
+    for event in session.active_events() {
+      expect loses_a_point(state, event) == (is_asked and event is :key(:char('y'), :plain))
+    }
+  }
+}
+
+fn loses_a_point(before: App, take event: tui.Event) -> Bool {
+  var state = copy before, session = ui.Session.new((80, 24))
+  session.send_event(event)
+  _ = render(edit session, edit state)
+  session.has_quit() or state.points.first_items(before.points.size) != before.points
 }
 
 test "every screen can be drawn at any size" {
