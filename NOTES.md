@@ -12,8 +12,6 @@
   the gauge stops at it once she has stepped as far as she can, and she tapes it without seeing it.
 - **Is "timber" more than trunk area?** The program gives trunk area (basal area) per acre and for
   the whole wood. It has no heights or board feet.
-- **Should `n` and `q` ask first in the review?** They don't, since the cruise is taken to be over.
-  But she can go back from a review for more points, and one stray key loses them all.
 
 ## Rules that must always hold
 1. A tree belongs in my sample exactly when its distance is within the limit set by its diameter,
@@ -28,6 +26,7 @@
 7. I can find and count every tree that belongs, if I step aside to look.
 8. A point that I've finished is never changed or removed, until I start a new wood.
 9. I'm never told "Well spread" while choice of points is more than a tenth of the true total.
+10. No single key, other than Ctrl-C or my `y` to a question, loses a point that I've finished.
 
 ## Other rules
 - Distance runs from the point to the trunk's center, on flat ground. A tree exactly at its limit
@@ -45,8 +44,9 @@
 - A point can't be taken within half a foot of a trunk's bark.
 - If there's no trunk to turn to from the point, the first that a step uncovers goes into the gauge.
 - The gauge's factor is 10, 20 or 40, and can change only before the first point is finished.
-- She's asked before finishing a point without turning fully, dropping one with a tally, or quitting
-  with work in hand from anywhere but the review.
+- She's asked before finishing a point without turning fully, dropping one with a tally, starting a
+  new wood, or quitting with work in hand, even from the review or the instructions. No key reaches
+  the screen behind a question. `n` or Esc goes back to it, on the same page and row.
 - The tape rounds down to a tenth of a foot, except that a tree which is out never reads as a tie.
   It gives the numbers, and leaves the decision to her.
 - A figure for the whole wood is six times the rounded figure per acre, so it can be a square foot

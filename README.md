@@ -16,16 +16,16 @@ with only 16 colors it uses none, since they can't keep one trunk apart from the
 |-|-|
 | Walking | Arrows or `h j k l` walk, and Shift goes faster. Enter takes a point. `g` changes the gauge, before your first point. `r` opens the review. |
 | At a point | ← and → turn to the next trunk. Space counts it or takes it back. `a` and `d` step aside, to see behind a trunk. `t` tapes it. Enter finishes the point, and Esc drops it. |
-| In the review | ← and → change the page, and ↑ and ↓ move through it. Esc goes back for more points. `n` starts a new wood. |
-| Anywhere | `?` shows the instructions, and `q` quits. |
+| In the review | ← and → change the page, and ↑ and ↓ move through it. Esc goes back for more points. `n` starts a new wood, after asking. |
+| Anywhere | `?` shows the instructions, and `q` quits, after asking if you have work in hand. |
 
 A tree belongs in a sample when its distance is within a limit: 2.75, about 1.94 or 1.375 feet for
 each inch of diameter, with a gauge of factor 10, 20 or 40. Each counted tree stands for that factor
 in square feet per acre. NOTES.md has the other rules.
 
 ## What's proved
-These hold for every wood and gauge. They're about what the program works out and remembers, and
-stop short of the screen and the keys. They don't rule out a crash.
+These hold for every wood and gauge. They're about what the program works out and remembers, and,
+but for the last, stop short of the screen and the keys. They don't rule out a crash.
 
 - A spot's true sample has exactly the trees whose straight-line distance is within their limits,
   whatever hides them.
@@ -50,6 +50,8 @@ stop short of the screen and the keys. They don't rule out a crash.
 - Counting changes only the tree in the gauge. Turning, stepping aside and taping don't change your
   tally, and finishing a point records it as you left it.
 - Once you've finished a point, nothing changes it, the wood or the gauge until you start a new wood.
+- It takes your `y` to a question to start a new wood, or to quit once you've finished a point,
+  Ctrl-C aside. What the question says, and that no key gets past it, is only tested.
 
 ## What's only tested
 - That the keys do what's said here, and that the screen shows those numbers, lists and widths. The

@@ -16,7 +16,7 @@ pub table Refusal | message: Str {
   no_points       | "There's nothing to review yet. Press Enter to take a point."
 }
 
-pub type Dialog = help | finish_early | drop_point | quit
+pub type Dialog = help | finish_early | drop_point | new_wood | quit
 pub type Page = summary | trees | points
 
 // Her place in a review, with the row that's selected in each list.
@@ -163,7 +163,6 @@ pub fn App.has_work_to_lose(self) -> Bool {
 
   match @activity {
     :walking => not @points.is_empty()
-    :sweeping(_) => true
-    :reviewing(_) => false
+    :sweeping(_) | :reviewing(_) => true
   }
 }

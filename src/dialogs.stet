@@ -1,8 +1,11 @@
 // The instructions, and the questions that keep one stray key from losing the student's work.
 import extra/term_ui as ui
 import ./app { App, Dialog }
+import ./growth
 import ./paint
 import ./words { tenths }
+
+const not_saved = "This cruise isn't saved."
 
 pub fn show(edit state: App, dialog: Dialog) {
   match dialog {
@@ -15,8 +18,14 @@ pub fn show(edit state: App, dialog: Dialog) {
     :drop_point => {
       if confirm(edit state, "This point's tally will be lost.", "drop it") { state.walk_on() }
     }
+    :new_wood => {
+      if confirm(edit state, not_saved, "start a new wood") {
+        seed = growth.random_seed(other_than: state.seed)
+        state.visit(seed, growth.grow(seed))
+      }
+    }
     :quit => {
-      if confirm(edit state, "This cruise isn't saved.", "quit") { ui.quit() }
+      if confirm(edit state, not_saved, "quit") { ui.quit() }
     }
   }
 }

@@ -4,7 +4,6 @@ import extra/tui { Color, Run, Style }
 import ./advice
 import ./app { App, Bookmark, Page }
 import ./ground
-import ./growth
 import ./paint
 import ./review { Review }
 import ./review_lists
@@ -21,10 +20,7 @@ pub fn show(edit state: App) {
   ui.label("←→ page  ↑↓ scroll  Esc take more points  n new wood  q quit", style: paint.quiet)
 
   if ui.is_pressed(:escape) { state.walk_on() }
-  if ui.is_pressed(:char('n')) {
-    seed = growth.random_seed(other_than: state.seed)
-    state.visit(seed, growth.grow(seed))
-  }
+  if ui.is_pressed(:char('n')) { state.dialog = :new_wood }
 }
 
 // Returns her place, which the tabs and lists may have moved.

@@ -1,6 +1,7 @@
 import ./fixtures { small_wood, thinned }
 import ./gauge { Gauge }
 import ./ground { Spot }
+import ./growth
 import ./plain
 import ./typing {
   Outcome, Route, careless_cruise, holding, number_after, pine_and_oak, press, reviewing,

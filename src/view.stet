@@ -12,6 +12,7 @@ import ./walk_view
 pub fn show(edit state: App) {
   // She leaves a wood only by her own yes, and quits without one only if she has nothing to lose.
   claim before App.visit(_, _, _) { last dialogs.confirm returned true }
+  claim never uses App.new
   claim before ui.quit() {
     last dialogs.confirm returned true or last App.has_work_to_lose returned false
   }

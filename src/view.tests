@@ -1,4 +1,5 @@
 // These tests type at the whole interface, which a Session runs with no terminal.
+import sim
 import extra/tui
 import ./fixtures { middle, small_wood }
 import ./ground { Spot }
@@ -101,14 +102,14 @@ test "there's no review without a point" { expect after("r").screen.contains("no
 test "after a review she can take more points, or start again in a new wood" {
   more = after("{careless_point}r{escape}L")
   expect more.state.points.size == 1 and more.screen.contains("close to point 1")
-  fresh = after("g\rlll\rrn").state
+  fresh = after("g\rlll\rrny").state
   expect fresh.points.is_empty() and fresh.activity is :walking and fresh.gauge is :wide
   expect fresh.wood == growth.grow(fresh.seed)
 }
 
 test "a new wood is never the one that she has just reviewed" {
   Random.below.answer_next(0)  // This draws wood 1, which she's in.
-  expect after("{careless_point}rn").state.seed == 2
+  expect after("{careless_point}rny").state.seed == 2
 }
 
 fn rows_after(keys: Str) -> List<Text> { after(keys).rows() }
@@ -157,7 +158,7 @@ test "she's asked before finishing a point that she hasn't turned all the way ro
 }
 
 test "she's asked before losing a tally" {
-  expect after("q").has_quit and after("{careless_point}rq").has_quit
+  expect after("q").has_quit and after("{careless_point}rqy").has_quit
   expect not after("{careless_point}q").has_quit and after("{careless_point}qy").has_quit
   expect not after("\rq").has_quit
   expect after("\r{escape}").state.activity is :walking
@@ -182,7 +183,17 @@ test "n in the review asks first, and no other key gets past the question" {
   expect back.state.bookmark.page is :points and back.state.bookmark.point == 2
 }
 
-test "y to that question starts another wood, with the same gauge" {
+test "both questions are asked on every page, and going back leaves the page as it was" {
+  // The summary has to scroll on a terminal this short.
+  size = (80, 14)
+  place = "{careless_point}{careless_point}r" + right.repeat(each(0..3)) + down
+  before = typing.press(App.new(1, small_wood), place, size)
+  asked = place + each("n", "q") + "{left}{up}{end}\t\r ?r"
+  expect typing.press(App.new(1, small_wood), asked, size).screen.contains("isn't saved")
+  expect typing.press(App.new(1, small_wood), asked + each("n", escape), size) == before
+}
+
+test "n and then y starts another wood, with the same gauge" {
   fresh = typing.press(at_third_point().state, "ny")
   expect fresh.state.seed != 4 and fresh.state.points.is_empty()
   expect fresh.screen.contains("factor 20") and fresh.screen.contains("Enter take a point")
@@ -267,12 +278,23 @@ test "any keys at any size leave a review that's true to her notes" (
   }
 }
 
-// Tries each key that the screen listens for, from where these steps leave her.
-test "only y to a question loses a finished point, on any screen" (steps: List<Press>) {
+const openings: List<Text> = ["", "q", "\r", "r", "r?", "rn", "rq", "r{right}", "r{right}{right}"]
+
+type FewPresses = List<Press> where it.size <= 8
+
+test "only y to a question loses a finished point, on any screen" {
+  check_every_key([each(openings)])
+}
+
+test "only y to a question loses a finished point, whatever came before" (steps: FewPresses) {
   set_time_limit(120s)
-  start = each("", "q", "\r", "r", "r?", "rn", "rq", "r{right}", "r{right}{right}")
+  check_every_key([sim.one_of(openings)] + steps.map(step => Text(step.keys)))
+}
+
+// She finishes a point. After each of these steps, this tries all that the screen listens for.
+fn check_every_key(steps: [Text]) {
   var state = after(careless_point).state, session = ui.Session.new((80, 24))
-  for keys in [Text(start)] + steps.map(step => Text(step.keys)) {
+  for keys in steps {
     session.send_keys(keys)
     is_asked = render(edit session, edit state).contains("This cruise isn't saved.")
     if session.has_quit() or state.points.is_empty() { return }
@@ -295,6 +317,7 @@ test "every screen can be drawn at any size" {
     "?",
     "\rt",
     "{careless_point}r",
+    "{careless_point}rn",
     "{careless_point}r{right}",
     "{careless_point}r{right}{right}",
   )
@@ -313,7 +336,7 @@ test "no screen is cut short on a terminal of 80 by 24 or more" (columns: Column
   set_time_limit(120s)
   cruise = typing.careless_cruise(:medium, small_wood, List.filled(12, middle))
   expect not typing.press(App.new(1, small_wood), "", (columns, rows)).screen.contains("…")
-  for keys in ["", "?", "\rt", "r", "r{right}", "r{right}{right}"] {
+  for keys in ["", "?", "\rt", "r", "rn", "r{right}", "r{right}{right}"] {
     expect not typing.press(cruise, keys, (columns, rows)).screen.contains("…")
   }
 }

@@ -48,7 +48,11 @@ try:
     press("r", "from 301 points")
     press("\x1b[C\x1b[F", " 301 ")
 
-    os.write(keyboard, b"q")
+    press("n", "y start a new wood")
+    press("nq", "y quit")
+    press("n", " 301 ")
+
+    os.write(keyboard, b"qy")
     try:
         while read():
             pass
