@@ -4,7 +4,8 @@ import ./ground { Spot }
 import ./growth { Seed }
 import ./plain
 import ./typing {
-  Outcome, Route, careless_cruise, down, drawn_width, holding, press, right, walk_to,
+  Outcome, Route, careless_cruise, down, drawn_width, escape, holding, pine_and_oak, point_after,
+  press, right, walk_to,
 }
 import ./wood { Cover, Wood }
 
@@ -130,6 +131,17 @@ test "a point's row says that it's near the edge or another point by her gauge's
   wood = thinned(growth.grow(1))
   expect route.all(spot => wood.is_open(spot))
   check_point_rows(wood, each(Gauge.all), route)
+}
+
+test "each point is reported where she took it, whether or not she reviewed in between" {
+  between = each("", "r{escape}")
+  keys = pine_and_oak.map(walk => point_after(walk)).join(between) + "r{right}{right}"
+  rows = press(App.new(4, growth.grow(4)), keys).rows()
+
+  // A row has the point's number, its stand, Counted and then Belong.
+  for start in ["1 Old pine 0 8 ", "2 Oak wood 0 6 ", "3 Oak wood 0 7 ", "4 Old pine 0 6 "] {
+    expect rows.any(row => row.starts_with(start))
+  }
 }
 
 test "the map marks the selected point, and numbers the others" {
