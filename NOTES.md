@@ -27,6 +27,7 @@
 8. A point that I've finished is never changed or removed, until I start a new wood.
 9. I'm never told "Well spread" while choice of points is more than a tenth of the true total.
 10. No single key, other than Ctrl-C or my `y` to a question, loses a point that I've finished.
+11. Every point is taken where I stand.
 
 ## Other rules
 - Distance runs from the point to the trunk's center, on flat ground. A tree exactly at its limit

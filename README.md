@@ -47,6 +47,8 @@ but for the last, stop short of the screen and the keys. They don't rule out a c
 - You can count every tree that belongs, by stepping as far to the right as you can and turning.
   That you also get to see it is only tested.
 - The gauge is empty only when there's no trunk to turn to.
+- A point is taken at the spot where you stand, however many you've taken, and stays there. Taking
+  it doesn't move you.
 - Counting changes only the tree in the gauge. Turning, stepping aside and taping don't change your
   tally, and finishing a point records it as you left it.
 - Once you've finished a point, nothing changes it, the wood or the gauge until you start a new wood.
@@ -57,7 +59,7 @@ but for the last, stop short of the screen and the keys. They don't rule out a c
 - That the keys do what's said here, and that the screen shows those numbers, lists and widths. The
   tape, the picture and the review's three pages are compared with separate, plain working
   (src/plain.tests), with each gauge and with points at different spots.
-- That a point is taken at the spot where you stand, and starts with an empty tally.
+- That a point starts with an empty tally.
 - That colors don't join the sighted trunk to its neighbors, and that no screen is cut short at
   80 by 24 or more.
 - The summary's bars, the drawing of a miscounted tree, and the reason that's given for it.

@@ -53,6 +53,9 @@ pub type App {
       identical(current.point.counted, before.point.counted)
     }
   }
+  // A point is taken where she stands, and only walking moves her.
+  claim if @activity is :sweeping(current) { current.point.spot == @spot }
+  claim every method except [walk, visit] { @spot == old @spot }
   // At a point she sees that spot through her own gauge, wherever she has stepped.
   claim if @activity is :sweeping(current) {
     current.view.is_true_to(@wood, @gauge, current.point.spot)
@@ -81,6 +84,8 @@ pub fn App.change_gauge(edit self) {
 }
 
 pub fn App.walk(edit self, direction: Direction, paces: Size) {
+  proved require @activity is :walking
+
   @refusal = none
   for _ in 0..paces { @spot = @spot.neighbor(direction) else return }
 }

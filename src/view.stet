@@ -17,6 +17,9 @@ pub fn show(edit state: App) {
     last dialogs.confirm returned true or last App.has_work_to_lose returned false
   }
 
+  // The key that takes a point doesn't move her first.
+  claim before App.start_point(taker) { taker.spot == old state.spot }
+
   ui.row(gap: 2, () => {
     ui.label("Counting Trees by Angle", style: paint.heading)
     ui.spacer()

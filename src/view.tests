@@ -1,7 +1,7 @@
 // These tests type at the whole interface, which a Session runs with no terminal.
 import sim
 import extra/tui
-import ./fixtures { middle, small_wood }
+import ./fixtures { middle, small_wood, wood_of }
 import ./ground { Spot }
 import ./growth
 import ./tally { Point }
@@ -54,6 +54,29 @@ test "a finished point stays as it is, whatever she does next in that wood" {
   keys = each("KLjh", "g", "?\r", "n", "qn", "\rl t{escape}y", "\r \rn", "r{right}{down}{escape}")
   expect finished.points == [Point { spot: middle, counted: Set.of([0, 2]), taped: Set.of([2]) }]
   expect typing.press(finished, keys).state.points == finished.points
+}
+
+// With no trees every spot is open. She types `between` after each point.
+fn check_spots(route: [Spot], between: Str) {
+  var state = App.new(1, wood_of([])), here = middle
+  for place, spot in route {
+    keys = typing.point_after((spot.column - here.column, spot.row - here.row))
+    state = typing.press(state, keys + between).state
+    here = spot
+    expect state.spot == spot and state.points.map(point => point.spot) == route[..=place]
+  }
+}
+
+type Tour = List<Spot> where it.size <= 8
+
+test "every point is taken at the spot that she has walked to" (route: Tour) {
+  set_time_limit(120s)
+  check_spots(route, sim.one_of(["", "\rad{escape}", "r{escape}"]))
+}
+
+test "a point is still taken where she stands after hundreds of others" {
+  set_time_limit(120s)
+  check_spots(ground.all_spots()[..300], "")
 }
 
 test "the gauge can't change once a point is finished" {

@@ -23,6 +23,8 @@ table keys(direction: Direction) -> (Key, Char, Char) {
 }
 
 pub fn show(edit state: App) {
+  proved require state.activity is :walking
+
   ui.with_size((columns, rows) => ui.row(gap: 1, () => {
     ui.canvas((edit frame) => {
       maps.draw_surroundings(edit frame, state.wood, state.gauge, state.points, state.spot)
@@ -42,6 +44,7 @@ pub fn show(edit state: App) {
     style: paint.quiet,
   )
 
+  if ui.is_pressed(:enter) { return state.start_point() }
   for direction in Direction.all {
     (arrow, letter, capital) = keys(direction)
     if ui.is_pressed(arrow) or ui.is_pressed(:char(letter)) { state.walk(direction, 1) }
@@ -50,7 +53,6 @@ pub fn show(edit state: App) {
     }
   }
 
-  if ui.is_pressed(:enter) { state.start_point() }
   if ui.is_pressed(:char('r')) { state.start_review() }
   if ui.is_pressed(:char('g')) { state.change_gauge() }
 }
