@@ -1,17 +1,7 @@
 # Notes
 
 ## Open questions about the spec
-- **Where does a badly chosen point end and luck begin?** The spec doesn't say. Here the student
-  answers for what the map shows her: which kind of stand a point is in, and whether it's near the
-  wood's edge. How her exact spot differs from other such ground is luck.
-- **What happens at the wood's edge?** Nothing grows beyond it, and no correction is made, since the
-  spec's rule for a tree has no exceptions. So a point near the edge reads low, and the review puts
-  that down to the choice of points. Points scattered at random read about 8%, 6% or 4% low with
-  factors 10, 20 and 40, and under 1% low if they keep off the edge.
-- **How does she find a tree that's hidden wherever she stands?** The spec says that it belongs. Here
-  the gauge stops at it once she has stepped as far as she can, and she tapes it without seeing it.
-- **Is "timber" more than trunk area?** The program gives trunk area (basal area) per acre and for
-  the whole wood. It has no heights or board feet.
+None.
 
 ## Rules that must always hold
 1. A tree belongs in my sample exactly when its distance is within the limit set by its diameter,
@@ -30,16 +20,23 @@
 11. Every point is taken where I stand.
 
 ## Other rules
+- "Timber" means trunk area (basal area), per acre and for the whole wood. There are no heights or
+  board feet.
 - Distance runs from the point to the trunk's center, on flat ground. A tree exactly at its limit
   is in.
 - The wood is 660 by 396 feet, which is 6 acres. The student walks in paces of 6 feet, can't leave
   the wood, and isn't stopped by trunks.
 - A spot is near the edge if an 18-inch tree outside the wood could count from it: 49.5, 35 or 24.7
   feet for factors 10, 20 and 40.
+- There's no correction at the edge, for now. Nothing grows beyond it, so a point near it reads low,
+  and the review puts that down to choice of points. Points scattered at random read about 8%, 6% or
+  4% low with factors 10, 20 and 40, and under 1% low if they keep off the edge.
 - The gauge stops only at trunks that look at least three quarters as wide as it does, and that are
   at least partly in sight from the point or from where she stands, or that she has already sighted.
-  Once she's the full 16 feet aside, it stops at wholly hidden ones of that width too, since a rare
-  tree is hidden wherever she stands. Others can't be counted or taped.
+  Once she's the full 16 feet aside, it stops at wholly hidden ones of that width too. Others can't
+  be counted or taped.
+- A rare tree is hidden wherever she stands. It still belongs if it's within its limit, and she
+  tapes it unseen, from her last step aside.
 - She can step aside up to 16 feet either way, in steps of 2. As in the field, she keeps her distance
   from the tree, so a step changes what's hidden and never how wide a trunk looks.
 - A point can't be taken within half a foot of a trunk's bark.
@@ -52,6 +49,8 @@
   It gives the numbers, and leaves the decision to her.
 - A figure for the whole wood is six times the rounded figure per acre, so it can be a square foot
   away from the exact one.
+- She answers for what the map shows her: which kind of stand a point is in, and whether it's near
+  the wood's edge. That's choice of points. How her exact spot differs from other such ground is luck.
 - Miscounts are her estimate less a faultless count at her points. Choice of points is what their
   kinds of ground read on average over the whole wood, less the truth. Luck is the rest. It's called
   ordinary within two standard errors. Two points' luck is taken to be correlated by the share of
