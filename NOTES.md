@@ -18,6 +18,10 @@ None.
 9. I'm never told "Well spread" while choice of points is more than a tenth of the true total.
 10. No single key, other than Ctrl-C or my `y` to a question, loses a point that I've finished.
 11. Every point is taken where I stand.
+12. A staked cruise is fair: over all of a wood's anchors, complete faultless cruises average within
+    2% of the true total.
+13. Every rule about finding, taping and miscounting trees holds at a mirage too.
+14. My limits come from my own tallies alone, right or wrong.
 
 ## Other rules
 - "Timber" means trunk area (basal area), per acre and for the whole wood. There are no heights or
@@ -28,9 +32,9 @@ None.
   the wood, and isn't stopped by trunks.
 - A spot is near the edge if an 18-inch tree outside the wood could count from it: 49.5, 35 or 24.7
   feet for factors 10, 20 and 40.
-- There's no correction at the edge, for now. Nothing grows beyond it, so a point near it reads low,
-  and the review puts that down to choice of points. Points scattered at random read about 8%, 6% or
-  4% low with factors 10, 20 and 40, and under 1% low if they keep off the edge.
+- A free cruise has no correction at the edge. Nothing grows beyond it, so a point near it reads
+  low, and the review puts that down to choice of points. Points scattered at random read about 8%,
+  6% or 4% low with factors 10, 20 and 40, and under 1% low if they keep off the edge.
 - The gauge stops only at trunks that look at least three quarters as wide as it does, and that are
   at least partly in sight from the point or from where she stands, or that she has already sighted.
   Once she's the full 16 feet aside, it stops at wholly hidden ones of that width too. Others can't
@@ -42,9 +46,10 @@ None.
 - A point can't be taken within half a foot of a trunk's bark.
 - If there's no trunk to turn to from the point, the first that a step uncovers goes into the gauge.
 - The gauge's factor is 10, 20 or 40, and can change only before the first point is finished.
-- She's asked before finishing a point without turning fully, dropping one with a tally, starting a
-  new wood, or quitting with work in hand, even from the review or the instructions. No key reaches
-  the screen behind a question. `n` or Esc goes back to it, on the same page and row.
+- She's asked before finishing a circle without turning fully, dropping a point with a tally in any
+  of its circles, starting a new wood, or quitting with work in hand, even from the review or the
+  instructions. No key reaches the screen behind a question. `n` or Esc goes back to it, on the same
+  page and row.
 - The tape rounds down to a tenth of a foot, except that a tree which is out never reads as a tie.
   It gives the numbers, and leaves the decision to her.
 - A figure for the whole wood is six times the rounded figure per acre, so it can be a square foot
@@ -56,9 +61,9 @@ None.
   ordinary within two standard errors. Two points' luck is taken to be correlated by the share of
   ground that their circles have in common, out to that 18-inch limit. So taking one spot again and
   again doesn't narrow the range.
-- The review names a stand that has a whole point more or less than its share of the ground. It
-  also names points that are nearer each other than that 18-inch limit. Those don't bias the
-  estimate, so they get a note and no share of the error.
+- A free cruise's review names a stand that has a whole point more or less than its share of the
+  ground. It also names points that are nearer each other than that 18-inch limit. Those don't bias
+  the estimate, so they get a note and no share of the error.
 - Four or more points are "Well spread" if they get neither of those notes, none is near the edge,
   and choice of points, high or low, is at most a tenth of the true total, as both are shown. If
   only that last part fails, she's told that their ground is richer or poorer than the wood as a
@@ -67,3 +72,28 @@ None.
   nearly always all of it.
 - She can go back from a review and add points. A new wood is never the one that she has just
   left. Nothing is saved.
+
+## Other rules of a staked cruise
+- Grids of 6, 10 and 15 stakes are 55 by 22, 22 by 33 and 22 by 22 paces apart, east by south. All
+  pass through the wood's anchor, which its number draws evenly from all spots. `--anchor` moves it
+  for the first wood only, and doesn't turn stakes on.
+- The grid, like the gauge, can change only before the first point is finished, and a new wood keeps
+  it. Enter is refused anywhere but at an untaken stake.
+- A stake with no room to stand moves to the nearest open spot, and its mirages are those of where
+  it ends up. "Nearest" is in a straight line, and ties go north and then west, both for that and
+  for the stake that she's directed to.
+- A stake has a mirage in each edge that it's near, and a third if it's near two. Their circles come
+  after the stake's: west or east, north or south, and then the corner. Each starts with nothing
+  counted or taped, and is judged by itself. Together they make one point.
+- Counted, Belong, Usual and every faultless figure include mirages. Miscounts are listed by point,
+  then by circle, and then by tree.
+- While stakes remain, the error is split as in a free cruise, and the only note on choice of points
+  says how many she has taken.
+- Once all are taken, choice of points is zero, and luck is the faultless figure less the true
+  total. Its normal range is twice the factor, times the standard deviation of Belong over all
+  spots, over the root of the number of stakes. Rare luck isn't then put down to her.
+- Only then does she get 95% limits: the factor, times the sample standard deviation of her tallies,
+  over the root of their number, times 2.571, 2.262 or 2.145. They're rounded to the nearest tenth,
+  with a half going up. They hold the true total if the error, as shown, is no greater.
+- She's never warned off the edge, by the walking screen, the map's shading, the instructions or the
+  review. The Points page still says which stakes are near it, since Usual depends on that.
