@@ -41,7 +41,8 @@ pub type App {
   }
   claim every method except [visit] {
     identical(@points, old @points)
-      or (old @activity is :sweeping(current) and identical(@points, old @points + [current.point]))
+      or (old @activity is :sweeping(current)
+        and identical(@points, old @points + [Point { spot: @spot, circles: [current.circle] }]))
   }
   // Her tallies are judged in the wood, and by the gauge, that they were made with.
   claim every method except [visit] {
@@ -50,15 +51,15 @@ pub type App {
   // At a point, only counting changes her tally.
   claim every method except [start_point, toggle_count] {
     if old @activity is :sweeping(before) and @activity is :sweeping(current) {
-      identical(current.point.counted, before.point.counted)
+      identical(current.circle.counted, before.circle.counted)
     }
   }
   // A point is taken where she stands, and only walking moves her.
-  claim if @activity is :sweeping(current) { current.point.spot == @spot }
+  claim if @activity is :sweeping(current) { current.circle.station == @spot.station() }
   claim every method except [walk, visit] { @spot == old @spot }
   // At a point she sees that spot through her own gauge, wherever she has stepped.
   claim if @activity is :sweeping(current) {
-    current.view.is_true_to(@wood, @gauge, current.point.spot)
+    current.view.is_true_to(@wood, @gauge, current.circle.station)
   }
   // A review is never out of date.
   claim if @activity is :reviewing(found) {
@@ -93,7 +94,7 @@ pub fn App.walk(edit self, direction: Direction, paces: Size) {
 pub fn App.start_point(edit self) {
   if @wood.is_open(@spot) {
     @refusal = none
-    @activity = :sweeping(Sweep.new(@wood, @gauge, @spot))
+    @activity = :sweeping(Sweep.new(@wood, @gauge, @spot.station()))
   } else {
     @refusal = :no_room
   }
@@ -110,7 +111,7 @@ pub fn App.step_aside(edit self, side: Side) {
 pub fn App.toggle_count(edit self) {
   claim if old @activity is :sweeping(before) {
     @activity is :sweeping(current) and every id: TreeId {
-      current.point.counted.has(id) == (before.point.counted.has(id) != (before.sighted == id))
+      current.circle.counted.has(id) == (before.circle.counted.has(id) != (before.sighted == id))
     }
   }
 
@@ -130,7 +131,7 @@ pub fn App.ask_to_finish_point(edit self) {
 }
 
 pub fn App.ask_to_drop_point(edit self) {
-  if @activity is :sweeping(current) and not current.point.counted.is_empty() {
+  if @activity is :sweeping(current) and not current.circle.counted.is_empty() {
     @dialog = :drop_point
   } else {
     @walk_on()
@@ -139,9 +140,14 @@ pub fn App.ask_to_drop_point(edit self) {
 
 pub fn App.finish_point(edit self) {
   // The point goes into her notes just as she left it, and the earlier ones don't change.
-  claim if old @activity is :sweeping(current) { identical(@points, old @points + [current.point]) }
+  claim if old @activity is :sweeping(current) {
+    identical(@points, old @points + [Point { spot: @spot, circles: [current.circle] }])
+  }
 
-  if @activity is :sweeping(current) { @points.push(current.point) }
+  if @activity is :sweeping(current) {
+    @points.push(Point { spot: @spot, circles: [current.circle] })
+  }
+
   @activity = :walking
 }
 

@@ -15,9 +15,9 @@ fn tape_all_round(edit state: App) {
     id = current.sighted else return
     if met.has(id) { return }
     met.add(id)
-    if current.point.taped.has(id) { continue }
+    if current.circle.taped.has(id) { continue }
     state.tape()
-    reading = state.wood.trees[id].tape(state.gauge, state.spot)
+    reading = state.wood.trees[id].tape(state.gauge, current.circle.station)
     if reading.distance <= reading.limit { state.toggle_count() }
   }
 }

@@ -43,11 +43,11 @@ pub fn find(wood: Wood, gauge: Gauge, points: [Point], usual: [Usual]) -> Causes
   claim is_area_of(result.truth + result.choice(), gauge, usual_trees)
 
   // A perfect count is never charged with a miscount.
-  claim if every point in points { point.counted.size == wood.sample(gauge, point.spot).size } {
+  claim if every point in points { point.tally() == point.belonging(wood, gauge) } {
     result.miscounts() == 0
   }
 
-  belonging = points.sum(point => wood.sample(gauge, point.spot).size)
+  belonging = points.sum(point => point.belonging(wood, gauge))
   Causes {
     truth: wood.true_area(),
     expected: area(gauge, usual.sum(one => one.mean) / F64(points.size)),
@@ -80,8 +80,11 @@ fn overlap(gauge: Gauge, one: Spot, other: Spot) -> F64 {
 
 // Whether this is what the trees that she counted too many or too few are worth, to within a tenth.
 pub spec fn is_worth_of_slips(tenths: Int, wood: Wood, gauge: Gauge, points: [Point]) -> Bool {
-  counted = points.sum(point => point.counted.size)
-  belonging = points.sum(point => wood.trees.count(tree => tree.is_in(gauge, point.spot)))
+  counted = points.sum(point => point.circles.sum(circle => circle.counted.size))
+  belonging = points.sum(point => {
+    point.circles.sum(circle => wood.trees.count(tree => tree.is_in(gauge, circle.station)))
+  })
+
   (tenths * points.size - 10 * gauge.factor * (counted - belonging)).abs() <= points.size
 }
 

@@ -1,9 +1,17 @@
 // Small woods for tests, laid out by hand.
 import ./gauge { Diameter }
 import ./ground { Position, Spot }
-import ./wood { Cover, Tree, Wood }
+import ./tally { Circle, Point }
+import ./wood { Cover, Tree, TreeId, Wood }
 
 pub const middle = Spot { column: 55, row: 33 }
+pub const mid_station = middle.station()
+
+// A point with one circle, as in a free cruise.
+pub fn point_at(spot: Spot, counted: [TreeId] = [], taped: [TreeId] = []) -> Point {
+  circle = Circle { station: spot.station(), counted: Set.of(counted), taped: Set.of(taped) }
+  Point { spot, circles: [circle] }
+}
 
 // An oak that's this far east and north of `middle`, in tenths of a foot.
 pub fn oak(east: Int, north: Int, diameter: Diameter) -> Tree {

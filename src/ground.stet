@@ -21,6 +21,15 @@ pub type Column = Int where 0 <= it < spot_columns
 pub type Row = Int where 0 <= it < spot_rows
 pub data Spot { column: Column, row: Row }
 
+// No gauge's reach takes in more than this many spots from an edge, or mirrors one further out.
+const field_paces = 8
+
+pub type StationColumn = Int where -field_paces <= it < spot_columns + field_paces
+pub type StationRow = Int where -field_paces <= it < spot_rows + field_paces
+
+// Where a circle is turned. It's numbered like a spot, but may be out in the field.
+pub data Station { column: StationColumn, row: StationRow }
+
 pub table Direction | columns: Int | rows: Int {
   north             | 0            | -1
   south             | 0            | 1
@@ -44,6 +53,18 @@ pub fn Position.spot(self) -> Spot { Spot { column: @east / pace, row: @south / 
 
 pub fn Spot.center(self) -> Position {
   Position { east: @column * pace + pace / 2, south: @row * pace + pace / 2 }
+}
+
+pub fn Spot.station(self) -> Station { Station { column: @column, row: @row } }
+
+// How far east and south of this station a position is.
+pub fn Station.offset_to(self, position: Position) -> (Int, Int) {
+  (position.east - (@column * pace + pace / 2), position.south - (@row * pace + pace / 2))
+}
+
+pub fn Station.squared_distance(self, position: Position) -> SquaredDistance {
+  (across, down) = @offset_to(position)
+  across * across + down * down
 }
 
 // Returns none at the wood's edge.

@@ -1,4 +1,4 @@
-import ./fixtures { middle, oak, wood_of }
+import ./fixtures { middle, oak, point_at, wood_of }
 
 test "trunks are drawn by size, with north at the top" {
   wood = wood_of([oak(60, 60, 240), oak(-90, 0, 120), oak(0, -60, 60), oak(900, 0, 240)])
@@ -20,10 +20,7 @@ test "the student is always on the overview" (spot: Spot) {
 }
 
 test "finished points are numbered" {
-  points = [
-    Point { spot: Spot { column: 54, row: 32 } },
-    Point { spot: Spot { column: 56, row: 34 } },
-  ]
+  points = [point_at(Spot { column: 54, row: 32 }), point_at(Spot { column: 56, row: 34 })]
   var frame = Frame.new((7, 3))
   draw_surroundings(edit frame, wood_of([]), :medium, points, middle)
   expect frame.text().lines() == [" 1", "   @", "     2"]

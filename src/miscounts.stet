@@ -1,7 +1,7 @@
 // Checks the student's tallies against every tree in the wood.
 import ./gauge { Gauge, gauge_slices }
 import ./panorama { Panorama, Visibility }
-import ./tally { Point }
+import ./tally { Circle, Point }
 import ./wood { TreeId, Wood }
 
 pub table Fault   | title: Str {
@@ -9,17 +9,21 @@ pub table Fault   | title: Str {
   wrongly_counted | "wrongly counted"
 }
 
-// `point` is a place in her list of points.
-pub data Miscount { point: Size, tree: TreeId, fault: Fault }
+// `point` is a place in her list of points, and `circle` in that point's circles.
+pub data Miscount { point: Size, circle: Size, tree: TreeId, fault: Fault }
 
-// Lists the miscounts in order of point, and then of tree.
+pub fn Miscount.circle_in(self, points: [Point]) -> read Circle { points[@point].circles[@circle] }
+
+// Lists the miscounts in order of point, then of circle, and then of tree.
 pub fn find(wood: Wood, gauge: Gauge, points: [Point]) -> List<Miscount> {
   // Every missed or wrongly counted tree is listed.
   claim every place, point in points {
-    every id, tree in wood.trees {
-      if tree.is_in(gauge, point.spot) != point.counted.has(id) {
-        fault: Fault = if point.counted.has(id) { :wrongly_counted } else { :missed }
-        result.has(Miscount { point: place, tree: id, fault })
+    every turn, circle in point.circles {
+      every id, tree in wood.trees {
+        if tree.is_in(gauge, circle.station) != circle.counted.has(id) {
+          fault: Fault = if circle.counted.has(id) { :wrongly_counted } else { :missed }
+          result.has(Miscount { point: place, circle: turn, tree: id, fault })
+        }
       }
     }
   }
@@ -27,17 +31,21 @@ pub fn find(wood: Wood, gauge: Gauge, points: [Point]) -> List<Miscount> {
   // She's never blamed for a tree that she got right, or for the wrong fault.
   claim every listed in result {
     listed.point < points.size
+      and listed.circle < points[listed.point].circles.size
       and listed.tree < wood.trees.size
-      and wood.trees[listed.tree].is_in(gauge, points[listed.point].spot)
+      and wood.trees[listed.tree].is_in(gauge, points[listed.point].circles[listed.circle].station)
         == (listed.fault is :missed)
-      and points[listed.point].counted.has(listed.tree) == (listed.fault is :wrongly_counted)
+      and points[listed.point].circles[listed.circle].counted.has(listed.tree)
+        == (listed.fault is :wrongly_counted)
   }
 
   var found = List<Miscount>()
   for place, point in points {
-    for id, tree in wood.trees {
-      if fault_of(tree.is_in(gauge, point.spot), point.counted.has(id)) is some(fault) {
-        found.push(Miscount { point: place, tree: id, fault })
+    for turn, circle in point.circles {
+      for id, tree in wood.trees {
+        if fault_of(tree.is_in(gauge, circle.station), circle.counted.has(id)) is some(fault) {
+          found.push(Miscount { point: place, circle: turn, tree: id, fault })
+        }
       }
     }
   }
@@ -55,11 +63,11 @@ table fault_of(belongs: Bool, is_counted: Bool) -> Fault? {
 pub type Reason = misread_tape | hidden | partly_hidden | close_call | plain
 
 pub fn Miscount.reason(self, wood: Wood, gauge: Gauge, points: [Point]) -> Reason {
-  point = points[@point]
-  view = Panorama.new(wood, gauge, point.spot, 0)
+  circle = @circle_in(points)
+  view = Panorama.new(wood, gauge, circle.station, 0)
   trunk = view.trunk(@tree) else panic("a tree that's in, or was counted, is wide enough to draw")
   is_doubtful = (trunk.width - gauge_slices).abs() <= 1
-  likeliest_reason(point.taped.has(@tree), view.visibility(trunk), is_doubtful)
+  likeliest_reason(circle.taped.has(@tree), view.visibility(trunk), is_doubtful)
 }
 
 table likeliest_reason(is_taped: Bool, visibility: Visibility, is_doubtful: Bool) -> Reason {

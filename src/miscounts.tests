@@ -1,6 +1,6 @@
-import ./fixtures { middle, oak, small_wood, wood_of }
+import ./fixtures { middle, oak, point_at, small_wood, wood_of }
 
-fn counting(ids: [TreeId]) -> Point { Point { spot: middle, counted: Set.of(ids) } }
+fn counting(ids: [TreeId]) -> Point { point_at(middle, ids) }
 
 fn reasons(wood: Wood, point: Point) -> List<Reason> {
   find(wood, :medium, [point]).map(miscount => miscount.reason(wood, :medium, [point]))
@@ -12,8 +12,8 @@ test "a faultless tally has no miscounts" {
 
 test "miscounts that cancel out are both listed, under their own point" {
   expect find(small_wood, :medium, [counting([0, 1, 3]), counting([0, 2, 3])]) == [
-    Miscount { point: 1, tree: 1, fault: :missed },
-    Miscount { point: 1, tree: 2, fault: :wrongly_counted },
+    Miscount { point: 1, circle: 0, tree: 1, fault: :missed },
+    Miscount { point: 1, circle: 0, tree: 2, fault: :wrongly_counted },
   ]
 }
 
@@ -26,6 +26,6 @@ test "each miscount is listed once" (choices: [Bool; 5]) {
 test "each miscount gets its likeliest reason" {
   expect reasons(small_wood, counting([2, 4]))
     == [:plain, :hidden, :close_call, :close_call, :plain]
-  expect reasons(small_wood, Point { ..counting([0, 1]), taped: Set.of([3]) }) == [:misread_tape]
+  expect reasons(small_wood, point_at(middle, [0, 1], taped: [3])) == [:misread_tape]
   expect reasons(wood_of([oak(0, 150, 240), oak(20, 300, 200)]), counting([0])) == [:partly_hidden]
 }

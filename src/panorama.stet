@@ -4,7 +4,7 @@
 // hidden both come from these, so they always agree.
 import math { tau }
 import ./gauge { Gauge, SquaredDistance, gauge_slices }
-import ./ground { Spot }
+import ./ground { Station }
 import ./wood { TreeId, Wood }
 
 // This is enough to see past the thickest trunk to a tree that grows as close behind it as one can.
@@ -39,43 +39,43 @@ pub type Panorama { pub readonly trunks: List<Trunk>, front: List<Size?> }
     if seen is some(place) { place < @trunks.size }
   }
 
-// Whether this view has every tree that belongs at the spot, and no trunk's width would mislead
+// Whether this view has every tree that belongs at the station, and no trunk's width would mislead
 // her.
-pub spec fn Panorama.is_true_to(self, wood: Wood, gauge: Gauge, spot: Spot) -> Bool {
+pub spec fn Panorama.is_true_to(self, wood: Wood, gauge: Gauge, station: Station) -> Bool {
   has_all = every id, tree in wood.trees {
-    if tree.is_in(gauge, spot) {
+    if tree.is_in(gauge, station) {
       any trunk in @trunks { trunk.id == id }
     }
   }
 
-  has_all and every trunk in @trunks { trunk.is_true_to(wood, gauge, spot) }
+  has_all and every trunk in @trunks { trunk.is_true_to(wood, gauge, station) }
 }
 
-spec fn Trunk.is_true_to(self, wood: Wood, gauge: Gauge, spot: Spot) -> Bool {
+spec fn Trunk.is_true_to(self, wood: Wood, gauge: Gauge, station: Station) -> Bool {
   @id < wood.trees.size
-    and (@width == gauge_slices or (@width > gauge_slices) == wood.trees[@id].is_in(gauge, spot))
+    and (@width == gauge_slices or (@width > gauge_slices) == wood.trees[@id].is_in(gauge, station))
 }
 
-pub fn Panorama.new(wood: Wood, gauge: Gauge, spot: Spot, stance: Stance) -> Panorama {
-  require wood.is_open(spot)
-  claim result.is_true_to(wood, gauge, spot)
+pub fn Panorama.new(wood: Wood, gauge: Gauge, station: Station, stance: Stance) -> Panorama {
+  require wood.has_room(station)
+  claim result.is_true_to(wood, gauge, station)
 
   size = slices_in_circle(gauge)
-  eye = spot.center()
   var trunks = List<Trunk>()
   for id, tree in wood.trees {
-    invariant every trunk in trunks { trunk.id < id and trunk.is_true_to(wood, gauge, spot) }
+    invariant every trunk in trunks { trunk.id < id and trunk.is_true_to(wood, gauge, station) }
     invariant every earlier in 0..id {
-      if wood.trees[earlier].is_in(gauge, spot) {
+      if wood.trees[earlier].is_in(gauge, station) {
         any trunk in trunks { trunk.id == earlier }
       }
     }
 
-    distance = tree.position.squared_distance(eye)
+    distance = station.squared_distance(tree.position)
     width = gauge.apparent_width(tree.diameter, distance)
     if width < min_drawn_width { continue }
 
-    bearing = F64(tree.position.east - eye.east).atan2(F64(eye.south - tree.position.south))
+    (east, south) = station.offset_to(tree.position)
+    bearing = F64(east).atan2(F64(-south))
     parallax = F64(stance * step_feet * 10) / F64(distance).sqrt()
     slice =
       ((bearing - parallax) / tau * F64(size)).round().to_int() else panic("angles are finite")
@@ -87,23 +87,23 @@ pub fn Panorama.new(wood: Wood, gauge: Gauge, spot: Spot, stance: Stance) -> Pan
 }
 
 // The view from the nearest stance that shows the most of this tree.
-pub fn best_view(wood: Wood, gauge: Gauge, spot: Spot, id: TreeId) -> Panorama {
+pub fn best_view(wood: Wood, gauge: Gauge, station: Station, id: TreeId) -> Panorama {
   // She couldn't have seen more of the tree from anywhere else.
   claim every stance: Stance {
-    Panorama.new(wood, gauge, spot, stance).width_in_sight(id) <= result.width_in_sight(id)
+    Panorama.new(wood, gauge, station, stance).width_in_sight(id) <= result.width_in_sight(id)
   }
 
-  var best = Panorama.new(wood, gauge, spot, 0)
+  var best = Panorama.new(wood, gauge, station, 0)
   for steps in 1..=max_steps_aside {
     invariant every stance: Stance {
       if stance.abs() < steps {
-        Panorama.new(wood, gauge, spot, stance).width_in_sight(id) <= best.width_in_sight(id)
+        Panorama.new(wood, gauge, station, stance).width_in_sight(id) <= best.width_in_sight(id)
       }
     }
 
-    right = Panorama.new(wood, gauge, spot, steps)
+    right = Panorama.new(wood, gauge, station, steps)
     if right.width_in_sight(id) > best.width_in_sight(id) { best = right }
-    left = Panorama.new(wood, gauge, spot, -steps)
+    left = Panorama.new(wood, gauge, station, -steps)
     if left.width_in_sight(id) > best.width_in_sight(id) { best = left }
   }
 

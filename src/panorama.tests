@@ -1,16 +1,17 @@
-import ./fixtures { middle, oak, wood_of }
+import ./fixtures { mid_station, middle, oak, wood_of }
 import ./gauge { Diameter }
+import ./ground { Spot }
 import ./growth
 
 fn visibility_of(wood: Wood, id: TreeId, stance: Stance) -> Visibility {
-  view = Panorama.new(wood, :medium, middle, stance)
+  view = Panorama.new(wood, :medium, mid_station, stance)
   view.visibility(view.trunk(id) else panic("it's too far off to draw"))
 }
 
 test "targets go clockwise from north, and leave out trunks that are plainly too thin" {
   wood =
     wood_of([oak(-99, 0, 99), oak(0, -99, 99), oak(99, 0, 99), oak(0, 99, 99), oak(300, 300, 99)])
-  view = Panorama.new(wood, :medium, middle, 0)
+  view = Panorama.new(wood, :medium, mid_station, 0)
   expect view.targets().map(trunk => trunk.id) == [3, 2, 1, 0]
   expect view.trunks.size == 5
 }
@@ -20,20 +21,20 @@ test "a hidden trunk comes out as she steps aside, on the side that she steps to
   expect [0, 1, 2].map(stance => visibility_of(wood, 1, stance))
     == [:hidden, :partly_hidden, :clear]
   expect visibility_of(wood, 0, each(-2..=2)) is :clear
-  expect Panorama.new(wood, :medium, middle, 2).targets().map(trunk => trunk.id) == [0, 1]
-  expect Panorama.new(wood, :medium, middle, -2).targets().map(trunk => trunk.id) == [1, 0]
+  expect Panorama.new(wood, :medium, mid_station, 2).targets().map(trunk => trunk.id) == [0, 1]
+  expect Panorama.new(wood, :medium, mid_station, -2).targets().map(trunk => trunk.id) == [1, 0]
 }
 
 test "a trunk hides another across north, where the circle joins" {
   expect visibility_of(wood_of([oak(2, 100, 240), oak(-2, 300, 200)]), 1, 0) is :hidden
 }
 
-// Returns the trees that belong at this spot, but that she can't turn to from any stance.
-fn unreachable(wood: Wood, gauge: Gauge, spot: Spot) -> List<TreeId> {
-  var left = wood.sample(gauge, spot)
+// Returns the trees that belong at this station, but that she can't turn to from any stance.
+fn unreachable(wood: Wood, gauge: Gauge, station: Station) -> List<TreeId> {
+  var left = wood.sample(gauge, station)
   for stance in -max_steps_aside..=max_steps_aside {
     if left.is_empty() { break }
-    targets = Panorama.new(wood, gauge, spot, stance).targets()
+    targets = Panorama.new(wood, gauge, station, stance).targets()
     left.retain(id => not targets.any(trunk => trunk.id == id))
   }
 
@@ -47,7 +48,7 @@ test "every tree that belongs can be found by stepping aside" (
 ) {
   wood = growth.grow(seed)
   for spot in spots.filter(spot => wood.is_open(spot)) {
-    expect Gauge.all.all(gauge => unreachable(wood, gauge, spot).is_empty())
+    expect Gauge.all.all(gauge => unreachable(wood, gauge, spot.station()).is_empty())
   }
 }
 
@@ -58,7 +59,8 @@ test "a tree that belongs can be found close behind the thickest trunk, near or 
     var diameter: Diameter = 1
     while gauge.limit(diameter) < near + 40 { diameter += 1 }
     wood.trees = [oak(0, near, 400), oak(0, near + 40, diameter)]
-    expect wood.sample(gauge, middle) == [0, 1] and unreachable(wood, gauge, middle).is_empty()
+    expect wood.sample(gauge, mid_station) == [0, 1]
+      and unreachable(wood, gauge, mid_station).is_empty()
   }
 }
 

@@ -124,7 +124,7 @@ pub fn figures(wood: Wood, gauge: Gauge, points: [Point]) -> Figures {
   per_tree = F64(factor(gauge)) / F64(points.size)
   grounds = points.map(point => counts_on_like_ground(wood, gauge, point.spot))
   truth = wood.trees.sum(tree => pi * (inches(tree) / 24.0).powi(2)) / 6.0
-  estimate = per_tree * F64(points.sum(point => point.counted.size))
+  estimate = per_tree * F64(points.sum(point => point.circles.sum(circle => circle.counted.size)))
   miscounts = estimate - per_tree * F64(points.sum(point => belonging(wood, gauge, point.spot)))
   choice = per_tree * grounds.sum(counts => mean(counts)) - truth
   spreads = grounds.map(counts => variance(counts).sqrt())

@@ -22,8 +22,9 @@ pub fn Review.new(wood: Wood, gauge: Gauge, points: [Point]) -> Review {
   claim result.points.size == points.size
   claim every place, point in points {
     report = result.points[place]
-    report.counted == point.counted.size
-      and report.belonging == wood.trees.count(tree => tree.is_in(gauge, point.spot))
+    report.counted == point.circles.sum(circle => circle.counted.size)
+      and report.belonging
+        == point.circles.sum(circle => wood.trees.count(tree => tree.is_in(gauge, circle.station)))
       and report.terrain == survey.terrain_at(wood, gauge, point.spot)
       and survey.is_mean_count(report.usual, wood, gauge, report.terrain)
   }
@@ -45,8 +46,8 @@ pub fn Review.new(wood: Wood, gauge: Gauge, points: [Point]) -> Review {
     reports.push(PointReport {
       terrain: survey.terrain_at(wood, gauge, point.spot),
       crowds: tally.crowded_point(gauge, points[..place], point.spot),
-      counted: point.counted.size,
-      belonging: wood.sample(gauge, point.spot).size,
+      counted: point.tally(),
+      belonging: point.belonging(wood, gauge),
       usual: usual[place].mean,
     })
   }

@@ -1,10 +1,11 @@
 // Each kind of bad cruising has to show up under its own cause, and under no other.
 import random
+import ./fixtures { point_at }
 import ./ground { Spot }
 import ./growth
 
 fn faultless(wood: Wood, spots: [Spot]) -> List<Point> {
-  spots.map(spot => Point { spot, counted: Set.of(wood.sample(:medium, spot)) })
+  spots.map(spot => point_at(spot, wood.sample(:medium, spot.station())))
 }
 
 fn causes_at(wood: Wood, spots: [Spot]) -> Causes {
@@ -20,7 +21,7 @@ test "miscounts move only their own share of the error" {
   spots = [Spot { column: 20, row: 50 }, Spot { column: 60, row: 20 }]
   careful = causes_at(wood, spots)
   var points = faultless(wood, spots)
-  for id in points[0].counted.keys()[..3] { _ = points[0].counted.swap_remove(id) }
+  points[0] = point_at(spots[0], wood.sample(:medium, spots[0].station())[3..])
   careless = Review.new(wood, :medium, points)
   expect careful.miscounts() == 0 and careless.causes.miscounts() == -300
   expect careless.miscounts.size == 3
@@ -91,7 +92,7 @@ test "luck is seldom called rare, however near each other her points are" (
       })
 
       usual = spots.map(spot => by_terrain[survey.terrain_at(wood, gauge, spot)])
-      found = causes.find(wood, gauge, spots.map(spot => Point { spot }), usual)
+      found = causes.find(wood, gauge, spots.map(spot => point_at(spot)), usual)
       if found.luck().abs() > found.luck_range { rare += 1 }
     }
   }

@@ -49,9 +49,9 @@ pub fn trees(state: App, found: Review, selected: Size) -> Size {
 
   miscount = found.miscounts[selected]
   ui.canvas((edit frame) => {
-    point = state.points[miscount.point]
-    view = panorama.best_view(state.wood, state.gauge, point.spot, miscount.tree)
-    scene.draw(edit frame, state.wood, view, view.trunk(miscount.tree), point.counted)
+    circle = miscount.circle_in(state.points)
+    view = panorama.best_view(state.wood, state.gauge, circle.station, miscount.tree)
+    scene.draw(edit frame, state.wood, view, view.trunk(miscount.tree), circle.counted)
   })
 
   ui.text(explain(miscount.reason(state.wood, state.gauge, state.points)).1)
@@ -61,7 +61,8 @@ pub fn trees(state: App, found: Review, selected: Size) -> Size {
 }
 
 fn tree_cell(state: App, miscount: Miscount, column: Size) -> Text {
-  reading = state.wood.trees[miscount.tree].tape(state.gauge, state.points[miscount.point].spot)
+  station = miscount.circle_in(state.points).station
+  reading = state.wood.trees[miscount.tree].tape(state.gauge, station)
   match column {
     0 => "{miscount.point + 1}"
     1 => "{miscount.tree + 1}"

@@ -68,7 +68,7 @@ test "the list has just the trees that plain working finds, and the picture foll
   for place, point in state.points {
     for id, tree in state.wood.trees {
       belongs = plain.belongs(tree, gauge, point.spot)
-      if belongs == point.counted.has(id) { continue }
+      if belongs == point.circles[0].counted.has(id) { continue }
       miscounted += 1
 
       start = "{place + 1} {id + 1} {plain.inches(tree).to_fixed(1)} in "
@@ -104,7 +104,7 @@ fn check_point_rows(wood: Wood, gauge: Gauge, route: [Spot]) {
     stand = plain.cover(wood, point.spot).title
     belonging = plain.belonging(wood, gauge, point.spot)
     usual = plain.mean(plain.counts_on_like_ground(wood, gauge, point.spot)).to_fixed(1)
-    counts = "{point.counted.size} {belonging} {usual}"
+    counts = "{point.circles[0].counted.size} {belonging} {usual}"
     expect rows.has("{place + 1} {stand} {counts} {near.join(" and ")}".trim())
   }
 
@@ -153,7 +153,7 @@ test "the map marks the selected point, and numbers the others" {
 test "a tree that's hidden wherever she stands is listed like any other" {
   var state = holding(:narrow, growth.grow(8027))
   walk_to(edit state, Spot { column: 103, row: 28 })
-  row = state.wood.sample(:narrow, state.spot).find(395) else panic("tree 396 belongs")
+  row = state.wood.sample(:narrow, state.spot.station()).find(395) else panic("tree 396 belongs")
   shown = press(state, "\r\ryr{right}" + down.repeat(row))
   expect shown.rows().any(line => line.starts_with("1 396 ") and line.ends_with("missed hidden"))
   expect shown.screen.contains("The rule holds for hidden trees")

@@ -1,4 +1,4 @@
-import ./fixtures { middle, oak, small_wood, wood_of }
+import ./fixtures { mid_station, oak, small_wood, wood_of }
 import ./gauge { Gauge }
 import ./ground { Spot }
 import ./growth
@@ -16,7 +16,7 @@ fn drawn_width(rows: [Text]) -> Int {
 
 test "the gauge is held against the middle of the trunk" {
   wood = wood_of([oak(0, 175, 120)])
-  view = Panorama.new(wood, :medium, middle, 0)
+  view = Panorama.new(wood, :medium, mid_station, 0)
   rows = picture(wood, view, view.trunk(0))
   expect rows[4].trim() == "████████" and rows[5].trim() == "█[====]█"
 }
@@ -27,25 +27,28 @@ test "a trunk drawn wider than the gauge is in, and one drawn narrower is out" (
 ) {
   grown = growth.grow(2)
   if not grown.is_open(spot) { return }
-  for target in Panorama.new(grown, gauge, spot, 0).targets().filter(trunk => trunk.width < 80) {
+  for target in Panorama.new(grown, gauge, spot.station(), 0)
+      .targets()
+      .filter(trunk => trunk.width < 80) {
     tree = grown.trees[target.id]
     alone = Wood { ..grown, trees: [tree] }
-    view = Panorama.new(alone, gauge, spot, 0)
+    view = Panorama.new(alone, gauge, spot.station(), 0)
     width = drawn_width(picture(alone, view, view.trunk(0)))
     expect width == target.width
-    expect width == 2 * "[====]".size or (width > 2 * "[====]".size) == tree.is_in(gauge, spot)
+    expect width == 2 * "[====]".size
+      or (width > 2 * "[====]".size) == tree.is_in(gauge, spot.station())
   }
 }
 
 test "a hidden trunk is drawn only once she steps aside" {
   for stance in [0, 2] {
-    view = Panorama.new(small_wood, :medium, middle, stance)
+    view = Panorama.new(small_wood, :medium, mid_station, stance)
     expect picture(small_wood, view, view.trunk(1))[4].contains("█") == (stance == 2)
   }
 }
 
 test "a counted trunk has one tick on it, even if its middle is hidden" {
-  view = Panorama.new(small_wood, :medium, middle, each(1, 2))
+  view = Panorama.new(small_wood, :medium, mid_station, each(1, 2))
   expect picture(small_wood, view, view.trunk(0), Set.of([1])).join("").count("✓") == 1
   expect picture(small_wood, view, view.trunk(0)).join("").count("✓") == 0
 }
@@ -54,7 +57,7 @@ test "a thin trunk that touches the sighted one doesn't add to its ink" {
   side = each(-1, 1)
   for east in 25..45 {
     wood = wood_of([oak(0, 233, 120), oak(side * east, 1400, 120)])
-    view = Panorama.new(wood, :medium, middle, 0)
+    view = Panorama.new(wood, :medium, mid_station, 0)
     row = picture(wood, view, view.trunk(0))[4]
     expect row.contains("██████") and not row.contains("▐█") and not row.contains("█▌")
   }
@@ -71,7 +74,7 @@ test "with 256 colors, no color of a sighted trunk is ever that of anything else
   var sighted = Set<Text>(), others = Set<Text>()
   for place, spot in ground.all_spots() {
     if place % 37 != 0 or not wood.is_open(spot) { continue }
-    view = Panorama.new(wood, :medium, spot, 0)
+    view = Panorama.new(wood, :medium, spot.station(), 0)
     for aim in view.targets() {
       var frame = Frame.new((30, 12))
       draw(edit frame, wood, view, aim, Set())

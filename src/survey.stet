@@ -17,7 +17,7 @@ pub data Usual { mean: F64, variance: F64 }
 spec fn counts_on(wood: Wood, gauge: Gauge, terrain: Terrain, spots: [Spot]) -> [Int] {
   spots
     .filter(spot => terrain_at(wood, gauge, spot) == terrain)
-    .map(spot => wood.trees.count(tree => tree.is_in(gauge, spot)))
+    .map(spot => wood.trees.count(tree => tree.is_in(gauge, spot.station())))
 }
 
 // Whether this is the mean faultless count over all the ground that has this terrain.
@@ -54,20 +54,20 @@ fn summarize(counts: [Int]) -> Usual {
 fn count_everywhere(wood: Wood, gauge: Gauge) -> List<Int> {
   claim result.size == ground.spot_columns * ground.spot_rows
   claim every spot: Spot {
-    result[spot.index()] == wood.trees.count(tree => tree.is_in(gauge, spot))
+    result[spot.index()] == wood.trees.count(tree => tree.is_in(gauge, spot.station()))
   }
 
   var counts = List.filled(ground.spot_columns * ground.spot_rows, 0)
   for id, tree in wood.trees {
     invariant every spot: Spot {
-      counts[spot.index()] == wood.trees[..id].count(other => other.is_in(gauge, spot))
+      counts[spot.index()] == wood.trees[..id].count(other => other.is_in(gauge, spot.station()))
     }
 
     spec before = counts
     home = tree.position.spot()
     paces = gauge.limit(tree.diameter) / pace + 1
     prove every spot: Spot {
-      if tree.is_in(gauge, spot) {
+      if tree.is_in(gauge, spot.station()) {
         (spot.row - home.row).abs() <= paces and (spot.column - home.column).abs() <= paces
       }
     } by {
@@ -77,18 +77,20 @@ fn count_everywhere(wood: Wood, gauge: Gauge) -> List<Int> {
     for row in max(home.row - paces, 0)..min(home.row + paces + 1, ground.spot_rows) {
       invariant every spot: Spot {
         counts[spot.index()]
-          == before[spot.index()] + if spot.row < row and tree.is_in(gauge, spot) { 1 } else { 0 }
+          == before[spot.index()]
+            + if spot.row < row and tree.is_in(gauge, spot.station()) { 1 } else { 0 }
       }
 
       for column in max(home.column - paces, 0)..min(home.column + paces + 1, ground.spot_columns) {
         invariant every other: Spot {
           is_done = other.row < row or (other.row == row and other.column < column)
           counts[other.index()]
-            == before[other.index()] + if is_done and tree.is_in(gauge, other) { 1 } else { 0 }
+            == before[other.index()]
+              + if is_done and tree.is_in(gauge, other.station()) { 1 } else { 0 }
         }
 
         spot = Spot { column, row }
-        if tree.is_in(gauge, spot) { counts[spot.index()] += 1 }
+        if tree.is_in(gauge, spot.station()) { counts[spot.index()] += 1 }
       }
     }
   }
@@ -97,7 +99,7 @@ fn count_everywhere(wood: Wood, gauge: Gauge) -> List<Int> {
 }
 
 proof fn is_in_only_nearby(tree: Tree, gauge: Gauge, spot: Spot) {
-  claim if tree.is_in(gauge, spot) {
+  claim if tree.is_in(gauge, spot.station()) {
     (tree.position.east - spot.center().east).abs() <= gauge.limit(tree.diameter)
       and (tree.position.south - spot.center().south).abs() <= gauge.limit(tree.diameter)
   }

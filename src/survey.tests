@@ -5,7 +5,7 @@ test "the quick count agrees with a sample taken at every spot" {
   wood = growth.grow(3)
   gauge = each(Gauge.all)
   expect count_everywhere(wood, gauge)
-    == ground.all_spots().map(spot => Int(wood.sample(gauge, spot).size))
+    == ground.all_spots().map(spot => Int(wood.sample(gauge, spot.station()).size))
 }
 
 // This is why the method works. It ties the gauge's rule to the true total, with no formula shared.

@@ -1,10 +1,10 @@
-// A point in progress: the student turns on the spot, and decides about each trunk.
+// A circle in progress: the student turns on the spot, and decides about each trunk.
 part proofs/sweep
 
 import ./gauge { Gauge }
-import ./ground { Spot }
+import ./ground { Station }
 import ./panorama { Panorama, Stance, Trunk, max_steps_aside }
-import ./tally { Point }
+import ./tally { Circle }
 import ./wood { TreeId, Wood }
 
 pub table Side | sign: Int {
@@ -13,7 +13,7 @@ pub table Side | sign: Int {
 }
 
 pub type Sweep {
-  pub readonly point: Point,
+  pub readonly circle: Circle,
   pub readonly stance: Stance = 0,
   pub readonly view: Panorama,
   // The tree in the gauge. It's none only if there has been nothing to turn to.
@@ -31,12 +31,12 @@ pub type Sweep {
 spec fn Sweep.is_aimed(self) -> Bool { @sighted is not none or @stops().is_empty() }
 
 // She starts with the first trunk clockwise from north.
-pub fn Sweep.new(wood: Wood, gauge: Gauge, spot: Spot) -> Sweep {
+pub fn Sweep.new(wood: Wood, gauge: Gauge, station: Station) -> Sweep {
   claim result.is_aimed()
 
-  view = Panorama.new(wood, gauge, spot, 0)
+  view = Panorama.new(wood, gauge, station, 0)
   in_plain_sight = view.targets().map(trunk => trunk.id)
-  var sweep = Sweep { point: Point { spot }, view, in_plain_sight }
+  var sweep = Sweep { circle: Circle { station }, view, in_plain_sight }
   sweep.turn(:right)
   sweep
 }
@@ -61,16 +61,14 @@ spec fn Sweep.stops(self) -> [Trunk] {
 
 // Turns to the next trunk.
 pub fn Sweep.turn(edit self, side: Side) {
-  claim identical(@point, old @point)
+  claim identical(@circle, old @circle)
 
-  // She moves one place round a circle of stops that turning doesn't change.
-  spec circle = (old self).stops()
-  claim @stops() == circle
-  claim circle.is_empty() or any trunk in circle { @sighted == trunk.id }
-  claim every from, trunk in circle {
-    if old @sighted == trunk.id {
-      @sighted == circle[(from + side.sign).floor_mod(circle.size)].id
-    }
+  // She moves one place round a ring of stops that turning doesn't change.
+  spec ring = (old self).stops()
+  claim @stops() == ring
+  claim ring.is_empty() or any trunk in ring { @sighted == trunk.id }
+  claim every from, trunk in ring {
+    if old @sighted == trunk.id { @sighted == ring[(from + side.sign).floor_mod(ring.size)].id }
   }
 
   stops = @view.trunks.filter(trunk => @stops_at(trunk))
@@ -86,28 +84,32 @@ pub fn Sweep.turn(edit self, side: Side) {
 }
 
 pub fn Sweep.step_aside(edit self, side: Side, wood: Wood, gauge: Gauge) {
-  claim identical(@point, old @point)
+  claim identical(@circle, old @circle)
 
   @stance = Stance.of(@stance + side.sign) else return
-  @view = Panorama.new(wood, gauge, @point.spot, @stance)
+  @view = Panorama.new(wood, gauge, @circle.station, @stance)
   if @sighted is none { @turn(:right) }
 }
 
 // Counts the tree in the gauge, or takes it back out. That's her decision, right or wrong.
 pub fn Sweep.toggle_count(edit self) {
   claim every id: TreeId {
-    @point.counted.has(id) == (old @point.counted.has(id) != (@sighted == id))
+    @circle.counted.has(id) == (old @circle.counted.has(id) != (@sighted == id))
   }
 
   id = @sighted else return
-  if @point.counted.has(id) { _ = @point.counted.swap_remove(id) } else { @point.counted.add(id) }
+  if @circle.counted.has(id) {
+    _ = @circle.counted.swap_remove(id)
+  } else {
+    @circle.counted.add(id)
+  }
 }
 
 // Measures the tree in the gauge. Whether to count it is still up to her.
 pub fn Sweep.tape(edit self) {
-  claim identical(@point.counted, old @point.counted)
+  claim identical(@circle.counted, old @circle.counted)
 
-  if @sighted is some(id) { @point.taped.add(id) }
+  if @sighted is some(id) { @circle.taped.add(id) }
 }
 
 // Whether she has sighted every trunk that can be seen without stepping aside.

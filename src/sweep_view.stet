@@ -39,7 +39,7 @@ fn draw(state: App, current: Sweep) {
         state.wood,
         current.view,
         current.sighted_trunk(),
-        current.point.counted,
+        current.circle.counted,
       )
     })
 
@@ -54,7 +54,7 @@ fn draw(state: App, current: Sweep) {
 }
 
 fn side_panel(state: App, current: Sweep) {
-  trees = current.point.counted.size
+  trees = current.circle.counted.size
   ui.column(width: :fixed(side_columns), () => {
     ui.label("Point {state.points.size + 1}", style: paint.heading)
     ui.canvas(height: :fixed(9), (edit frame) => draw_dial(edit frame, current))
@@ -64,8 +64,8 @@ fn side_panel(state: App, current: Sweep) {
     ui.label("{trees.with_noun("tree", "trees")} × {state.gauge.factor}", style: paint.heading)
     ui.label("= {trees * state.gauge.factor} sq ft/acre")
     ui.label("")
-    if current.sighted is some(id) and current.point.taped.has(id) {
-      tape_reading(state.wood.trees[id].tape(state.gauge, current.point.spot))
+    if current.sighted is some(id) and current.circle.taped.has(id) {
+      tape_reading(state.wood.trees[id].tape(state.gauge, current.circle.station))
     }
   })
 }
@@ -88,7 +88,7 @@ fn draw_dial(edit frame: Frame, current: Sweep) {
 
   put_on_dial(edit frame, 0.0, 0.0, "@", Style {})
   for trunk in current.view.trunks {
-    if current.point.counted.has(trunk.id) {
+    if current.circle.counted.has(trunk.id) {
       put_on_dial(edit frame, turn_to(current, trunk), 1.0, "✓", paint.counted)
     } else if current.visited.has(trunk.id) {
       put_on_dial(edit frame, turn_to(current, trunk), 1.0, "o", Style {})
@@ -122,8 +122,8 @@ fn stance_note(stance: panorama.Stance) -> Text {
 fn sighting(state: App, current: Sweep) -> Text {
   trunk = current.sighted_trunk() else return "No trunk in sight is nearly as wide as the gauge."
   name = "Tree {trunk.id + 1}, {state.wood.trees[trunk.id].species.title}"
-  if current.point.counted.has(trunk.id) { return "{name}: counted. Space takes it back out." }
-  if current.point.taped.has(trunk.id) {
+  if current.circle.counted.has(trunk.id) { return "{name}: counted. Space takes it back out." }
+  if current.circle.taped.has(trunk.id) {
     return "{name}. Count it unless its distance is over its limit."
   }
 

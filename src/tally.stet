@@ -1,10 +1,23 @@
 // The student's field notes, and the estimate that comes from them.
 import ./gauge { Gauge }
-import ./ground { Spot }
-import ./wood { TreeId }
+import ./ground { Spot, Station }
+import ./wood { TreeId, Wood }
+
+// What she did in turning once round.
+pub data Circle { station: Station, counted: Set<TreeId> = Set(), taped: Set<TreeId> = Set() }
 
 // What she did at one sample point.
-pub data Point { spot: Spot, counted: Set<TreeId> = Set(), taped: Set<TreeId> = Set() }
+pub data Point { spot: Spot, circles: List<Circle> }
+
+pub fn Point.tally(self) -> Int { @circles.sum(circle => circle.counted.size) }
+
+// What her tally would be if she had counted without a fault.
+pub fn Point.belonging(self, wood: Wood, gauge: Gauge) -> Int {
+  claim result
+    == @circles.sum(circle => wood.trees.count(tree => tree.is_in(gauge, circle.station)))
+
+  @circles.sum(circle => wood.sample(gauge, circle.station).size)
+}
 
 // Returns the place of the first of these points that would share many trees with one at this spot.
 pub fn crowded_point(gauge: Gauge, points: [Point], spot: Spot) -> Size? {
@@ -27,8 +40,8 @@ pub fn estimate(gauge: Gauge, points: [Point]) -> Int {
   require not points.is_empty()
 
   // It's the factor times her mean tally, and a point with no trees is part of that mean.
-  spec trees = points.sum(point => point.counted.size)
+  spec trees = points.sum(point => point.circles.sum(circle => circle.counted.size))
   claim (result * points.size - 10 * gauge.factor * trees).abs() * 2 <= points.size
 
-  area_from_count(gauge, points.sum(point => point.counted.size), points.size)
+  area_from_count(gauge, points.sum(point => point.tally()), points.size)
 }

@@ -1,10 +1,7 @@
-import ./fixtures { middle }
+import ./fixtures { middle, point_at }
 
 fn estimate_of(gauge: Gauge, tallies: [Size]) -> Int {
-  estimate(gauge, tallies.map(tally => Point {
-    spot: middle,
-    counted: Set.of(List.filled_by(tally, id => TreeId(id))),
-  }))
+  estimate(gauge, tallies.map(tally => point_at(middle, List.filled_by(tally, id => TreeId(id)))))
 }
 
 test "the estimate is the factor times the mean tally" {

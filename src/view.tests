@@ -1,10 +1,9 @@
 // These tests type at the whole interface, which a Session runs with no terminal.
 import sim
 import extra/tui
-import ./fixtures { middle, small_wood, wood_of }
+import ./fixtures { middle, point_at, small_wood, wood_of }
 import ./ground { Spot }
 import ./growth
-import ./tally { Point }
 import ./typing { Outcome, down, end, escape, left, render, right, shift_left, up }
 
 fn after(keys: Str) -> Outcome { typing.press(App.new(1, small_wood), keys) }
@@ -33,7 +32,7 @@ test "g changes the gauge" {
 test "a point's tally becomes the estimate" {
   expect after("\r ll ").screen.contains("= 40 sq ft/acre")
   outcome = after("\r ll ll\r")
-  expect outcome.state.points.map(point => point.counted) == [Set.of([0, 3])]
+  expect outcome.state.points == [point_at(middle, [0, 3])]
   expect outcome.screen.contains("40.0 sq ft/acre") and outcome.screen.contains("100%       1")
 }
 
@@ -52,7 +51,7 @@ test "a dropped point isn't in her notes" {
 test "a finished point stays as it is, whatever she does next in that wood" {
   finished = after("\r lt ll\r").state
   keys = each("KLjh", "g", "?\r", "n", "qn", "\rl t{escape}y", "\r \rn", "r{right}{down}{escape}")
-  expect finished.points == [Point { spot: middle, counted: Set.of([0, 2]), taped: Set.of([2]) }]
+  expect finished.points == [point_at(middle, [0, 2], taped: [2])]
   expect typing.press(finished, keys).state.points == finished.points
 }
 
@@ -291,9 +290,9 @@ test "any keys at any size leave a review that's true to her notes" (
     }
 
     if state.activity is :reviewing(found) {
-      wrong = state.points.sum(point => {
-        belonging = Set.of(state.wood.sample(state.gauge, point.spot))
-        belonging.difference(point.counted).size + point.counted.difference(belonging).size
+      wrong = state.points.flat_map(point => point.circles).sum(circle => {
+        belonging = Set.of(state.wood.sample(state.gauge, circle.station))
+        belonging.difference(circle.counted).size + circle.counted.difference(belonging).size
       })
 
       expect found.miscounts.size == wrong and found.points.size == state.points.size

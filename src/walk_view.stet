@@ -92,7 +92,7 @@ fn running_estimate(state: App) {
 
   ui.label("Your estimate", style: paint.quiet)
   ui.label("{tenths(tally.estimate(state.gauge, state.points))} sq ft/acre", style: paint.heading)
-  ui.text("Tallies: " + state.points.map(point => "{point.counted.size}").join(" "))
+  ui.text("Tallies: " + state.points.map(point => "{point.tally()}").join(" "))
 }
 
 fn whereabouts(state: App) -> Text {

@@ -1,6 +1,6 @@
 // A wood's trees and stands, and how much trunk it truly holds.
 import ./gauge { Diameter, Gauge, Reading }
-import ./ground { Position, Spot, acres }
+import ./ground { Position, Spot, Station, acres }
 
 pub table Species | title: Str {
   pine            | "pine"
@@ -25,51 +25,55 @@ pub type TreeId = Size
 pub data Wood { trees: List<Tree>, covers: List<Cover> }
   where covers.size == ground.spot_columns * ground.spot_rows
 
-pub fn Tree.is_in(self, gauge: Gauge, spot: Spot) -> Bool {
+pub fn Tree.is_in(self, gauge: Gauge, station: Station) -> Bool {
   // The limit is 2.75 feet for each inch of diameter with factor 10, and its square falls as the
-  // factor rises. Spots are the middles of six-foot squares.
-  spec across = @position.east - (60 * spot.column + 30)
-  spec along = @position.south - (60 * spot.row + 30)
+  // factor rises. Stations are the middles of six-foot squares.
+  spec across = @position.east - (60 * station.column + 30)
+  spec along = @position.south - (60 * station.row + 30)
   claim result
     == (1000 * gauge.factor * (across * across + along * along)
       <= 275 * 275 * @diameter * @diameter)
 
-  gauge.takes(@diameter, @position.squared_distance(spot.center()))
+  gauge.takes(@diameter, station.squared_distance(@position))
 }
 
-pub fn Tree.tape(self, gauge: Gauge, spot: Spot) -> Reading {
-  claim (result.distance <= result.limit) == @is_in(gauge, spot)
+pub fn Tree.tape(self, gauge: Gauge, station: Station) -> Reading {
+  claim (result.distance <= result.limit) == @is_in(gauge, station)
 
-  gauge.tape(@diameter, @position.squared_distance(spot.center()))
+  gauge.tape(@diameter, station.squared_distance(@position))
 }
 
-// Whether the bark comes within half a foot of this position. Any closer, and one step aside could
+// Whether the bark comes within half a foot of this station. Any closer, and one step aside could
 // take the student right round the trunk, to where it hides the same trees again.
-pub fn Tree.crowds(self, position: Position) -> Bool {
+pub fn Tree.crowds(self, station: Station) -> Bool {
   // A radius in feet is a diameter in inches over 24.
   reach = @diameter + 24 * 5
-  24 * 24 * @position.squared_distance(position) <= reach * reach
+  24 * 24 * station.squared_distance(@position) <= reach * reach
 }
 
 pub fn Wood.cover_at(self, spot: Spot) -> Cover { @covers[spot.index()] }
 
+pub fn Wood.has_room(self, station: Station) -> Bool {
+  not @trees.any(tree => tree.crowds(station))
+}
+
 // Whether there's room to stand on this spot.
-pub fn Wood.is_open(self, spot: Spot) -> Bool { not @trees.any(tree => tree.crowds(spot.center())) }
+pub fn Wood.is_open(self, spot: Spot) -> Bool { @has_room(spot.station()) }
 
 // The share of the ground that has this cover, to the nearest percent.
 pub fn Wood.percent_of(self, cover: Cover) -> Int {
   (100 * @covers.count(other => other == cover) + @covers.size / 2) / @covers.size
 }
 
-// The trees that a faultless cruiser would count from this spot.
-pub fn Wood.sample(self, gauge: Gauge, spot: Spot) -> List<TreeId> {
+// The trees that a faultless cruiser would count from this station.
+pub fn Wood.sample(self, gauge: Gauge, station: Station) -> List<TreeId> {
   claim every id in result { id < @trees.size }
-  claim every id, tree in @trees { result.has(id) == tree.is_in(gauge, spot) }
-  claim result.size == @trees.count(tree => tree.is_in(gauge, spot))
+  claim every id, tree in @trees { result.has(id) == tree.is_in(gauge, station) }
+  claim result.size == @trees.count(tree => tree.is_in(gauge, station))
 
   var ids = List<TreeId>()
   for id, tree in @trees {
-    if tree.is_in(gauge, spot) { ids.push(id) }
+    if tree.is_in(gauge, station) { ids.push(id) }
   }
 
   ids

@@ -1,16 +1,16 @@
 import math { pi }
-import ./fixtures { middle, oak, wood_of }
+import ./fixtures { mid_station, oak, wood_of }
 import ./growth
 
 test "a sample has the trees within their limits, even one that's right behind another" {
   wood = wood_of([oak(0, 100, 200), oak(0, 330, 120), oak(331, 0, 120), oak(-600, 0, 240)])
-  expect wood.sample(:narrow, middle) == [0, 1, 3]
-  expect wood.sample(:wide, middle) == [0]
+  expect wood.sample(:narrow, mid_station) == [0, 1, 3]
+  expect wood.sample(:wide, mid_station) == [0]
 }
 
 test "samples agree with the angle that each trunk fills" (spot: Spot, gauge: Gauge) {
   wood = growth.grow(1)
-  sample = wood.sample(gauge, spot)
+  sample = wood.sample(gauge, spot.station())
   half_gauge_sine = (F64(gauge.factor) / 43560.0).sqrt()
   for id, tree in wood.trees {
     east = F64(tree.position.east) / 10.0 - (F64(spot.column) * 6.0 + 3.0)
@@ -34,5 +34,5 @@ test "the true total is the area of every trunk" {
 }
 
 test "there's no room to stand within half a foot of the bark" {
-  expect oak(15, 0, 240).crowds(middle.center()) and not oak(16, 0, 240).crowds(middle.center())
+  expect oak(15, 0, 240).crowds(mid_station) and not oak(16, 0, 240).crowds(mid_station)
 }

@@ -6,7 +6,7 @@
 import cli
 import cores
 import /src/gauge { Gauge }
-import /src/ground { Spot }
+import /src/ground { Station }
 import /src/growth { Seed }
 import /src/panorama { max_steps_aside }
 import /src/sweep { Side, Sweep }
@@ -29,24 +29,24 @@ fn count_all_round(edit current: Sweep, wanted: Set<TreeId>) {
     if met.has(trunk.id) { return }
     met.add(trunk.id)
     if current.view.visibility(trunk) is :hidden { continue }
-    if wanted.has(trunk.id) and not current.point.counted.has(trunk.id) { current.toggle_count() }
+    if wanted.has(trunk.id) and not current.circle.counted.has(trunk.id) { current.toggle_count() }
   }
 }
 
-// Returns the trees that belong at this spot, but that she can't see and count from any stance.
-fn out_of_reach(wood: Wood, gauge: Gauge, spot: Spot) -> List<TreeId> {
-  wanted = Set.of(wood.sample(gauge, spot))
-  var current = Sweep.new(wood, gauge, spot)
+// Returns the trees that belong at this station, but that she can't see and count from any stance.
+fn out_of_reach(wood: Wood, gauge: Gauge, station: Station) -> List<TreeId> {
+  wanted = Set.of(wood.sample(gauge, station))
+  var current = Sweep.new(wood, gauge, station)
   count_all_round(edit current, wanted)
   for side in Side.all {
     for _ in 0..max_steps_aside + current.stance.abs() {
-      if current.point.counted == wanted { return [] }
+      if current.circle.counted == wanted { return [] }
       current.step_aside(side, wood, gauge)
       count_all_round(edit current, wanted)
     }
   }
 
-  wanted.difference(current.point.counted).keys()
+  wanted.difference(current.circle.counted).keys()
 }
 
 fn faults_in(seed: Seed) -> List<Text> {
@@ -54,7 +54,7 @@ fn faults_in(seed: Seed) -> List<Text> {
   var faults = List<Text>()
   for spot in ground.all_spots().filter(spot => wood.is_open(spot)) {
     for gauge in Gauge.all {
-      for id in out_of_reach(wood, gauge, spot) {
+      for id in out_of_reach(wood, gauge, spot.station()) {
         place = "wood {seed}, column {spot.column}, row {spot.row}, factor {gauge.factor}"
         faults.push("{place}: tree {id + 1} can't be seen and counted")
       }
