@@ -21,7 +21,7 @@ pub fn oak(east: Int, north: Int, diameter: Diameter) -> Tree {
 }
 
 pub fn wood_of(trees: [Tree]) -> Wood {
-  Wood { trees: copy trees, covers: ground.all_spots().map(_ => Cover.oak_wood) }
+  Wood { trees: copy trees, covers: ground.all_spots().map(_ => Cover.oak_wood), anchor: middle }
 }
 
 // The same stands with fewer trees, for tests that ask about every tree from every spot.

@@ -21,6 +21,22 @@ pub type Column = Int where 0 <= it < spot_columns
 pub type Row = Int where 0 <= it < spot_rows
 pub data Spot { column: Column, row: Row }
 
+pub Spot is Shown {
+  fn text(self) -> Text { "{@column},{@row}" }
+}
+
+pub Spot is FromText {
+  misfit = "must be a spot from 0,0 to 109,65"
+
+  fn read(text: Str) -> Spot? {
+    (column, some(row)) = text.cut(',') else return none
+    Spot {
+      column: try Column.of(try column.parse_digits(10)),
+      row: try Row.of(try row.parse_digits(10)),
+    }
+  }
+}
+
 // No gauge's reach takes in more than this many spots from an edge, or mirrors one further out.
 const field_paces = 8
 
@@ -96,6 +112,8 @@ expect width * depth == acres * gauge.square_feet_per_acre * 100
 test "a spot is found again from its center and from its index" (spot: Spot) {
   expect spot.center().spot() == spot and all_spots()[spot.index()] == spot
 }
+
+test "a spot is read back from how it's written" (spot: Spot) { expect Spot.read("{spot}") == spot }
 
 test "distance is measured in a straight line" {
   here = Position { east: 100, south: 500 }

@@ -53,7 +53,10 @@ pub fn grow(seed: Seed) -> Wood {
     }
   }
 
-  Wood { trees, covers: ground.all_spots().map(spot => stand_at(stands, spot.center()).cover) }
+  // The anchor is drawn last, so that it has no say in how the trees grow.
+  spots = ground.all_spots()
+  anchor = spots[rng.below(spots.size)]
+  Wood { trees, covers: spots.map(spot => stand_at(stands, spot.center()).cover), anchor }
 }
 
 fn lay_out_stands(edit rng: Rng) -> List<Stand> {

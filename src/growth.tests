@@ -18,3 +18,15 @@ test "no two trunks touch" {
     })
   }
 }
+
+test "anchors fall evenly over the wood" {
+  set_time_limit(120s)
+  var in_block = List.filled(6, 0)
+  for seed in 0..300 {
+    anchor = grow(seed).anchor
+    in_block[anchor.row / 22 * 2 + anchor.column / 55] += 1
+  }
+
+  // Each should get 50, give or take three standard deviations.
+  expect in_block.all(count => 31 <= count <= 69)
+}

@@ -7,16 +7,18 @@ import screen_io { ScreenIo }
 import terminal
 import extra/term_ui as ui
 import ./app { App }
+import ./ground { Spot }
 import ./growth { Seed }
 import ./paint
 import ./view
 
 // Estimate a wood by counting trunks through an angle gauge.
 data Options {
-  wood: Seed?,  // the number of a wood to visit again
+  wood: Seed?,    // the number of a wood to visit again
+  anchor: Spot?,  // paces east and south to a spot that the first wood's stakes line up with
 }
 
-Options is cli.Cli { wood as "--wood N" }
+Options is cli.Cli { wood as "--wood N", anchor as "--anchor C,R" }
 
 // How long the program has to finish after a signal such as SIGTERM.
 const time_to_stop = 5s
@@ -38,7 +40,9 @@ fn run_on_screen(edit app: App) -> ui.Ending {
 fn main() -> u8 {
   options = cli.read<Options>("cruise") catch e { return cli.report(e) }
   seed = options.wood else growth.random_seed()
-  var app = App.new(seed, growth.grow(seed))
+  var wood = growth.grow(seed)
+  if options.anchor is some(anchor) { wood.anchor = anchor }
+  var app = App.new(seed, wood)
   app.dialog = :help
   ending = run_on_screen(edit app) catch e {
     return io.report(1, "cruise: can't use the terminal: {e}")

@@ -53,6 +53,16 @@ test "a wood's number can't be negative"
   expect main() == 2
 }
 
+test "an anchor that's malformed or outside the wood is refused" {
+  run_as_written()
+  anchor = each("110,0", "0,66", "5", "-1,0", "0,-1", "", ",", "1,", "1,1,1", "1.5,1", "a,b")
+  with Env = FakeEnv { vars: Map(), arguments: ["--wood", "7", "--anchor", anchor] } {
+    expect main() == 2
+  }
+
+  expect Log.lines.any(line => line.contains("--anchor"))
+}
+
 // Types each of these in turn, in this wood and on this kind of terminal.
 fn play(seed: Seed, term: Str, keys: [Text]) -> List<monitor.Screen> {
   run_as_written()

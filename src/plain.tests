@@ -3,6 +3,7 @@
 import math { pi }
 import ./gauge { Gauge }
 import ./ground { Spot }
+import ./stakes { Grid }
 import ./tally { Point }
 import ./wood { Cover, Tree, Wood }
 
@@ -56,6 +57,46 @@ fn feet_apart(one: Spot, other: Spot) -> F64 {
 
 pub fn are_crowded(gauge: Gauge, one: Spot, other: Spot) -> Bool {
   feet_apart(one, other) < reach_feet(gauge)
+}
+
+// In paces, east by south.
+table spacing(grid: Grid) -> (Int, Int) {
+  :coarse   => (55, 22)
+  :middling => (22, 33)
+  :fine     => (22, 22)
+}
+
+fn has_room(wood: Wood, spot: Spot) -> Bool {
+  wood.trees.all(tree => feet_away(tree, spot) > inches(tree) / 24.0 + 0.5 + 1e-9)
+}
+
+// From north to south, and in each row from west to east.
+fn every_spot() -> List<Spot> {
+  var spots = List<Spot>()
+  for row in 0..66 {
+    for column in 0..110 { spots.push(Spot { column, row }) }
+  }
+
+  spots
+}
+
+// Of those that tie, it's the northernmost, and then the westernmost.
+pub fn nearest(spots: [Spot], from: Spot) -> Spot {
+  least = spots.map(spot => feet_apart(spot, from)).min() else panic("there are spots")
+  tied = spots.filter(spot => feet_apart(spot, from) < least + 1e-9)
+  tied.min_by(spot => 1000 * spot.row + spot.column) else panic("one is nearest")
+}
+
+pub fn stakes(wood: Wood, grid: Grid) -> List<Spot> {
+  (east, south) = spacing(grid)
+  spots = every_spot()
+  spots
+    .filter(spot => spot.column % east == wood.anchor.column % east)
+    .filter(spot => spot.row % south == wood.anchor.row % south)
+    .map(spot => {
+      // Trunks are too far apart to block all the ground within 20 feet.
+      nearest(spots.filter(other => feet_apart(spot, other) < 20.0 and has_room(wood, other)), spot)
+    })
 }
 
 // A stand's share of the wood, as the legend gives it.

@@ -21,8 +21,9 @@ pub data Tree { position: Position, diameter: Diameter, species: Species }
 // A tree's place in `Wood.trees`. The student sees it as a tag number, counted from 1.
 pub type TreeId = Size
 
-// `covers` has an entry for each of `ground.all_spots`.
-pub data Wood { trees: List<Tree>, covers: List<Cover> }
+// `covers` has an entry for each of `ground.all_spots`. Every grid of stakes passes through
+// `anchor`.
+pub data Wood { trees: List<Tree>, covers: List<Cover>, anchor: Spot }
   where covers.size == ground.spot_columns * ground.spot_rows
 
 pub fn Tree.is_in(self, gauge: Gauge, station: Station) -> Bool {

@@ -1,0 +1,51 @@
+// Where the stakes of a staked cruise stand.
+import ./ground { Spot, spot_columns, spot_rows }
+import ./wood { Wood }
+
+// The stakes are `across` paces apart from west to east, and `down` from north to south.
+pub table Grid | stakes: Int | across: Int | down: Int {
+  coarse       | 6           | 55          | 22
+  middling     | 10          | 22          | 33
+  fine         | 15          | 22          | 22
+}
+
+// Lists the stakes a row at a time, from the north-west.
+pub fn Grid.lay_out(self, wood: Wood) -> List<Spot> {
+  claim result.size == @stakes
+  claim every stake in result { wood.is_open(stake) }
+
+  @through(wood.anchor).map(spot => nearest_open(wood, spot))
+}
+
+// Where the stakes would stand if no trunk were in the way.
+fn Grid.through(self, anchor: Spot) -> List<Spot> {
+  claim result.size == @stakes
+
+  // Each spot is staked by just the anchors that line up with it, so no ground is favored.
+  claim every spot: Spot {
+    result.has(spot)
+      == ((spot.column - anchor.column) % @across == 0 and (spot.row - anchor.row) % @down == 0)
+  }
+
+  in_row = spot_columns / @across
+  List.filled_by(in_row * (spot_rows / @down), place => Spot {
+    column: anchor.column % @across + place % in_row * @across,
+    row: anchor.row % @down + place / in_row * @down,
+  })
+}
+
+fn nearest_open(wood: Wood, spot: Spot) -> Spot {
+  claim wood.is_open(result)
+  claim if wood.is_open(spot) { result == spot }
+
+  if wood.is_open(spot) { return spot }
+  ground.all_spots()
+      .sorted_by(other => remoteness(other, spot))
+      .first_where(other => wood.is_open(other))
+    else panic("a wood has room to stand")
+}
+
+// Puts the nearest spot first. Ties go to the northernmost, and then to the westernmost.
+fn remoteness(spot: Spot, from: Spot) -> (Int, Int, Int) {
+  (spot.center().squared_distance(from.center()), spot.row, spot.column)
+}
