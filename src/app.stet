@@ -4,6 +4,7 @@ import ./ground { Direction, Spot }
 import ./growth { Seed }
 import ./miscounts
 import ./review { Review }
+import ./stakes { Grid }
 import ./sweep { Side, Sweep }
 import ./tally { Point }
 import ./wood { TreeId, Wood }
@@ -13,6 +14,9 @@ pub type Activity = walking | sweeping(Sweep) | reviewing(Review)
 pub table Refusal | message: Str {
   no_room         | "A trunk is in the way. Move a pace."
   gauge_in_use    | "Every point of a cruise has to use the same gauge."
+  grid_in_use     | "The stakes can't change once you've finished a point."
+  no_stake        | "There's no stake here."
+  stake_taken     | "You've taken this stake."
   no_points       | "There's nothing to review yet. Press Enter to take a point."
 }
 
@@ -26,6 +30,8 @@ pub type App {
   pub readonly seed: Seed,
   pub readonly wood: Wood,
   pub readonly gauge: Gauge = :medium,
+  // A free cruise has none.
+  pub readonly grid: Grid? = none,
   pub readonly spot: Spot = Spot { column: ground.spot_columns / 2, row: ground.spot_rows / 2 },
   // The finished points.
   pub readonly points: List<Point> = [],
@@ -44,9 +50,11 @@ pub type App {
       or (old @activity is :sweeping(current)
         and identical(@points, old @points + [Point { spot: @spot, circles: [current.circle] }]))
   }
-  // Her tallies are judged in the wood, and by the gauge, that they were made with.
+  // Her tallies are judged in the wood, and by the gauge and grid, that they were made with.
   claim every method except [visit] {
-    @seed == old @seed and @wood == old @wood and ((old @points).is_empty() or @gauge == old @gauge)
+    @seed == old @seed
+      and @wood == old @wood
+      and ((old @points).is_empty() or (@gauge == old @gauge and @grid == old @grid))
   }
   // At a point, only counting changes her tally.
   claim every method except [start_point, toggle_count] {
@@ -68,9 +76,9 @@ pub type App {
 
 pub fn App.new(seed: Seed, take wood: Wood) -> App { App { seed, wood } }
 
-// Starts again in another wood, with the same gauge.
+// Starts again in another wood, with the same gauge and grid.
 pub fn App.visit(edit self, seed: Seed, take wood: Wood) {
-  self = App { seed, wood, gauge: @gauge }
+  self = App { seed, wood, gauge: @gauge, grid: @grid }
 }
 
 pub fn App.change_gauge(edit self) {
@@ -84,6 +92,17 @@ pub fn App.change_gauge(edit self) {
   }
 }
 
+pub fn App.change_grid(edit self) {
+  if @points.is_empty() and @activity is :walking {
+    @refusal = none
+    @grid = stakes.next_grid(@grid)
+  } else {
+    @refusal = :grid_in_use
+  }
+}
+
+pub fn App.untaken_stakes(self) -> List<Spot> { stakes.untaken(@wood, @grid, @points) }
+
 pub fn App.walk(edit self, direction: Direction, paces: Size) {
   proved require @activity is :walking
 
@@ -91,12 +110,20 @@ pub fn App.walk(edit self, direction: Direction, paces: Size) {
   for _ in 0..paces { @spot = @spot.neighbor(direction) else return }
 }
 
+// Why she can't take a point where she stands.
+fn App.point_refusal(self) -> Refusal? {
+  if @grid is none {
+    return if @wood.is_open(@spot) { none } else { :no_room }
+  }
+
+  if @untaken_stakes().has(@spot) { return none }
+  if @points.any(point => point.spot == @spot) { :stake_taken } else { :no_stake }
+}
+
 pub fn App.start_point(edit self) {
-  if @wood.is_open(@spot) {
-    @refusal = none
+  @refusal = @point_refusal()
+  if @refusal is none {
     @activity = :sweeping(Sweep.new(@wood, @gauge, @spot.station()))
-  } else {
-    @refusal = :no_room
   }
 }
 

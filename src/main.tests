@@ -53,6 +53,15 @@ test "a wood's number can't be negative"
   expect main() == 2
 }
 
+test "--anchor places the stakes"
+    with Env = FakeEnv { vars: Map(), arguments: ["--wood", "7", "--anchor", "1,1"] } {
+  run_as_written()
+  Stdin.after(1s, "\rs")
+  Stdin.after(2s, "q")
+  expect main() == 0
+  expect monitor.screens(Stdout.out).any(screen => screen.text().contains("1 east and 10 north"))
+}
+
 test "an anchor that's malformed or outside the wood is refused" {
   run_as_written()
   anchor = each("110,0", "0,66", "5", "-1,0", "0,-1", "", ",", "1,", "1,1,1", "1.5,1", "a,b")

@@ -3,6 +3,7 @@ import extra/tui { Frame, Style }
 import ./gauge { Diameter, Gauge }
 import ./ground { Position, Spot, pace }
 import ./paint { Paint }
+import ./stakes { Grid }
 import ./tally { Point }
 import ./wood { Cover, Wood }
 
@@ -27,11 +28,12 @@ pub fn cover_style(cover: Cover) -> Style {
 }
 
 const student_style = Style { ..paint.black.on(paint.brass), bold: true }
+const stake_style = Style { ..paint.black.on(paint.white), bold: true }
 
-// The ground near the edge is shaded, as a warning.
-fn ground_paint(wood: Wood, gauge: Gauge, spot: Spot) -> Paint {
+// In a free cruise the ground near the edge is shaded, as a warning.
+fn ground_paint(wood: Wood, gauge: Gauge, grid: Grid?, spot: Spot) -> Paint {
   floor = paint.floor(wood.cover_at(spot))
-  if spot.is_near_edge(gauge) { floor.toward(paint.black, 0.4) } else { floor }
+  if grid is none and spot.is_near_edge(gauge) { floor.toward(paint.black, 0.4) } else { floor }
 }
 
 // Draws each trunk near the student, who is in the middle of the frame.
@@ -39,6 +41,7 @@ pub fn draw_surroundings(
   edit frame: Frame,
   wood: Wood,
   gauge: Gauge,
+  grid: Grid?,
   points: [Point],
   student: Spot,
 ) {
@@ -47,7 +50,12 @@ pub fn draw_surroundings(
   for row in 0..frame.rows {
     for column in 0..frame.columns {
       if ground.position_at(left + column * cell_width, top + row * pace) is some(position) {
-        frame.put(column, row, " ", paint.white.on(ground_paint(wood, gauge, position.spot())))
+        frame.put(
+          column,
+          row,
+          " ",
+          paint.white.on(ground_paint(wood, gauge, grid, position.spot())),
+        )
       } else {
         frame.put(column, row, "░", paint.field.toward(paint.white, 0.1).on(paint.field))
       }
@@ -60,16 +68,24 @@ pub fn draw_surroundings(
       (tree.position.east - left).floor_div(cell_width),
       (tree.position.south - top).floor_div(pace),
       trunk_glyph(tree.diameter),
-      bark.on(ground_paint(wood, gauge, tree.position.spot())),
+      bark.on(ground_paint(wood, gauge, grid, tree.position.spot())),
     )
   }
 
-  for place, point in points {
-    column = frame.columns / 2 + 2 * (point.spot.column - student.column)
-    frame.put(column, frame.rows / 2 + point.spot.row - student.row, "{place + 1}", paint.counted)
+  for stake in stakes.untaken(wood, grid, points) {
+    mark_surroundings(edit frame, student, stake, "+", stake_style)
   }
 
-  frame.put(frame.columns / 2, frame.rows / 2, "@", student_style)
+  for place, point in points {
+    mark_surroundings(edit frame, student, point.spot, "{place + 1}", paint.counted)
+  }
+
+  mark_surroundings(edit frame, student, student, "@", student_style)
+}
+
+fn mark_surroundings(edit frame: Frame, student: Spot, spot: Spot, text: Str, style: Style) {
+  column = frame.columns / 2 + 2 * (spot.column - student.column)
+  frame.put(column, frame.rows / 2 + spot.row - student.row, text, style)
 }
 
 // How many rows the whole wood needs to keep its shape at this width.
@@ -79,7 +95,7 @@ pub fn overview_rows(columns: Size) -> Size { (columns * ground.depth).ceil_div(
 pub fn overview_columns(rows: Size) -> Size { rows * 2 * ground.width / ground.depth }
 
 // Draws the stands of the whole wood, stretched to fill the frame.
-pub fn draw_overview(edit frame: Frame, wood: Wood, points: [Point], student: Spot) {
+pub fn draw_overview(edit frame: Frame, wood: Wood, grid: Grid?, points: [Point], student: Spot) {
   for row in 0..frame.rows {
     for column in 0..frame.columns {
       middle = Position {
@@ -90,6 +106,10 @@ pub fn draw_overview(edit frame: Frame, wood: Wood, points: [Point], student: Sp
       cover = wood.cover_at(middle.spot())
       frame.put(column, row, cover_glyph(cover), cover_style(cover))
     }
+  }
+
+  for stake in stakes.untaken(wood, grid, points) {
+    mark_overview(edit frame, stake, "+", stake_style)
   }
 
   for place, point in points {

@@ -81,7 +81,13 @@ pub fn points(state: App, found: Review, selected: Size) -> Size {
       width: :fixed(map_columns),
       height: :fixed(maps.overview_rows(map_columns)),
       (edit frame) => {
-        maps.draw_overview(edit frame, state.wood, state.points, state.points[selected].spot)
+        maps.draw_overview(
+          edit frame,
+          state.wood,
+          state.grid,
+          state.points,
+          state.points[selected].spot,
+        )
       },
     )
     ui.column(width: :fill, () => {

@@ -1,5 +1,6 @@
 // Where the stakes of a staked cruise stand.
 import ./ground { Spot, spot_columns, spot_rows }
+import ./tally { Point }
 import ./wood { Wood }
 
 // The stakes are `across` paces apart from west to east, and `down` from north to south.
@@ -7,6 +8,14 @@ pub table Grid | stakes: Int | across: Int | down: Int {
   coarse       | 6           | 55          | 22
   middling     | 10          | 22          | 33
   fine         | 15          | 22          | 22
+}
+
+// The order in which she steps through the grids. A free cruise has none.
+pub table next_grid(grid: Grid?) -> Grid? {
+  none            => :coarse
+  some(:coarse)   => :middling
+  some(:middling) => :fine
+  some(:fine)     => none
 }
 
 // Lists the stakes a row at a time, from the north-west.
@@ -32,6 +41,23 @@ fn Grid.through(self, anchor: Spot) -> List<Spot> {
     column: anchor.column % @across + place % in_row * @across,
     row: anchor.row % @down + place / in_row * @down,
   })
+}
+
+// The stakes that have no point yet.
+pub fn untaken(wood: Wood, grid: Grid?, points: [Point]) -> List<Spot> {
+  claim every spot: Spot {
+    result.has(spot)
+      == (grid is some(laid)
+        and laid.lay_out(wood).has(spot)
+        and points.all(point => point.spot != spot))
+  }
+
+  laid = grid else return []
+  laid.lay_out(wood).filter(stake => points.all(point => point.spot != stake))
+}
+
+pub fn nearest(stakes: [Spot], from: Spot) -> Spot? {
+  stakes.min_by(stake => remoteness(stake, from))
 }
 
 fn nearest_open(wood: Wood, spot: Spot) -> Spot {

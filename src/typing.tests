@@ -4,6 +4,7 @@ import ./app { App }
 import ./gauge { Gauge }
 import ./ground { Spot }
 import ./growth { Seed }
+import ./stakes { Grid }
 import ./view
 import ./wood { Wood }
 
@@ -38,6 +39,17 @@ pub fn holding(gauge: Gauge, wood: Wood) -> App {
   var state = App.new(1, wood)
   while state.gauge != gauge { state.change_gauge() }
   state
+}
+
+// She has chosen this gauge and grid, and is in the middle of the wood.
+pub fn staking(gauge: Gauge, grid: Grid, wood: Wood) -> App {
+  var state = holding(gauge, wood)
+  while state.grid != grid { state.change_grid() }
+  state
+}
+
+pub fn wood_7(anchor: Spot = Spot { column: 1, row: 1 }) -> Wood {
+  Wood { ..growth.grow(7), anchor }
 }
 
 pub fn walk_to(edit state: App, spot: Spot) {

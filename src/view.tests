@@ -260,6 +260,7 @@ table Press  | keys: Str {
   step_right | "d"
   review     | "r"
   gauge      | "g"
+  grid       | "s"
   back       | "\x1b"
   yes        | "y"
   no         | "n"

@@ -5,6 +5,7 @@ import ./app { App }
 import ./ground { Direction }
 import ./maps
 import ./paint
+import ./stakes
 import ./tally
 import ./wood { Cover }
 import ./words { tenths }
@@ -27,7 +28,14 @@ pub fn show(edit state: App) {
 
   ui.with_size((columns, rows) => ui.row(gap: 1, () => {
     ui.canvas((edit frame) => {
-      maps.draw_surroundings(edit frame, state.wood, state.gauge, state.points, state.spot)
+      maps.draw_surroundings(
+        edit frame,
+        state.wood,
+        state.gauge,
+        state.grid,
+        state.points,
+        state.spot,
+      )
     })
 
     widest = maps.overview_columns(max(rows - rows_below_overview, 0))
@@ -35,7 +43,11 @@ pub fn show(edit state: App) {
   }))
 
   match state.refusal {
-    some(refusal) => ui.label(refusal.message, style: paint.warning)
+    some(refusal) => {
+      is_lost = refusal is :no_stake | :stake_taken
+      way_on = if is_lost { " {way_to_stake(state)}" } else { "" }
+      ui.label(refusal.message + way_on, style: paint.warning)
+    }
     none => ui.label(whereabouts(state))
   }
 
@@ -55,12 +67,13 @@ pub fn show(edit state: App) {
 
   if ui.is_pressed(:char('r')) { state.start_review() }
   if ui.is_pressed(:char('g')) { state.change_gauge() }
+  if ui.is_pressed(:char('s')) { state.change_grid() }
 }
 
 fn side_panel(state: App, columns: Size) {
   ui.column(width: :fixed(columns), () => {
     ui.canvas(height: :fixed(maps.overview_rows(columns)), (edit frame) => {
-      maps.draw_overview(edit frame, state.wood, state.points, state.spot)
+      maps.draw_overview(edit frame, state.wood, state.grid, state.points, state.spot)
     })
 
     legend(state)
@@ -86,22 +99,55 @@ fn legend_row(state: App, cover: Cover) {
 }
 
 fn running_estimate(state: App) {
-  if state.points.is_empty() {
-    return ui.text("How much trunk does this wood hold? Take points that stand for all of it.")
+  if state.grid is some(grid) {
+    ui.label("{state.points.size} of {grid.stakes} stakes taken")
   }
+
+  if state.points.is_empty() { return invitation(state) }
 
   ui.label("Your estimate", style: paint.quiet)
   ui.label("{tenths(tally.estimate(state.gauge, state.points))} sq ft/acre", style: paint.heading)
   ui.text("Tallies: " + state.points.map(point => "{point.tally()}").join(" "))
 }
 
+fn invitation(state: App) {
+  if state.grid is none {
+    ui.text("How much trunk does this wood hold? Take points that stand for all of it.")
+    ui.label("s lays a grid of stakes", style: paint.quiet)
+  } else {
+    ui.text("How much trunk does this wood hold? Take a point at every stake, marked +.")
+    ui.label("s changes the grid", style: paint.quiet)
+  }
+}
+
 fn whereabouts(state: App) -> Text {
   stand = state.wood.cover_at(state.spot).title
-  if state.spot.is_near_edge(state.gauge) {
+  if state.grid is not none {
+    "{stand}. {way_to_stake(state)}"
+  } else if state.spot.is_near_edge(state.gauge) {
     "{stand}, near the edge. Part of your circle would be empty field."
   } else if tally.crowded_point(state.gauge, state.points, state.spot) is some(place) {
     "{stand}, close to point {place + 1}. You would count many of the same trees."
   } else {
     "{stand}."
   }
+}
+
+fn way_to_stake(state: App) -> Text {
+  stake = stakes.nearest(state.untaken_stakes(), state.spot)
+    else return "No stakes are left. Press r for the review."
+  if stake == state.spot { return "You're at a stake. Press Enter to take it." }
+
+  east = stake.column - state.spot.column
+  south = stake.row - state.spot.row
+  var legs = List<Text>()
+  if east != 0 {
+    legs.push("{east.abs()} {if east > 0 { "east" } else { "west" }}")
+  }
+
+  if south != 0 {
+    legs.push("{south.abs()} {if south > 0 { "south" } else { "north" }}")
+  }
+
+  "Paces to the nearest stake: {legs.join(" and ")}."
 }

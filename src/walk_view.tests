@@ -1,7 +1,11 @@
 import ./fixtures { small_wood, wood_of }
 import ./gauge { Gauge }
 import ./ground { Spot }
-import ./typing { holding, press, walk_to }
+import ./plain
+import ./stakes { Grid }
+import ./typing { escape, holding, press, staking, walk_to, wood_7 }
+import ./wood { Wood }
+import ./growth
 
 test "the running estimate is her gauge's factor times her mean tally" {
   for (gauge, estimate) in [(Gauge.narrow, "15.0"), (:medium, "30.0"), (:wide, "60.0")] {
@@ -44,4 +48,86 @@ test "a wide terminal still has room for the legend and her estimate" {
   screen = press(holding(:medium, small_wood), "\r \ry", (each(132, 200), 24)).screen
   expect screen.contains("Cutover") and screen.contains("20.0 sq ft/acre")
   expect screen.contains("Tallies: 1")
+}
+
+test "s steps through 6, 10, 15 and no stakes" {
+  for presses, count in [0, 6, 10, 15, 0] {
+    screen = press(holding(:medium, wood_7()), "s".repeat(presses)).screen
+    expect screen.contains("0 of {count} stakes taken") == (count > 0)
+    expect screen.contains("s lays a grid") == (count == 0)
+  }
+}
+
+test "a free cruise's first point settles that it has no stakes" {
+  refused = press(holding(:medium, wood_of([])), "\r\rs")
+  expect refused.state.grid is none and refused.screen.contains("The stakes can't change")
+}
+
+test "she's told the paces to the nearest stake, and can't take a point short of it" {
+  start = press(holding(:medium, wood_7()), "s")
+  expect start.screen.contains("nearest stake: 1 east and 10 north.")
+  refused = press(start.state, "\r")
+  expect refused.state.activity is :walking
+  expect refused.screen.contains("no stake here. Paces to the nearest stake: 1 east and 10 north.")
+  expect press(start.state, "KK").screen.contains("nearest stake: 1 east.")
+  expect press(start.state, "KKl").screen.contains("You're at a stake")
+  expect press(start.state, "KKl\r").state.activity is :sweeping(..)
+}
+
+test "of two stakes that are as near, she's sent to the northern, or else the western" {
+  state = holding(:medium, wood_7(Spot { column: 0, row: 33 }))
+  expect press(state, "ss").screen.contains("nearest stake: 11 west.")
+
+  // From here, the stakes at 66,11 and 44,33 tie once the one at 44,11 is taken.
+  expect press(state, "sssHHhKKKKkk\r\ryLLlJJj").screen.contains("stake: 11 east and 11 north.")
+}
+
+test "the paces that she's told lead to the nearest stake" (anchor: Spot, grid: Grid, spot: Spot) {
+  var state = staking(:medium, grid, Wood { ..wood_of([]), anchor })
+  walk_to(edit state, spot)
+  told = press(state, "").screen.cut_text("nearest stake: ").1 else ""
+  var keys = ""
+  for leg in told.cut('.').0.split_text(" and ") {
+    (paces, some(heading)) = leg.cut(' ') else continue
+    key = match heading {
+      "north" => "k"
+      "south" => "j"
+      "west" => "h"
+      else => "l"
+    }
+
+    keys.add(key.repeat(paces.to_int() else panic("a leg has a length")))
+  }
+
+  expect press(state, keys).state.spot == plain.nearest(plain.stakes(state.wood, grid), spot)
+}
+
+test "a stake is taken once, and then the grid and the gauge are settled" {
+  taken = press(staking(:medium, :coarse, wood_7()), "KKl\r\ry")
+  expect taken.screen.contains("1 of 6 stakes taken") and taken.screen.contains("stake: 22 north.")
+  for (key, reason) in [("\r", "taken this stake"), ("s", "can't change"), ("g", "same gauge")] {
+    refused = press(taken.state, key)
+    expect refused.screen.contains(reason) and refused.state.activity is :walking
+    expect refused.state.grid == :coarse and refused.state.gauge is :medium
+  }
+}
+
+test "a dropped point leaves the stake untaken, and the grid free to change" {
+  dropped = press(staking(:medium, :coarse, wood_7()), "KKl\r {escape}y")
+  expect dropped.screen.contains("You're at a stake")
+    and press(dropped.state, "s").state.grid == :middling
+}
+
+test "a new wood keeps the grid, and has its own anchor" {
+  fresh = press(staking(:medium, :coarse, wood_7()), "KKl\r\ryrny")
+  expect fresh.screen.contains("0 of 6 stakes taken") and fresh.state.untaken_stakes().size == 6
+  expect fresh.state.wood == growth.grow(fresh.state.seed)
+}
+
+test "a staked cruise isn't warned off the edge, in words or by shading" {
+  var state = staking(each(Gauge.all), :coarse, wood_of([])), session = ui.Session.new((80, 24))
+  walk_to(edit state, Spot { column: 10, row: 33 })
+  frame = session.render((edit provider) => with ui.View = edit provider { show(edit state) })
+  expect frame.runs()[0][..2].map(run => run.text) == ["░░░░░", " ".repeat(47)]
+  expect not press(state, "HH").screen.contains("edge")
 }
