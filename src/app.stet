@@ -1,15 +1,17 @@
 // The program's state, and what the student can do to it. It knows nothing about the screen.
 import ./gauge { Gauge }
-import ./ground { Direction, Spot }
+import ./ground { Direction, Spot, Station }
 import ./growth { Seed }
+import ./mirages
 import ./miscounts
 import ./review { Review }
 import ./stakes { Grid }
 import ./sweep { Side, Sweep }
-import ./tally { Point }
+import ./tally { Circle, Point }
 import ./wood { TreeId, Wood }
 
-pub type Activity = walking | sweeping(Sweep) | reviewing(Review)
+// While she turns a circle, `earlier` has those of the same point that she has finished.
+pub type Activity = walking | sweeping(Sweep, earlier: List<Circle>) | reviewing(Review)
 
 pub table Refusal | message: Str {
   no_room         | "A trunk is in the way. Move a pace."
@@ -42,13 +44,16 @@ pub type App {
   pub dialog: Dialog? = none,
 }
   // A finished point stays as it is until she leaves the wood, and only finishing adds one.
-  claim every method except [finish_point, ask_to_finish_point, visit] {
+  claim every method except [finish_circle, ask_to_finish_circle, visit] {
     identical(@points, old @points)
   }
   claim every method except [visit] {
     identical(@points, old @points)
-      or (old @activity is :sweeping(current)
-        and identical(@points, old @points + [Point { spot: @spot, circles: [current.circle] }]))
+      or (old @activity is :sweeping(current, earlier)
+        and identical(
+          @points,
+          old @points + [Point { spot: @spot, circles: earlier + [current.circle] }],
+        ))
   }
   // Her tallies are judged in the wood, and by the gauge and grid, that they were made with.
   claim every method except [visit] {
@@ -56,17 +61,32 @@ pub type App {
       and @wood == old @wood
       and ((old @points).is_empty() or (@gauge == old @gauge and @grid == old @grid))
   }
-  // At a point, only counting changes her tally.
-  claim every method except [start_point, toggle_count] {
-    if old @activity is :sweeping(before) and @activity is :sweeping(current) {
+  // In a circle, only counting changes her tally, and nothing changes the circles before it.
+  claim every method except [start_point, toggle_count, finish_circle, ask_to_finish_circle] {
+    if old @activity is :sweeping(before, _) and @activity is :sweeping(current, _) {
       identical(current.circle.counted, before.circle.counted)
     }
   }
-  // A point is taken where she stands, and only walking moves her.
-  claim if @activity is :sweeping(current) { current.circle.station == @spot.station() }
+  claim every method except [start_point, finish_circle, ask_to_finish_circle] {
+    if old @activity is :sweeping(_, before) and @activity is :sweeping(_, earlier) {
+      identical(earlier, before)
+    }
+  }
+  // A point is taken where she stands, and then at each mirage in turn. Only walking moves her.
+  claim if @activity is :sweeping(current, earlier) {
+    route = mirages.stations(@gauge, @grid, @spot)
+    route.get(earlier.size) == current.circle.station
+      and every turn, circle in earlier { route.get(turn) == circle.station }
+  }
   claim every method except [walk, visit] { @spot == old @spot }
-  // At a point she sees that spot through her own gauge, wherever she has stepped.
-  claim if @activity is :sweeping(current) {
+  // A finished point has all of its circles, and no others.
+  claim every point in @points {
+    route = mirages.stations(@gauge, @grid, point.spot)
+    point.circles.size == route.size
+      and every turn, circle in point.circles { route.get(turn) == circle.station }
+  }
+  // In a circle she sees from its station through her own gauge, wherever she has stepped.
+  claim if @activity is :sweeping(current, _) {
     current.view.is_true_to(@wood, @gauge, current.circle.station)
   }
   // A review is never out of date.
@@ -120,62 +140,79 @@ fn App.point_refusal(self) -> Refusal? {
   if @points.any(point => point.spot == @spot) { :stake_taken } else { :no_stake }
 }
 
+// Where the circles of a point at her spot are turned.
+pub fn App.stations(self) -> List<Station> { mirages.stations(@gauge, @grid, @spot) }
+
 pub fn App.start_point(edit self) {
   @refusal = @point_refusal()
   if @refusal is none {
-    @activity = :sweeping(Sweep.new(@wood, @gauge, @spot.station()))
+    @activity = :sweeping(Sweep.new(@wood, @gauge, @spot.station()), [])
   }
 }
 
 pub fn App.turn(edit self, side: Side) {
-  if edit @activity is :sweeping(current) { current.turn(side) }
+  if edit @activity is :sweeping(current, _) { current.turn(side) }
 }
 
 pub fn App.step_aside(edit self, side: Side) {
-  if edit @activity is :sweeping(current) { current.step_aside(side, @wood, @gauge) }
+  if edit @activity is :sweeping(current, _) { current.step_aside(side, @wood, @gauge) }
 }
 
 pub fn App.toggle_count(edit self) {
-  claim if old @activity is :sweeping(before) {
-    @activity is :sweeping(current) and every id: TreeId {
+  claim if old @activity is :sweeping(before, _) {
+    @activity is :sweeping(current, _) and every id: TreeId {
       current.circle.counted.has(id) == (before.circle.counted.has(id) != (before.sighted == id))
     }
   }
 
-  if edit @activity is :sweeping(current) { current.toggle_count() }
+  if edit @activity is :sweeping(current, _) { current.toggle_count() }
 }
 
 pub fn App.tape(edit self) {
-  if edit @activity is :sweeping(current) { current.tape() }
+  if edit @activity is :sweeping(current, _) { current.tape() }
 }
 
-pub fn App.ask_to_finish_point(edit self) {
-  if @activity is :sweeping(current) and not current.is_full_circle() {
+pub fn App.ask_to_finish_circle(edit self) {
+  if @activity is :sweeping(current, _) and not current.is_full_circle() {
     @dialog = :finish_early
   } else {
-    @finish_point()
+    @finish_circle()
   }
 }
 
 pub fn App.ask_to_drop_point(edit self) {
-  if @activity is :sweeping(current) and not current.circle.counted.is_empty() {
-    @dialog = :drop_point
-  } else {
-    @walk_on()
-  }
+  if @tally_in_hand() > 0 { @dialog = :drop_point } else { @walk_on() }
 }
 
-pub fn App.finish_point(edit self) {
-  // The point goes into her notes just as she left it, and the earlier ones don't change.
-  claim if old @activity is :sweeping(current) {
-    identical(@points, old @points + [Point { spot: @spot, circles: [current.circle] }])
+// What she has counted in all the circles of the point that's in progress.
+pub fn App.tally_in_hand(self) -> Int {
+  :sweeping(current, earlier) = @activity else return 0
+  earlier.sum(circle => circle.counted.size) + current.circle.counted.size
+}
+
+// Leads on to the next mirage, or after the last circle finishes the point.
+pub fn App.finish_circle(edit self) {
+  // The circle goes into her notes just as she left it, and the earlier ones don't change.
+  claim if old @activity is :sweeping(current, earlier) {
+    circles = earlier + [current.circle]
+    if circles.size < @stations().size {
+      identical(@points, old @points)
+        and @activity is :sweeping(next, finished)
+        and identical(finished, circles)
+        and next.circle.counted.is_empty()
+    } else {
+      @activity is :walking and identical(@points, old @points + [Point { spot: @spot, circles }])
+    }
   }
 
-  if @activity is :sweeping(current) {
-    @points.push(Point { spot: @spot, circles: [current.circle] })
+  :sweeping(current, earlier) = @activity else return
+  circles = earlier + [current.circle]
+  if @stations().get(circles.size) is some(station) {
+    @activity = :sweeping(Sweep.new(@wood, @gauge, station), circles)
+  } else {
+    @points.push(Point { spot: @spot, circles })
+    @activity = :walking
   }
-
-  @activity = :walking
 }
 
 pub fn App.start_review(edit self) {
@@ -201,6 +238,6 @@ pub fn App.has_work_to_lose(self) -> Bool {
 
   match @activity {
     :walking => not @points.is_empty()
-    :sweeping(_) | :reviewing(_) => true
+    :sweeping(_, _) | :reviewing(_) => true
   }
 }

@@ -2,7 +2,7 @@
 import ./panorama
 
 fn sweep_of(state: App) -> Sweep {
-  :sweeping(current) = state.activity else panic("she's at a point")
+  :sweeping(current, _) = state.activity else panic("she's at a point")
   current
 }
 
@@ -24,13 +24,17 @@ fn tape_all_round(edit state: App) {
 
 fn take_careful_point(edit state: App) {
   state.start_point()
+  for _ in state.stations() { turn_careful_circle(edit state) }
+}
+
+fn turn_careful_circle(edit state: App) {
   for _ in 0..panorama.max_steps_aside { state.step_aside(:left) }
   for _ in 0..=2 * panorama.max_steps_aside {
     tape_all_round(edit state)
     state.step_aside(:right)
   }
 
-  state.ask_to_finish_point()
+  state.ask_to_finish_circle()
 }
 
 test "a careful student is never charged with a miscount" (seed: Seed, gauge: Gauge, spot: Spot) {
@@ -40,6 +44,22 @@ test "a careful student is never charged with a miscount" (seed: Seed, gauge: Ga
   take_careful_point(edit state)
   state.start_review()
   expect state.activity is :reviewing(found)
+    and found.miscounts.is_empty()
+    and found.causes.miscounts() == 0
+}
+
+test "nor is she at a stake's mirages" (seed: Seed, gauge: Gauge, anchor: Spot) {
+  // This puts a stake near one of the four corners.
+  near = Spot { column: (anchor.column % 8 + 51) % 55, row: (anchor.row % 8 + 18) % 22 }
+  var state = App { seed, wood: Wood { ..growth.grow(seed), anchor: near }, gauge, grid: :coarse }
+  for stake in state.untaken_stakes() {
+    state.spot = stake
+    take_careful_point(edit state)
+  }
+
+  state.start_review()
+  expect state.activity is :reviewing(found)
+    and found.points.size == 6
     and found.miscounts.is_empty()
     and found.causes.miscounts() == 0
 }

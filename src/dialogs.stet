@@ -11,8 +11,9 @@ pub fn show(edit state: App, dialog: Dialog) {
   match dialog {
     :help => help(edit state)
     :finish_early => {
-      if confirm(edit state, "You haven't turned the whole circle.", "finish the point") {
-        state.finish_point()
+      action = if state.stations().size > 1 { "finish this circle" } else { "finish the point" }
+      if confirm(edit state, "You haven't turned the whole circle.", action) {
+        state.finish_circle()
       }
     }
     :drop_point => {

@@ -2,7 +2,7 @@
 // functions, so that a slip in one of them can't be here too.
 import math { pi }
 import ./gauge { Gauge }
-import ./ground { Spot }
+import ./ground { Spot, Station }
 import ./stakes { Grid }
 import ./tally { Point }
 import ./wood { Cover, Tree, Wood }
@@ -13,14 +13,18 @@ pub table factor(gauge: Gauge) -> Int {
   :wide   => 40
 }
 
+pub fn over(spot: Spot) -> Station { Station { column: spot.column, row: spot.row } }
+
 // In tenths of a foot, squared.
-fn squared_distance(tree: Tree, spot: Spot) -> Int {
-  across = tree.position.east - (60 * spot.column + 30)
-  along = tree.position.south - (60 * spot.row + 30)
+fn squared_distance(tree: Tree, station: Station) -> Int {
+  across = tree.position.east - (60 * station.column + 30)
+  along = tree.position.south - (60 * station.row + 30)
   across * across + along * along
 }
 
-pub fn feet_away(tree: Tree, spot: Spot) -> F64 { F64(squared_distance(tree, spot)).sqrt() / 10.0 }
+pub fn feet_away(tree: Tree, station: Station) -> F64 {
+  F64(squared_distance(tree, station)).sqrt() / 10.0
+}
 
 pub fn inches(tree: Tree) -> F64 { F64(tree.diameter) / 10.0 }
 
@@ -29,12 +33,13 @@ pub fn limit_feet(gauge: Gauge, diameter_inches: F64) -> F64 {
 }
 
 // This compares `feet_away` with `limit_feet`, in whole numbers, so that a tie is exact.
-pub fn belongs(tree: Tree, gauge: Gauge, spot: Spot) -> Bool {
-  1000 * factor(gauge) * squared_distance(tree, spot) <= 275 * 275 * tree.diameter * tree.diameter
+pub fn belongs(tree: Tree, gauge: Gauge, station: Station) -> Bool {
+  1000 * factor(gauge) * squared_distance(tree, station)
+    <= 275 * 275 * tree.diameter * tree.diameter
 }
 
 pub fn belonging(wood: Wood, gauge: Gauge, spot: Spot) -> Int {
-  wood.trees.count(tree => belongs(tree, gauge, spot))
+  wood.trees.count(tree => belongs(tree, gauge, over(spot)))
 }
 
 pub fn cover(wood: Wood, spot: Spot) -> Cover { wood.covers[110 * spot.row + spot.column] }
@@ -67,7 +72,7 @@ table spacing(grid: Grid) -> (Int, Int) {
 }
 
 fn has_room(wood: Wood, spot: Spot) -> Bool {
-  wood.trees.all(tree => feet_away(tree, spot) > inches(tree) / 24.0 + 0.5 + 1e-9)
+  wood.trees.all(tree => feet_away(tree, over(spot)) > inches(tree) / 24.0 + 0.5 + 1e-9)
 }
 
 // From north to south, and in each row from west to east.
@@ -97,6 +102,23 @@ pub fn stakes(wood: Wood, grid: Grid) -> List<Spot> {
       // Trunks are too far apart to block all the ground within 20 feet.
       nearest(spots.filter(other => feet_apart(spot, other) < 20.0 and has_room(wood, other)), spot)
     })
+}
+
+// A stake and its mirages, in the order that she goes to them.
+pub fn stations(gauge: Gauge, stake: Spot) -> List<Station> {
+  var all = List<Station>()
+  for row in images(gauge, stake.row, 396) {
+    for column in images(gauge, stake.column, 660) { all.push(Station { column, row }) }
+  }
+
+  all
+}
+
+// A column or a row, and then its mirror image if it's near an end of a side this many feet long.
+fn images(gauge: Gauge, paces: Int, side: Int) -> List<Int> {
+  feet = 6 * paces + 3
+  near = [0, side].filter(edge => F64((edge - feet).abs()) < reach_feet(gauge))
+  [paces] + near.map(edge => (2 * edge - feet - 3) / 6)
 }
 
 // A stand's share of the wood, as the legend gives it.

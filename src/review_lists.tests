@@ -67,7 +67,7 @@ test "the list has just the trees that plain working finds, and the picture foll
   var shown = press(state, "r{right}"), miscounted = 0
   for place, point in state.points {
     for id, tree in state.wood.trees {
-      belongs = plain.belongs(tree, gauge, point.spot)
+      belongs = plain.belongs(tree, gauge, plain.over(point.spot))
       if belongs == point.circles[0].counted.has(id) { continue }
       miscounted += 1
 
@@ -78,7 +78,7 @@ test "the list has just the trees that plain working finds, and the picture foll
         panic("a row has a distance and a limit")
       }
 
-      true_distance = plain.feet_away(tree, point.spot)
+      true_distance = plain.feet_away(tree, plain.over(point.spot))
       true_limit = plain.limit_feet(gauge, plain.inches(tree))
       expect row.contains(if belongs { " ft missed " } else { " ft wrongly counted " })
       expect (distance <= limit) == belongs

@@ -33,6 +33,7 @@ spec fn Sweep.is_aimed(self) -> Bool { @sighted is not none or @stops().is_empty
 // She starts with the first trunk clockwise from north.
 pub fn Sweep.new(wood: Wood, gauge: Gauge, station: Station) -> Sweep {
   claim result.is_aimed()
+  claim result.circle.station == station and result.circle.counted.is_empty()
 
   view = Panorama.new(wood, gauge, station, 0)
   in_plain_sight = view.targets().map(trunk => trunk.id)

@@ -4,6 +4,7 @@ import extra/term_ui as ui
 import extra/tui { Frame, Style }
 import ./app { App }
 import ./gauge { Reading }
+import ./mirages
 import ./paint
 import ./panorama { Trunk, Visibility }
 import ./scene
@@ -19,7 +20,7 @@ table visibility_note(visibility: Visibility) -> Str {
 }
 
 pub fn show(edit state: App) {
-  if state.activity is :sweeping(current) { draw(state, current) }
+  if state.activity is :sweeping(current, earlier) { draw(state, current, earlier.size + 1) }
 
   if ui.is_pressed(:left) or ui.is_pressed(:char('h')) { state.turn(:left) }
   if ui.is_pressed(:right) or ui.is_pressed(:char('l')) { state.turn(:right) }
@@ -27,11 +28,12 @@ pub fn show(edit state: App) {
   if ui.is_pressed(:char('d')) { state.step_aside(:right) }
   if ui.is_pressed(:char(' ')) { state.toggle_count() }
   if ui.is_pressed(:char('t')) { state.tape() }
-  if ui.is_pressed(:enter) { state.ask_to_finish_point() }
+  if ui.is_pressed(:enter) { state.ask_to_finish_circle() }
   if ui.is_pressed(:escape) { state.ask_to_drop_point() }
 }
 
-fn draw(state: App, current: Sweep) {
+// `number` counts the point's circles from 1.
+fn draw(state: App, current: Sweep, number: Int) {
   ui.row(gap: 1, () => {
     ui.canvas((edit frame) => {
       scene.draw(
@@ -43,7 +45,7 @@ fn draw(state: App, current: Sweep) {
       )
     })
 
-    side_panel(state, current)
+    side_panel(state, current, number)
   })
 
   ui.label(sighting(state, current))
@@ -53,16 +55,20 @@ fn draw(state: App, current: Sweep) {
   )
 }
 
-fn side_panel(state: App, current: Sweep) {
+fn side_panel(state: App, current: Sweep, number: Int) {
+  circles = state.stations().size
   trees = current.circle.counted.size
   ui.column(width: :fixed(side_columns), () => {
-    ui.label("Point {state.points.size + 1}", style: paint.heading)
+    progress = if circles > 1 { ", circle {number}/{circles}" } else { "" }
+    ui.label("Point {state.points.size + 1}{progress}", style: paint.heading)
+    if circles > 1 { ui.label(station_note(current), style: paint.heading) }
     ui.canvas(height: :fixed(9), (edit frame) => draw_dial(edit frame, current))
     ui.label(if current.is_full_circle() { "You've turned fully." } else { "Keep turning." })
     ui.label(stance_note(current.stance))
     ui.label("")
     ui.label("{trees.with_noun("tree", "trees")} × {state.gauge.factor}", style: paint.heading)
     ui.label("= {trees * state.gauge.factor} sq ft/acre")
+    if number > 1 { ui.label("{state.tally_in_hand()} in all circles") }
     ui.label("")
     if current.sighted is some(id) and current.circle.taped.has(id) {
       tape_reading(state.wood.trees[id].tape(state.gauge, current.circle.station))
@@ -111,6 +117,11 @@ fn put_on_dial(edit frame: Frame, turn: F64, reach: F64, mark: Str, style: Style
   across = (2.25 * radius * (turn * tau).sin()).round().to_int_clamped()
   up = (radius * (turn * tau).cos()).round().to_int_clamped()
   frame.put(frame.columns / 2 + across, frame.rows / 2 - up, mark, style)
+}
+
+fn station_note(current: Sweep) -> Text {
+  mirage = mirages.at(current.circle.station) else return "At the stake"
+  "At the {mirage.name} mirage"
 }
 
 fn stance_note(stance: panorama.Stance) -> Text {

@@ -1,9 +1,13 @@
 import ./fixtures { small_wood }
 import ./gauge { Gauge }
-import ./ground { Spot }
+import ./ground { Spot, Station }
 import ./growth { Seed }
 import ./plain
-import ./typing { drawn_width, holding, number_after, press, walk_to }
+import ./typing {
+  at_corner_stake, count_circle, drawn_width, escape, holding, number_after, press, staking, sight,
+  walk_to,
+}
+import ./wood { Wood }
 
 test "the tape's limit and the tally's worth are those of her gauge" {
   for (gauge, limit, factor) in [
@@ -25,31 +29,56 @@ test "neither the picture nor the tape misleads her, with any gauge and from any
   set_time_limit(120s)
   wood = growth.grow(seed)
   if not wood.is_open(spot) { return }
-  steps = (if stance < 0 { "a" } else { "d" }).repeat(stance.abs())
   for gauge in Gauge.all {
-    var state = holding(gauge, wood), met = Set<Int>()
+    var state = holding(gauge, wood)
     walk_to(edit state, spot)
-    var sighted = press(state, "\r{steps}")
-    while sighted.screen.contains("\nTree ") {
-      tag = number_after("\nTree ", sighted.screen).to_int() else panic("a tag is a number")
-      if met.has(tag) { break }
-      met.add(tag)
-      tree = wood.trees[tag - 1]
-      belongs = plain.belongs(tree, gauge, spot)
+    check_sightings(press(state, "\r").state, spot.station(), stance)
+  }
+}
 
-      width = drawn_width(sighted.screen)
-      if width > 12 { expect belongs }
-      if width < 12 and not sighted.screen.contains("hidden") { expect not belongs }
+test "nor do they at a mirage" (seed: Seed, anchor: Spot, stance: panorama.Stance) {
+  set_time_limit(120s)
+  wood = Wood {
+    ..growth.grow(seed),
+    anchor: Spot { column: anchor.column % 4, row: anchor.row % 4 },
+  }
 
-      taped = press(sighted.state, "t")
-      distance = number_after("Distance", taped.screen)
-      limit = number_after("Limit", taped.screen)
-      expect (distance <= limit) == belongs
-      expect number_after("Diameter", taped.screen) == plain.inches(tree)
-      expect distance.is_near(plain.feet_away(tree, spot), 0.1)
-      expect limit.is_near(plain.limit_feet(gauge, plain.inches(tree)), 0.1)
-      sighted = press(taped.state, "l")
+  stake = plain.stakes(wood, :coarse)[0]
+  for gauge in Gauge.all {
+    var state = staking(gauge, :coarse, wood)
+    walk_to(edit state, stake)
+    state.start_point()
+    for station in plain.stations(gauge, stake)[1..] {
+      state.finish_circle()
+      check_sightings(state, station, stance)
     }
+  }
+}
+
+// She has just started a circle at this station. She steps aside, and tapes all the way round.
+fn check_sightings(state: App, station: Station, stance: panorama.Stance) {
+  (wood, gauge) = (state.wood, state.gauge)
+  steps = (if stance < 0 { "a" } else { "d" }).repeat(stance.abs())
+  var sighted = press(state, steps), met = Set<Int>()
+  while sighted.screen.contains("\nTree ") {
+    tag = number_after("\nTree ", sighted.screen).to_int() else panic("a tag is a number")
+    if met.has(tag) { break }
+    met.add(tag)
+    tree = wood.trees[tag - 1]
+    belongs = plain.belongs(tree, gauge, station)
+
+    width = drawn_width(sighted.screen)
+    if width > 12 { expect belongs }
+    if width < 12 and not sighted.screen.contains("hidden") { expect not belongs }
+
+    taped = press(sighted.state, "t")
+    distance = number_after("Distance", taped.screen)
+    limit = number_after("Limit", taped.screen)
+    expect (distance <= limit) == belongs
+    expect number_after("Diameter", taped.screen) == plain.inches(tree)
+    expect distance.is_near(plain.feet_away(tree, station), 0.1)
+    expect limit.is_near(plain.limit_feet(gauge, plain.inches(tree)), 0.1)
+    sighted = press(taped.state, "l")
   }
 }
 
@@ -59,6 +88,69 @@ test "a step that uncovers the only wide trunk puts it in the gauge" {
   walk_to(edit state, Spot { column: 80, row: 60 })
   expect press(state, "\r").screen.contains("No trunk in sight")
   stepped = press(state, "\rddd")
-  expect stepped.state.activity is :sweeping(current) and current.view.targets().size == 1
+  expect stepped.state.activity is :sweeping(current, _) and current.view.targets().size == 1
   expect stepped.screen.contains("Is it wider than the gauge?")
+}
+
+const corner_stake = Spot { column: 1, row: 1 }
+
+test "a stake in a corner leads to three mirages, whose tallies add up to one point" {
+  var state = at_corner_stake()
+  circles: List<(Text, List<Int>, F64)> = [
+    ("stake", [58, 387, 677], 22.0),
+    ("west mirage", [387, 677], 34.5),
+    ("north mirage", [387], 38.7),
+    ("corner mirage", [], 47.0),
+  ]
+
+  for place, (name, tags, distance) in circles {
+    screen = press(state, "").screen
+    expect screen.contains("At the {name}") and screen.contains("Point 1, circle {place + 1}/4")
+    expect screen.contains("0 trees × 20") and screen.contains("Over the point.")
+    expect state.points.is_empty()
+    expect state.wood.sample(:medium, state.stations()[place]).map(id => id + 1) == tags
+
+    sight(edit state, 387)
+    expect not press(state, "").screen.contains("Distance")
+    taped = press(state, "t")
+    expect number_after("Distance", taped.screen) == distance
+    expect number_after("Limit", taped.screen) == 45.5 and not taped.screen.contains("…")
+    state = taped.state
+    count_circle(edit state, tags)
+  }
+
+  screen = press(state, "").screen
+  expect screen.contains("120.0 sq ft/acre") and screen.contains("Tallies: 6")
+  expect state.points.size == 1 and state.spot == corner_stake
+  for (key, reason) in [("\r", "taken this stake"), ("s", "can't change"), ("g", "same gauge")] {
+    expect press(state, key).screen.contains(reason)
+  }
+}
+
+test "Enter leads on to the next circle, after asking if she hasn't turned fully" {
+  asked = press(at_corner_stake(), " \r")
+  expect asked.screen.contains("y finish this circle")
+  expect press(asked.state, "n").screen.contains("At the stake")
+  next = press(asked.state, "y ")
+  expect next.screen.contains("At the west mirage") and next.screen.contains("2 in all circles")
+  expect press(next.state, "l".repeat(20) + "\r").screen.contains("At the north mirage")
+}
+
+test "Esc at a mirage drops every circle, and asks first though this one has no tally" {
+  var state = at_corner_stake()
+  count_circle(edit state, [58, 387, 677])
+  asked = press(state, escape)
+  expect asked.screen.contains("tally will be lost") and press(asked.state, "n").state == state
+
+  dropped = press(asked.state, "y").state
+  expect dropped.activity is :walking and dropped.spot == corner_stake and dropped.points.is_empty()
+  expect press(dropped, "\r").state == at_corner_stake()
+}
+
+test "Esc at a mirage doesn't ask if no circle has a tally" {
+  var state = at_corner_stake()
+  count_circle(edit state, [])
+  expect press(state, escape).state.activity is :walking
+  expect press(state, " {escape}").screen.contains("tally will be lost")
+  expect press(state, "q").screen.contains("y quit")
 }

@@ -80,21 +80,52 @@ pub const pine_and_oak: List<Walk> = [(0, -5), (5, 5), (5, 15), (-20, 0)]
 
 pub type Route = List<Spot> where 2 <= it.size <= 4
 
-// At each open spot she counts every other trunk in sight, whatever its width.
+// In each circle at each open spot she counts every other trunk in sight, whatever its width.
 pub fn careless_cruise(gauge: Gauge, wood: Wood, route: [Spot]) -> App {
   var state = holding(gauge, wood)
-  for spot in route.filter(spot => wood.is_open(spot)) {
-    walk_to(edit state, spot)
-    state.start_point()
-    while state.activity is :sweeping(current) and not current.is_full_circle() {
+  for spot in route.filter(spot => wood.is_open(spot)) { take_careless_point(edit state, spot) }
+  state
+}
+
+pub fn take_careless_point(edit state: App, spot: Spot) {
+  walk_to(edit state, spot)
+  state.start_point()
+  while state.activity is :sweeping(current, _) {
+    if current.is_full_circle() {
+      state.finish_circle()
+    } else {
       if current.visited.size % 2 == 1 { state.toggle_count() }
       state.turn(:right)
     }
+  }
+}
 
-    state.finish_point()
+// She steps right aside, and turns to the tree that has this tag.
+pub fn sight(edit state: App, tag: Int) {
+  for _ in 0..16 { state.step_aside(:right) }
+  for _ in state.wood.trees {
+    if state.activity is :sweeping(current, _) and current.sighted == tag - 1 { return }
+    state.turn(:right)
   }
 
-  state
+  panic("the gauge doesn't stop at that tree")
+}
+
+// She counts the trees that have these tags, and finishes the circle.
+pub fn count_circle(edit state: App, tags: [Int]) {
+  for tag in tags {
+    sight(edit state, tag)
+    state.toggle_count()
+  }
+
+  state.finish_circle()
+}
+
+// She has started a point at the stake at 1,1 in wood 7.
+pub fn at_corner_stake() -> App {
+  var state = staking(:medium, :coarse, wood_7())
+  walk_to(edit state, Spot { column: 1, row: 1 })
+  press(state, "\r").state
 }
 
 // How wide the sighted trunk is drawn in the row above the gauge, in half cells.

@@ -175,7 +175,7 @@ test "a new review starts at its first page" {
 
 test "she's asked before finishing a point that she hasn't turned all the way round" {
   expect after("\r\r\r").screen.contains("haven't turned the whole circle")
-  expect after("\r\r\rn").state.activity is :sweeping(_)
+  expect after("\r\r\rn").state.activity is :sweeping(_, _)
   expect after("\r\ry").state.points.size == 1
 }
 
