@@ -1,5 +1,6 @@
 // A careful student, who uses only what the keys let her do, has to be able to get it all right.
 import ./panorama
+import ./typing
 
 fn sweep_of(state: App) -> Sweep {
   :sweeping(current, _) = state.activity else panic("she's at a point")
@@ -49,9 +50,8 @@ test "a careful student is never charged with a miscount" (seed: Seed, gauge: Ga
 }
 
 test "nor is she at a stake's mirages" (seed: Seed, gauge: Gauge, anchor: Spot) {
-  // This puts a stake near one of the four corners.
-  near = Spot { column: (anchor.column % 8 + 51) % 55, row: (anchor.row % 8 + 18) % 22 }
-  var state = App { seed, wood: Wood { ..growth.grow(seed), anchor: near }, gauge, grid: :coarse }
+  wood = Wood { ..growth.grow(seed), anchor: typing.toward_corner(anchor) }
+  var state = App { seed, wood, gauge, grid: :coarse }
   for stake in state.untaken_stakes() {
     state.spot = stake
     take_careful_point(edit state)

@@ -114,6 +114,16 @@ pub fn stations(gauge: Gauge, stake: Spot) -> List<Station> {
   all
 }
 
+pub fn stations_of(gauge: Gauge, grid: Grid?, spot: Spot) -> List<Station> {
+  if grid is none { [over(spot)] } else { stations(gauge, spot) }
+}
+
+pub fn mirage_name(station: Station) -> Text {
+  across = if station.column < 0 { "west" } else if station.column > 109 { "east" } else { "" }
+  along = if station.row < 0 { "north" } else if station.row > 65 { "south" } else { "" }
+  if across != "" and along != "" { "corner" } else { across + along }
+}
+
 // A column or a row, and then its mirror image if it's near an end of a side this many feet long.
 fn images(gauge: Gauge, paces: Int, side: Int) -> List<Int> {
   feet = 6 * paces + 3

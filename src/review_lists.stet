@@ -2,6 +2,7 @@
 import extra/term_ui as ui { TableColumn }
 import ./app { App }
 import ./maps
+import ./mirages
 import ./miscounts { Miscount, Reason }
 import ./panorama
 import ./review { PointReport, Review }
@@ -18,6 +19,9 @@ const tree_columns = [
   TableColumn { title: "Fault", width: :fixed(15) },
   TableColumn { title: "It was" },
 ]
+
+// A staked cruise's list has this too, after the point.
+const mirage_column = TableColumn { title: "Mirage", width: :fixed(6) }
 
 const point_columns = [
   TableColumn { title: "Point", width: :fixed(5), align: :right },
@@ -55,21 +59,24 @@ pub fn trees(state: App, found: Review, selected: Size) -> Size {
   })
 
   ui.text(explain(miscount.reason(state.wood, state.gauge, state.points)).1)
-  ui.table_list("trees", tree_columns, found.miscounts.size, selected, (row, column) => {
-    ui.label(tree_cell(state, found.miscounts[row], column), align: tree_columns[column].align)
+  var columns = copy tree_columns[..]
+  if state.grid is not none { columns.insert(1, mirage_column) }
+  ui.table_list("trees", columns, found.miscounts.size, selected, (row, column) => {
+    ui.label(tree_cell(state, found.miscounts[row], column), align: columns[column].align)
   })
 }
 
 fn tree_cell(state: App, miscount: Miscount, column: Size) -> Text {
   station = miscount.circle_in(state.points).station
   reading = state.wood.trees[miscount.tree].tape(state.gauge, station)
-  match column {
+  match if state.grid is none and column > 0 { column + 1 } else { column } {
     0 => "{miscount.point + 1}"
-    1 => "{miscount.tree + 1}"
-    2 => "{tenths(reading.diameter)} in"
-    3 => "{tenths(reading.distance)} ft"
-    4 => "{tenths(reading.limit)} ft"
-    5 => miscount.fault.title
+    1 => mirages.at(station)?.name else ""
+    2 => "{miscount.tree + 1}"
+    3 => "{tenths(reading.diameter)} in"
+    4 => "{tenths(reading.distance)} ft"
+    5 => "{tenths(reading.limit)} ft"
+    6 => miscount.fault.title
     else => explain(miscount.reason(state.wood, state.gauge, state.points)).0
   }
 }

@@ -1,11 +1,11 @@
 import ./fixtures { oak, small_wood, thinned, wood_of }
 import ./gauge { Gauge }
-import ./ground { Spot }
+import ./ground { Spot, Station }
 import ./growth { Seed }
 import ./plain
 import ./typing {
-  Outcome, Route, careless_cruise, down, drawn_width, escape, holding, pine_and_oak, point_after,
-  press, right, walk_to,
+  Outcome, Route, at_corner_stake, careless_cruise, count_circle, down, drawn_width, escape,
+  holding, pine_and_oak, point_after, press, right, staking, take_careless_point, walk_to,
 }
 import ./wood { Cover, Wood }
 
@@ -63,22 +63,45 @@ test "the list has just the trees that plain working finds, and the picture foll
 ) {
   set_time_limit(120s)
   state = careless_cruise(gauge, growth.grow(seed), route)
-  if state.points.is_empty() { return }
-  var shown = press(state, "r{right}"), miscounted = 0
+  if not state.points.is_empty() { check_miscount_rows(state) }
+}
+
+test "so it does at mirages" (seed: Seed, gauge: Gauge, anchor: Spot) {
+  set_time_limit(120s)
+  wood = Wood { ..growth.grow(seed), anchor: typing.toward_corner(anchor) }
+  var state = staking(gauge, :coarse, wood)
+  for stake in plain.stakes(wood, :coarse).filter(stake => stake.row < 4 or stake.row > 61) {
+    take_careless_point(edit state, stake)
+  }
+
+  if not state.points.is_empty() { check_miscount_rows(state) }
+}
+
+fn check_miscount_rows(state: App) {
+  gauge = state.gauge
+  var circles = List<(Int, Station, Set<Size>)>()
   for place, point in state.points {
+    for turn, station in plain.stations_of(gauge, state.grid, point.spot) {
+      circles.push((place, station, point.circles[turn].counted))
+    }
+  }
+
+  var shown = press(state, "r{right}"), miscounted = 0
+  for (place, station, counted) in circles {
     for id, tree in state.wood.trees {
-      belongs = plain.belongs(tree, gauge, plain.over(point.spot))
-      if belongs == point.circles[0].counted.has(id) { continue }
+      belongs = plain.belongs(tree, gauge, station)
+      if belongs == counted.has(id) { continue }
       miscounted += 1
 
-      start = "{place + 1} {id + 1} {plain.inches(tree).to_fixed(1)} in "
+      circle = "{place + 1} {plain.mirage_name(station)}"
+      start = "{circle.trim()} {id + 1} {plain.inches(tree).to_fixed(1)} in "
       rows = shown.rows()
       row = rows.first_where(row => row.starts_with(start)) else panic("the tree is listed")
       [distance, limit] = row[start.size..].words().filter_map(word => word.to_float()) else {
         panic("a row has a distance and a limit")
       }
 
-      true_distance = plain.feet_away(tree, plain.over(point.spot))
+      true_distance = plain.feet_away(tree, station)
       true_limit = plain.limit_feet(gauge, plain.inches(tree))
       expect row.contains(if belongs { " ft missed " } else { " ft wrongly counted " })
       expect (distance <= limit) == belongs
@@ -166,4 +189,31 @@ test "a tree that no step shows whole is pictured from the step that shows the m
   shown = press(state, "\r\ryr{right}")
   expect shown.rows().has("1 41 25.2 in 36.7 ft 49.0 ft missed hidden")
   expect drawn_width(shown.screen) == 15
+}
+
+// At the stake at 1,1 she leaves out tree 677 at the west mirage, and counts it at the north one.
+fn swapped_mirages() -> App {
+  var state = at_corner_stake()
+  count_circle(edit state, [58, 387, 677])
+  count_circle(edit state, [387])
+  count_circle(edit state, [387, 677])
+  count_circle(edit state, [])
+  state
+}
+
+test "miscounts at two mirages are both listed, though they cancel out" {
+  state = swapped_mirages()
+  expect typing.number_after("Miscounts", press(state, "r").screen) == 0.0
+  expect press(state, "r{right}{right}").rows().any(row => row.starts_with("1 Old pine 6 6 "))
+  expect press(state, "r{right}").rows().filter(row => row.contains(" ft ")) == [
+    "1 west 677 24.1 in 37.4 ft 46.8 ft missed plain to see",
+    "1 north 677 24.1 in 51.6 ft 46.8 ft wrongly counted a close call",
+  ]
+}
+
+test "a miscount at a mirage is pictured from there, with that circle's ticks" {
+  for row, width in [15, 11] {
+    screen = press(swapped_mirages(), "r{right}" + down.repeat(row)).screen
+    expect drawn_width(screen) == width and screen.contains("█✓█") == (row == 1)
+  }
 }

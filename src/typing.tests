@@ -52,6 +52,11 @@ pub fn wood_7(anchor: Spot = Spot { column: 1, row: 1 }) -> Wood {
   Wood { ..growth.grow(7), anchor }
 }
 
+// Moves an anchor so that one of six stakes is within four paces of a corner.
+pub fn toward_corner(anchor: Spot) -> Spot {
+  Spot { column: (anchor.column % 8 + 51) % 55, row: (anchor.row % 8 + 18) % 22 }
+}
+
 pub fn walk_to(edit state: App, spot: Spot) {
   across = spot.column - state.spot.column
   along = spot.row - state.spot.row
