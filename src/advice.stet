@@ -1,6 +1,7 @@
 // What the review says about each cause of error.
 import ./causes { Causes }
 import ./review { Review }
+import ./stakes { Grid }
 import ./wood { Cover, Wood }
 import ./words { tenths }
 
@@ -18,6 +19,8 @@ pub fn on_choice(found: Review, wood: Wood) -> List<Text> {
   // She's never praised for a choice that cost her more than a tenth of the true total.
   claim if result.has(praise) { 10 * found.causes.choice().abs() <= found.causes.truth }
 
+  if found.grid is some(grid) { return [on_stakes(found, grid)] }
+
   var notes = Cover.all.filter_map(cover => on_stand(found, wood, cover))
   at_edge = found.points.count(point => point.terrain.is_near_edge)
   if at_edge > 0 {
@@ -31,6 +34,10 @@ pub fn on_choice(found: Review, wood: Wood) -> List<Text> {
 
   if found.points.size < Cover.all.size { notes.push("It takes more points to cover every stand.") }
   if notes.is_empty() { on_even_spread(found, wood) } else { notes }
+}
+
+fn on_stakes(found: Review, grid: Grid) -> Text {
+  "You have taken {found.points.size} of {grid.stakes} stakes."
 }
 
 // With few points, a spread that has none of those faults can still be far from the truth.

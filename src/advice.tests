@@ -9,11 +9,11 @@ fn choice_notes(spots: [(ground.Column, ground.Row)]) -> List<Text> {
   }
 
   points = spots.map(((column, row)) => point_at(Spot { column, row }))
-  on_choice(Review.new(wood, :medium, points), wood)
+  on_choice(Review.new(wood, :medium, none, points), wood)
 }
 
 fn miscount_note(counted: [Size]) -> Text {
-  on_miscounts(Review.new(small_wood, :medium, [point_at(middle, counted)]))
+  on_miscounts(Review.new(small_wood, :medium, none, [point_at(middle, counted)]))
 }
 
 test miscount_note {
@@ -33,14 +33,14 @@ test "a stand isn't named for less than a whole point too many or too few" {
   var wood = wood_of([])
   for column in 0..73 { wood.covers[Spot { column, row: 20 }.index()] = :old_pine }
   points = [20, 30, 40, 50].map(row => point_at(Spot { column: 20, row }))
-  expect on_choice(Review.new(wood, :medium, points), wood)[0].starts_with("Well spread")
+  expect on_choice(Review.new(wood, :medium, none, points), wood)[0].starts_with("Well spread")
 }
 
 // The notes on four points that are well apart in a wood that's all oak, whose true total is 100.0.
 fn notes_at_cost(choice: Int) -> List<Text> {
   wood = wood_of([])
   points = [20, 30, 40, 50].map(row => point_at(Spot { column: 20, row }))
-  var found = Review.new(wood, :medium, points)
+  var found = Review.new(wood, :medium, none, points)
   found.causes = Causes { ..found.causes, truth: 1000, expected: 1000 + choice }
   on_choice(found, wood)
 }

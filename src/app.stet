@@ -91,7 +91,7 @@ pub type App {
   }
   // A review is never out of date.
   claim if @activity is :reviewing(found) {
-    not @points.is_empty() and identical(found, Review.new(@wood, @gauge, @points))
+    not @points.is_empty() and identical(found, Review.new(@wood, @gauge, @grid, @points))
   }
 
 pub fn App.new(seed: Seed, take wood: Wood) -> App { App { seed, wood } }
@@ -225,7 +225,7 @@ pub fn App.start_review(edit self) {
   } else {
     @refusal = none
     @bookmark = Bookmark {}
-    @activity = :reviewing(Review.new(@wood, @gauge, @points))
+    @activity = :reviewing(Review.new(@wood, @gauge, @grid, @points))
   }
 }
 

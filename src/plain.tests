@@ -38,8 +38,9 @@ pub fn belongs(tree: Tree, gauge: Gauge, station: Station) -> Bool {
     <= 275 * 275 * tree.diameter * tree.diameter
 }
 
-pub fn belonging(wood: Wood, gauge: Gauge, spot: Spot) -> Int {
-  wood.trees.count(tree => belongs(tree, gauge, over(spot)))
+pub fn belonging(wood: Wood, gauge: Gauge, grid: Grid?, spot: Spot) -> Int {
+  stations_of(gauge, grid, spot)
+    .sum(station => wood.trees.count(tree => belongs(tree, gauge, station)))
 }
 
 pub fn cover(wood: Wood, spot: Spot) -> Cover { wood.covers[110 * spot.row + spot.column] }
@@ -163,14 +164,14 @@ fn shared_ground(gauge: Gauge, one: Spot, other: Spot) -> F64 {
 }
 
 // A faultless count at each spot that looks like this one on the map.
-pub fn counts_on_like_ground(wood: Wood, gauge: Gauge, spot: Spot) -> List<F64> {
+pub fn counts_on_like_ground(wood: Wood, gauge: Gauge, grid: Grid?, spot: Spot) -> List<F64> {
   var counts = List<F64>()
   for row in 0..66 {
     for column in 0..110 {
       other = Spot { column, row }
       if cover(wood, other) != cover(wood, spot) { continue }
       if is_near_edge(gauge, other) != is_near_edge(gauge, spot) { continue }
-      counts.push(F64(belonging(wood, gauge, other)))
+      counts.push(F64(belonging(wood, gauge, grid, other)))
     }
   }
 
@@ -193,12 +194,13 @@ pub data Figures {
   standard_error: F64,
 }
 
-pub fn figures(wood: Wood, gauge: Gauge, points: [Point]) -> Figures {
+pub fn figures(wood: Wood, gauge: Gauge, grid: Grid?, points: [Point]) -> Figures {
   per_tree = F64(factor(gauge)) / F64(points.size)
-  grounds = points.map(point => counts_on_like_ground(wood, gauge, point.spot))
+  grounds = points.map(point => counts_on_like_ground(wood, gauge, grid, point.spot))
   truth = wood.trees.sum(tree => pi * (inches(tree) / 24.0).powi(2)) / 6.0
   estimate = per_tree * F64(points.sum(point => point.circles.sum(circle => circle.counted.size)))
-  miscounts = estimate - per_tree * F64(points.sum(point => belonging(wood, gauge, point.spot)))
+  miscounts =
+    estimate - per_tree * F64(points.sum(point => belonging(wood, gauge, grid, point.spot)))
   choice = per_tree * grounds.sum(counts => mean(counts)) - truth
   spreads = grounds.map(counts => variance(counts).sqrt())
   var total_variance = spreads.sum(spread => spread * spread)

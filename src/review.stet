@@ -2,6 +2,7 @@
 import ./causes { Causes }
 import ./gauge { Gauge }
 import ./miscounts { Miscount }
+import ./stakes { Grid }
 import ./survey { Terrain }
 import ./tally { Point }
 import ./wood { Wood }
@@ -10,10 +11,16 @@ import ./wood { Wood }
 // near.
 pub data PointReport { terrain: Terrain, crowds: Size?, counted: Size, belonging: Size, usual: F64 }
 
-pub data Review { causes: Causes, miscounts: List<Miscount>, points: List<PointReport> }
+pub data Review {
+  grid: Grid?,
+  causes: Causes,
+  miscounts: List<Miscount>,
+  points: List<PointReport>,
+}
 
-pub fn Review.new(wood: Wood, gauge: Gauge, points: [Point]) -> Review {
+pub fn Review.new(wood: Wood, gauge: Gauge, grid: Grid?, points: [Point]) -> Review {
   require not points.is_empty()
+  claim result.grid == grid
   claim result.miscounts == miscounts.find(wood, gauge, points)
   claim result.causes.truth == wood.true_area()
   claim result.causes.estimate == tally.estimate(gauge, points)
@@ -26,7 +33,7 @@ pub fn Review.new(wood: Wood, gauge: Gauge, points: [Point]) -> Review {
       and report.belonging
         == point.circles.sum(circle => wood.trees.count(tree => tree.is_in(gauge, circle.station)))
       and report.terrain == survey.terrain_at(wood, gauge, point.spot)
-      and survey.is_mean_count(report.usual, wood, gauge, report.terrain)
+      and survey.is_mean_count(report.usual, wood, gauge, grid, report.terrain)
   }
 
   // Two of the shares are pinned down here, and luck is what they leave of the error.
@@ -37,7 +44,7 @@ pub fn Review.new(wood: Wood, gauge: Gauge, points: [Point]) -> Review {
     result.points.sum(report => report.usual) / F64(points.size),
   )
 
-  by_terrain = survey.usual_counts(wood, gauge)
+  by_terrain = survey.usual_counts(wood, gauge, grid)
   usual = points.map(point => by_terrain[survey.terrain_at(wood, gauge, point.spot)])
   var reports = List<PointReport>()
   for place, point in points {
@@ -53,6 +60,7 @@ pub fn Review.new(wood: Wood, gauge: Gauge, points: [Point]) -> Review {
   }
 
   Review {
+    grid,
     causes: causes.find(wood, gauge, points, usual),
     miscounts: miscounts.find(wood, gauge, points),
     points: reports,

@@ -9,7 +9,7 @@ fn faultless(wood: Wood, spots: [Spot]) -> List<Point> {
 }
 
 fn causes_at(wood: Wood, spots: [Spot]) -> Causes {
-  Review.new(wood, :medium, faultless(wood, spots)).causes
+  Review.new(wood, :medium, none, faultless(wood, spots)).causes
 }
 
 fn inner_spots() -> List<Spot> {
@@ -22,7 +22,7 @@ test "miscounts move only their own share of the error" {
   careful = causes_at(wood, spots)
   var points = faultless(wood, spots)
   points[0] = point_at(spots[0], wood.sample(:medium, spots[0].station())[3..])
-  careless = Review.new(wood, :medium, points)
+  careless = Review.new(wood, :medium, none, points)
   expect careful.miscounts() == 0 and careless.causes.miscounts() == -300
   expect careless.miscounts.size == 3
   expect careless.causes == Causes { ..careful, estimate: careful.estimate - 300 }
@@ -53,7 +53,7 @@ test "moving within a stand changes only the luck" {
 
 test "luck favors neither side, and stays in its range about 19 times in 20" {
   wood = growth.grow(4)
-  by_terrain = survey.usual_counts(wood, :medium)
+  by_terrain = survey.usual_counts(wood, :medium, none)
   everywhere = ground.all_spots()
   var rng = random.new(1), total_luck = 0, ordinary = 0
   for _ in 0..1000 {
@@ -82,7 +82,7 @@ test "luck is seldom called rare, however near each other her points are" (
   var rng = random.new(1), rare = 0
   for seed in 1..=5 {
     wood = growth.grow(seed)
-    by_terrain = survey.usual_counts(wood, gauge)
+    by_terrain = survey.usual_counts(wood, gauge, none)
     for _ in 0..200 {
       column = rng.below(ground.spot_columns - 2 * step)
       row = rng.below(ground.spot_rows - 2 * step)

@@ -99,7 +99,8 @@ pub fn points(state: App, found: Review, selected: Size) -> Size {
     )
     ui.column(width: :fill, () => {
       walk_view.legend(state)
-      ui.text("\nBelong is a faultless count at your point.")
+      place = if found.grid is none { "point" } else { "stake and its mirages" }
+      ui.text("\nBelong is a faultless count at your {place}.")
       ui.text("Usual is the mean count on all ground of that kind. The gap between them is luck.")
     })
   })

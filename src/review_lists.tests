@@ -114,8 +114,8 @@ fn check_miscount_rows(state: App) {
   expect shown.screen.contains("Miscounted trees ({miscounted})")
 }
 
-fn check_point_rows(wood: Wood, gauge: Gauge, route: [Spot]) {
-  state = careless_cruise(gauge, wood, route)
+fn check_point_rows(state: App) {
+  (wood, gauge, grid) = (state.wood, state.gauge, state.grid)
   rows = press(state, "r{right}{right}").rows()
   for place, point in state.points {
     var near = List<Text>()
@@ -125,9 +125,9 @@ fn check_point_rows(wood: Wood, gauge: Gauge, route: [Spot]) {
     if crowded is some(earlier) { near.push("point {earlier + 1}") }
 
     stand = plain.cover(wood, point.spot).title
-    belonging = plain.belonging(wood, gauge, point.spot)
-    usual = plain.mean(plain.counts_on_like_ground(wood, gauge, point.spot)).to_fixed(1)
-    counts = "{point.circles[0].counted.size} {belonging} {usual}"
+    belonging = plain.belonging(wood, gauge, grid, point.spot)
+    usual = plain.mean(plain.counts_on_like_ground(wood, gauge, grid, point.spot)).to_fixed(1)
+    counts = "{point.circles.sum(circle => circle.counted.size)} {belonging} {usual}"
     expect rows.has("{place + 1} {stand} {counts} {near.join(" and ")}".trim())
   }
 
@@ -145,7 +145,24 @@ test "each point's row agrees with plain working, with any gauge" (
 ) {
   set_time_limit(120s)
   wood = thinned(growth.grow(seed))
-  check_point_rows(wood, gauge, route)
+  check_point_rows(careless_cruise(gauge, wood, route))
+}
+
+test "so does each stake's row, which takes in its mirages" (
+  seed: Seed,
+  gauge: Gauge,
+  anchor: Spot,
+) {
+  set_time_limit(120s)
+  var state = staking(gauge, :coarse, Wood { ..thinned(growth.grow(seed)), anchor })
+  for stake in plain.stakes(state.wood, :coarse) { take_careless_point(edit state, stake) }
+  check_point_rows(state)
+}
+
+test "Usual includes mirages" {
+  rows = press(typing.cruise_of_wood_7(2), "r{right}{right}").rows()
+  expect rows.any(row => row.starts_with("1 ") and row.ends_with(" 6 6 8.9 the edge"))
+  expect rows.any(row => row.starts_with("2 ") and row.ends_with(" 10 10 6.5 the edge"))
 }
 
 test "a point's row says that it's near the edge or another point by her gauge's reach" {
@@ -153,7 +170,7 @@ test "a point's row says that it's near the edge or another point by her gauge's
   route = [(7, 30), (7, 37), (5, 50), (5, 55)].map(((column, row)) => Spot { column, row })
   wood = thinned(growth.grow(1))
   expect route.all(spot => wood.is_open(spot))
-  check_point_rows(wood, each(Gauge.all), route)
+  check_point_rows(careless_cruise(each(Gauge.all), wood, route))
 }
 
 test "each point is reported where she took it, whether or not she reviewed in between" {

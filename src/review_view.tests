@@ -3,8 +3,10 @@ import ./gauge { Gauge }
 import ./ground { Spot }
 import ./growth
 import ./plain
+import ./stakes { Grid }
 import ./typing {
-  Outcome, Route, careless_cruise, holding, number_after, pine_and_oak, press, reviewing,
+  Outcome, Route, careless_cruise, cruise_of_wood_7, holding, number_after, pine_and_oak, press,
+  reviewing, staking, take_careless_point,
 }
 import ./wood { Cover, Wood }
 
@@ -39,9 +41,20 @@ test "each figure and bar in the summary agrees with plain working, with any gau
 ) {
   set_time_limit(120s)
   state = careless_cruise(gauge, thinned(growth.grow(seed)), route)
-  if state.points.is_empty() { return }
+  if not state.points.is_empty() { check_summary(state) }
+}
+
+test "so do they while stakes remain" (seed: growth.Seed, gauge: Gauge, grid: Grid, anchor: Spot) {
+  set_time_limit(120s)
+  var state = staking(gauge, grid, Wood { ..thinned(growth.grow(seed)), anchor })
+  for stake in plain.stakes(state.wood, grid)[..3] { take_careless_point(edit state, stake) }
+  check_summary(state)
+  expect choice_notes(press(state, "r")) == ["You have taken 3 of {grid.stakes} stakes."]
+}
+
+fn check_summary(state: App) {
   screen = press(state, "r").screen
-  figures = plain.figures(state.wood, gauge, state.points)
+  figures = plain.figures(state.wood, state.gauge, state.grid, state.points)
 
   // A total is rounded to a tenth, and a share is the difference of two such totals.
   rounding = 0.0501
@@ -70,7 +83,7 @@ test "the normal range agrees with plain working where the points' circles overl
   gauge = each(Gauge.all)
   route = [(50, 30), (52, 31), (55, 34), (60, 30)].map(((column, row)) => Spot { column, row })
   state = careless_cruise(gauge, thinned(growth.grow(1)), route)
-  range = 2.0 * plain.figures(state.wood, gauge, state.points).standard_error
+  range = 2.0 * plain.figures(state.wood, gauge, none, state.points).standard_error
   expect state.points.size == 4
   expect number_after("±", press(state, "r").screen).is_near(range, 0.0501)
 }
@@ -159,4 +172,13 @@ test "the notes on choice of points agree with plain working, and with the figur
     share = plain.percent(wood, cover)
     "{cover.title} is {share}% of the wood, but has 0 of your {state.points.size} points."
   })
+}
+
+test "while stakes remain, the error is split as in a free cruise" {
+  walking = press(cruise_of_wood_7(2), "")
+  shown = press(walking.state, "r")
+  expect walking.screen.contains("Tallies: 6 10")
+  expect number_after("Your estimate", shown.screen) == 160.0
+  expect cause_titles.map(title => number_after(title, shown.screen)) == [0.0, 48.6, 5.7]
+  expect choice_notes(shown) == ["You have taken 2 of 6 stakes."]
 }

@@ -1,6 +1,8 @@
 // A faultless count at every spot in the wood, which shows what each kind of ground usually reads.
 import ./gauge { Diameter, Gauge, SquaredDistance }
 import ./ground { Spot, pace }
+import ./mirages
+import ./stakes { Grid }
 import ./wood { Cover, Tree, Wood }
 
 // All that the map tells the student about a spot before she takes a point there.
@@ -13,29 +15,41 @@ pub fn terrain_at(wood: Wood, gauge: Gauge, spot: Spot) -> Terrain {
 // The mean and variance of the number of trees in a sample.
 pub data Usual { mean: F64, variance: F64 }
 
+// The faultless tally of a point at this spot, in all of its circles.
+pub spec fn belonging(wood: Wood, gauge: Gauge, grid: Grid?, spot: Spot) -> Int {
+  mirages.stations(gauge, grid, spot)
+    .sum(station => wood.trees.count(tree => tree.is_in(gauge, station)))
+}
+
 // The faultless count at each of these spots that has this terrain.
-spec fn counts_on(wood: Wood, gauge: Gauge, terrain: Terrain, spots: [Spot]) -> [Int] {
+spec fn counts_on(wood: Wood, gauge: Gauge, grid: Grid?, terrain: Terrain, spots: [Spot]) -> [Int] {
   spots
     .filter(spot => terrain_at(wood, gauge, spot) == terrain)
-    .map(spot => wood.trees.count(tree => tree.is_in(gauge, spot.station())))
+    .map(spot => belonging(wood, gauge, grid, spot))
 }
 
 // Whether this is the mean faultless count over all the ground that has this terrain.
-pub spec fn is_mean_count(mean: F64, wood: Wood, gauge: Gauge, terrain: Terrain) -> Bool {
-  counts = counts_on(wood, gauge, terrain, ground.all_spots())
+pub spec fn is_mean_count(
+  mean: F64,
+  wood: Wood,
+  gauge: Gauge,
+  grid: Grid?,
+  terrain: Terrain,
+) -> Bool {
+  counts = counts_on(wood, gauge, grid, terrain, ground.all_spots())
   counts.sum().abs() <= Int.max_value() and identical(mean, F64(counts.sum()) / F64(counts.size))
 }
 
 // Returns an entry for each terrain that the wood has.
-pub fn usual_counts(wood: Wood, gauge: Gauge) -> Map<Terrain, Usual> {
-  claim every terrain, usual in result { is_mean_count(usual.mean, wood, gauge, terrain) }
+pub fn usual_counts(wood: Wood, gauge: Gauge, grid: Grid?) -> Map<Terrain, Usual> {
+  claim every terrain, usual in result { is_mean_count(usual.mean, wood, gauge, grid, terrain) }
 
-  counts = count_everywhere(wood, gauge)
+  counts = tally_everywhere(wood, gauge, grid)
   var by_terrain = Map<Terrain, List<Int>>()
   spots = ground.all_spots()
   for place, spot in spots {
     invariant every terrain: Terrain {
-      (by_terrain.get(terrain) else []) == counts_on(wood, gauge, terrain, spots[..place])
+      (by_terrain.get(terrain) else []) == counts_on(wood, gauge, grid, terrain, spots[..place])
     }
 
     by_terrain.get_or_insert(terrain_at(wood, gauge, spot), []).push(counts[spot.index()])
@@ -47,6 +61,19 @@ pub fn usual_counts(wood: Wood, gauge: Gauge) -> Map<Terrain, Usual> {
 fn summarize(counts: [Int]) -> Usual {
   mean = F64(counts.sum()) / F64(counts.size)
   Usual { mean, variance: counts.sum(count => (F64(count) - mean).powi(2)) / F64(counts.size) }
+}
+
+// The faultless tally at each of `ground.all_spots`, with any mirages.
+fn tally_everywhere(wood: Wood, gauge: Gauge, grid: Grid?) -> List<Int> {
+  claim result.size == ground.spot_columns * ground.spot_rows
+  claim every spot: Spot { result[spot.index()] == belonging(wood, gauge, grid, spot) }
+
+  counts = count_everywhere(wood, gauge)
+  ground.all_spots().map(spot => {
+    at_mirages =
+      mirages.stations(gauge, grid, spot)[1..].sum(station => wood.sample(gauge, station).size)
+    counts[spot.index()] + at_mirages
+  })
 }
 
 // The size of the sample at each of `ground.all_spots`. Each tree visits the spots within its

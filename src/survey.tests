@@ -17,7 +17,7 @@ test "away from the edge, counts over the whole wood average out to its true tru
 }
 
 test "old pine reads higher than cutover, and lower near the edge than within" {
-  usual = usual_counts(growth.grow(1), :narrow)
+  usual = usual_counts(growth.grow(1), :narrow, none)
   pine = usual[Terrain { cover: :old_pine, is_near_edge: false }].mean
   expect pine > usual[Terrain { cover: :old_pine, is_near_edge: true }].mean
   expect pine > 3.0 * usual[Terrain { cover: :cutover, is_near_edge: false }].mean

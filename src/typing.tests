@@ -126,6 +126,27 @@ pub fn count_circle(edit state: App, tags: [Int]) {
   state.finish_circle()
 }
 
+// She walks to each of these stakes, and counts faultlessly in its first so many circles, and
+// nothing in the rest.
+pub fn take_stakes(take state: App, stakes: [Spot], careful_circles: Size = 4) -> App {
+  for stake in stakes {
+    walk_to(edit state, stake)
+    state.start_point()
+    for turn, station in state.stations() {
+      ids = if turn < careful_circles { state.wood.sample(state.gauge, station) } else { [] }
+      count_circle(edit state, ids.map(id => id + 1))
+    }
+  }
+
+  state
+}
+
+// She has taken the first so many of the six stakes in wood 7.
+pub fn cruise_of_wood_7(taken: Size, careful_circles: Size = 4) -> App {
+  state = staking(:medium, :coarse, wood_7())
+  take_stakes(state, state.untaken_stakes()[..taken], careful_circles)
+}
+
 // She has started a point at the stake at 1,1 in wood 7.
 pub fn at_corner_stake() -> App {
   var state = staking(:medium, :coarse, wood_7())
