@@ -37,6 +37,7 @@ pub fn on_choice(found: Review, wood: Wood) -> List<Text> {
 }
 
 fn on_stakes(found: Review, grid: Grid) -> Text {
+  if found.has_every_stake() { return "None. The grid chose your points." }
   "You have taken {found.points.size} of {grid.stakes} stakes."
 }
 
@@ -75,10 +76,12 @@ fn points_in(found: Review, cover: Cover) -> Size {
 
 fn points_are(count: Size) -> Text { count.with_noun("point is", "points are") }
 
-pub fn on_luck(found: Causes) -> Text {
+pub fn on_luck(found: Causes, has_every_stake: Bool) -> Text {
   range = "±{tenths(found.luck_range)}"
   if found.luck().abs() <= found.luck_range {
     "Ordinary: {range} is normal here. Four times the points would halve that."
+  } else if has_every_stake {
+    "Beyond the normal {range}. That's rare luck, and none of your doing."
   } else if found.luck() > 0 {
     "Beyond the normal {range}. Rare luck, or were you drawn to big trunks?"
   } else {

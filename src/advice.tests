@@ -63,7 +63,14 @@ test "each way of choosing badly is named" {
 
 test "luck is ordinary only within its range" {
   even = Causes { truth: 900, expected: 1000, faultless: 1000, estimate: 1000, luck_range: 200 }
-  expect on_luck(Causes { ..even, faultless: each(800, 1200) }).starts_with("Ordinary: ±20.0")
-  expect on_luck(Causes { ..even, faultless: 1201 }).contains("big trunks")
-  expect on_luck(Causes { ..even, faultless: 799 }).contains("openings")
+  expect on_luck(Causes { ..even, faultless: each(800, 1200) }, false)
+    .starts_with("Ordinary: ±20.0")
+  expect on_luck(Causes { ..even, faultless: 1201 }, false).contains("big trunks")
+  expect on_luck(Causes { ..even, faultless: 799 }, false).contains("openings")
+}
+
+test "with every stake taken, rare luck isn't put down to where she went" {
+  faultless = each(799, 1201)
+  rare = Causes { truth: 1000, expected: 1000, faultless, estimate: faultless, luck_range: 200 }
+  expect on_luck(rare, true) == "Beyond the normal ±20.0. That's rare luck, and none of your doing."
 }

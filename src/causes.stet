@@ -10,7 +10,8 @@ import ./wood { Wood }
 // are trunk area per acre, in tenths of a square foot.
 pub data Causes {
   truth: Int,
-  // What points on the kinds of ground that she chose read on average.
+  // What points on the kinds of ground that she chose read on average. For a whole grid, it's the
+  // truth.
   expected: Int,
   // What her own points read when they're counted without a fault.
   faultless: Int,
@@ -47,14 +48,39 @@ pub fn find(wood: Wood, gauge: Gauge, points: [Point], usual: [Usual]) -> Causes
     result.miscounts() == 0
   }
 
-  belonging = points.sum(point => point.belonging(wood, gauge))
   Causes {
     truth: wood.true_area(),
     expected: area(gauge, usual.sum(one => one.mean) / F64(points.size)),
-    faultless: tally.area_from_count(gauge, belonging, points.size),
+    faultless: faultless(wood, gauge, points),
     estimate: tally.estimate(gauge, points),
     luck_range: area(gauge, 2.0 * standard_error(gauge, points, usual)),
   }
+}
+
+// Once she has taken every stake, she has had no choice of points. `overall` is what the whole wood
+// usually reads.
+pub fn of_whole_grid(wood: Wood, gauge: Gauge, points: [Point], overall: Usual) -> Causes {
+  require not points.is_empty()
+  claim result.truth == wood.true_area() and result.choice() == 0
+  claim result.estimate == tally.estimate(gauge, points)
+  claim is_worth_of_slips(result.miscounts(), wood, gauge, points)
+
+  // A perfect count is never charged with a miscount.
+  claim if every point in points { point.tally() == point.belonging(wood, gauge) } {
+    result.miscounts() == 0
+  }
+
+  Causes {
+    truth: wood.true_area(),
+    expected: wood.true_area(),
+    faultless: faultless(wood, gauge, points),
+    estimate: tally.estimate(gauge, points),
+    luck_range: area(gauge, 2.0 * (overall.variance / F64(points.size)).sqrt()),
+  }
+}
+
+fn faultless(wood: Wood, gauge: Gauge, points: [Point]) -> Int {
+  tally.area_from_count(gauge, points.sum(point => point.belonging(wood, gauge)), points.size)
 }
 
 // The standard error of her mean count. Points that reach the same ground tend to be lucky

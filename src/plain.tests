@@ -196,11 +196,19 @@ pub data Figures {
 
 pub fn figures(wood: Wood, gauge: Gauge, grid: Grid?, points: [Point]) -> Figures {
   per_tree = F64(factor(gauge)) / F64(points.size)
-  grounds = points.map(point => counts_on_like_ground(wood, gauge, grid, point.spot))
   truth = wood.trees.sum(tree => pi * (inches(tree) / 24.0).powi(2)) / 6.0
   estimate = per_tree * F64(points.sum(point => point.circles.sum(circle => circle.counted.size)))
   miscounts =
     estimate - per_tree * F64(points.sum(point => belonging(wood, gauge, grid, point.spot)))
+  if grid is some(laid)
+      and stakes(wood, laid).all(stake => points.any(point => point.spot == stake)) {
+    counts = every_spot().map(spot => F64(belonging(wood, gauge, grid, spot)))
+    standard_error = F64(factor(gauge)) * variance(counts).sqrt() / F64(points.size).sqrt()
+    luck = estimate - miscounts - truth
+    return Figures { truth, estimate, miscounts, choice: 0.0, luck, standard_error }
+  }
+
+  grounds = points.map(point => counts_on_like_ground(wood, gauge, grid, point.spot))
   choice = per_tree * grounds.sum(counts => mean(counts)) - truth
   spreads = grounds.map(counts => variance(counts).sqrt())
   var total_variance = spreads.sum(spread => spread * spread)

@@ -18,6 +18,8 @@ pub data Review {
   points: List<PointReport>,
 }
 
+pub fn Review.has_every_stake(self) -> Bool { stakes.are_all_taken(@grid, @points.size) }
+
 pub fn Review.new(wood: Wood, gauge: Gauge, grid: Grid?, points: [Point]) -> Review {
   require not points.is_empty()
   claim result.grid == grid
@@ -38,11 +40,15 @@ pub fn Review.new(wood: Wood, gauge: Gauge, grid: Grid?, points: [Point]) -> Rev
 
   // Two of the shares are pinned down here, and luck is what they leave of the error.
   claim causes.is_worth_of_slips(result.causes.miscounts(), wood, gauge, points)
-  claim causes.is_area_of(
-    result.causes.truth + result.causes.choice(),
-    gauge,
-    result.points.sum(report => report.usual) / F64(points.size),
-  )
+  claim if grid is some(laid) and points.size == laid.stakes {
+    result.causes.choice() == 0
+  } else {
+    causes.is_area_of(
+      result.causes.truth + result.causes.choice(),
+      gauge,
+      result.points.sum(report => report.usual) / F64(points.size),
+    )
+  }
 
   by_terrain = survey.usual_counts(wood, gauge, grid)
   usual = points.map(point => by_terrain[survey.terrain_at(wood, gauge, point.spot)])
@@ -61,7 +67,11 @@ pub fn Review.new(wood: Wood, gauge: Gauge, grid: Grid?, points: [Point]) -> Rev
 
   Review {
     grid,
-    causes: causes.find(wood, gauge, points, usual),
+    causes: if stakes.are_all_taken(grid, points.size) {
+      causes.of_whole_grid(wood, gauge, points, survey.overall(wood, gauge, grid))
+    } else {
+      causes.find(wood, gauge, points, usual)
+    },
     miscounts: miscounts.find(wood, gauge, points),
     points: reports,
   }

@@ -101,7 +101,8 @@ pub fn points(state: App, found: Review, selected: Size) -> Size {
       walk_view.legend(state)
       place = if found.grid is none { "point" } else { "stake and its mirages" }
       ui.text("\nBelong is a faultless count at your {place}.")
-      ui.text("Usual is the mean count on all ground of that kind. The gap between them is luck.")
+      gap = if found.has_every_stake() { "" } else { " The gap between them is luck." }
+      ui.text("Usual is the mean count on all ground of that kind.{gap}")
     })
   })
 

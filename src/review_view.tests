@@ -21,6 +21,10 @@ fn bar_length(title: Str, screen: Str) -> Int {
   high.count("■") - low.count("■")
 }
 
+fn normal_range(screen: Str) -> F64 {
+  number_after("±", screen.cut_text("Sampling luck").1 else panic("luck has a row"))
+}
+
 test "the largest cause fills its side of the axis, and the others are in proportion" {
   // The shares are -20.0, +0.4 and +58.4.
   screen = press(holding(:medium, small_wood), "\r l ll\rr").screen
@@ -52,6 +56,14 @@ test "so do they while stakes remain" (seed: growth.Seed, gauge: Gauge, grid: Gr
   expect choice_notes(press(state, "r")) == ["You have taken 3 of {grid.stakes} stakes."]
 }
 
+test "and once every stake is taken" (seed: growth.Seed, gauge: Gauge, grid: Grid, anchor: Spot) {
+  set_time_limit(120s)
+  var state = staking(gauge, grid, Wood { ..thinned(growth.grow(seed)), anchor })
+  for stake in reverse plain.stakes(state.wood, grid) { take_careless_point(edit state, stake) }
+  check_summary(state)
+  expect choice_notes(press(state, "r")) == ["None. The grid chose your points."]
+}
+
 fn check_summary(state: App) {
   screen = press(state, "r").screen
   figures = plain.figures(state.wood, state.gauge, state.grid, state.points)
@@ -60,7 +72,7 @@ fn check_summary(state: App) {
   rounding = 0.0501
   expect number_after("Your estimate", screen).is_near(figures.estimate, rounding)
   expect number_after("True total", screen).is_near(figures.truth, rounding)
-  expect number_after("±", screen).is_near(2.0 * figures.standard_error, rounding)
+  expect normal_range(screen).is_near(2.0 * figures.standard_error, rounding)
   expect number_after("Error", screen).is_near(figures.estimate - figures.truth, 2.0 * rounding)
 
   shown = cause_titles.map(title => number_after(title, screen))
@@ -181,4 +193,38 @@ test "while stakes remain, the error is split as in a free cruise" {
   expect number_after("Your estimate", shown.screen) == 160.0
   expect cause_titles.map(title => number_after(title, shown.screen)) == [0.0, 48.6, 5.7]
   expect choice_notes(shown) == ["You have taken 2 of 6 stakes."]
+}
+
+// The estimate, the three shares of its error, and luck's normal range.
+fn summary_figures(screen: Str) -> List<F64> {
+  shares = cause_titles.map(title => number_after(title, screen))
+  [number_after("Your estimate", screen)] + shares + [normal_range(screen)]
+}
+
+test "with all six stakes counted faultlessly, the whole error is luck" {
+  walking = press(cruise_of_wood_7(6), "")
+  shown = press(walking.state, "r")
+  expect walking.screen.contains("Tallies: 6 10 6 5 1 9") and walking.screen.contains("No stakes")
+  expect summary_figures(shown.screen) == [123.3, 0.0, 0.0, 17.6, 53.5]
+  expect choice_notes(shown) == ["None. The grid chose your points."]
+
+  fresh = press(shown.state, "ny").state
+  expect fresh.wood.trees != shown.state.wood.trees and fresh.untaken_stakes().size == 6
+}
+
+test "trees that she passes over at the mirages are miscounts, and don't change her luck" {
+  walking = press(cruise_of_wood_7(6, careful_circles: 1), "")
+  screen = press(walking.state, "r").screen
+  expect walking.screen.contains("Tallies: 3 7 3 5 1 9")
+  expect summary_figures(screen) == [93.3, -30.0, 0.0, 17.6, 53.5]
+  expect screen.contains("9 missed and 0 wrongly counted")
+}
+
+test "fifteen stakes from the south-east corner, with factor 10" {
+  start = staking(:narrow, :fine, typing.wood_7(Spot { column: 109, row: 65 }))
+  state = typing.take_stakes(start, start.untaken_stakes())
+  screen = press(state, "r").screen
+  expect state.points.map(point => point.tally())
+    == [19, 10, 10, 15, 21, 6, 1, 14, 1, 4, 7, 8, 9, 9, 5]
+  expect summary_figures(screen) == [92.7, 0.0, 0.0, -13.0, 28.4]
 }

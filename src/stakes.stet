@@ -56,6 +56,9 @@ pub fn untaken(wood: Wood, grid: Grid?, points: [Point]) -> List<Spot> {
   laid.lay_out(wood).filter(stake => points.all(point => point.spot != stake))
 }
 
+// Whether a cruise with this many points has taken every stake. A free cruise never has.
+pub fn are_all_taken(grid: Grid?, points: Size) -> Bool { grid?.stakes == points }
+
 pub fn nearest(stakes: [Spot], from: Spot) -> Spot? {
   stakes.min_by(stake => remoteness(stake, from))
 }

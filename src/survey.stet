@@ -58,6 +58,11 @@ pub fn usual_counts(wood: Wood, gauge: Gauge, grid: Grid?) -> Map<Terrain, Usual
   Map.of_pairs(by_terrain.map((terrain, found) => (terrain, summarize(found))))
 }
 
+// What the whole wood usually reads, whatever the terrain.
+pub fn overall(wood: Wood, gauge: Gauge, grid: Grid?) -> Usual {
+  summarize(tally_everywhere(wood, gauge, grid))
+}
+
 fn summarize(counts: [Int]) -> Usual {
   mean = F64(counts.sum()) / F64(counts.size)
   Usual { mean, variance: counts.sum(count => (F64(count) - mean).powi(2)) / F64(counts.size) }
