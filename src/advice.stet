@@ -1,9 +1,21 @@
 // What the review says about each cause of error.
 import ./causes { Causes }
+import ./confidence
 import ./review { Review }
 import ./stakes { Grid }
 import ./wood { Cover, Wood }
 import ./words { tenths }
+
+pub fn on_limits(found: Causes, width: Int) -> Text {
+  verdict = if are_within_limits(found, width) { "hold" } else { "miss" }
+  "Your {confidence.title(width)} {verdict} the true total."
+}
+
+fn are_within_limits(found: Causes, width: Int) -> Bool {
+  claim result == (found.estimate - width <= found.truth <= found.estimate + width)
+
+  found.error().abs() <= width
+}
 
 pub fn on_miscounts(found: Review) -> Text {
   if found.miscounts.is_empty() { return "None. You got every tree right." }

@@ -184,6 +184,19 @@ fn variance(values: [F64]) -> F64 {
   mean(values.map(value => value * value)) - mean(values).powi(2)
 }
 
+// The 95% limits of 6, 10 or 15 tallies, in square feet per acre.
+pub fn limits(gauge: Gauge, tallies: [F64]) -> F64 {
+  t = match tallies.size {
+    6 => 2.571
+    10 => 2.262
+    else => 2.145
+  }
+
+  squares = tallies.sum(tally => (tally - mean(tallies)).powi(2))
+  deviation = (squares / F64(tallies.size - 1)).sqrt()
+  F64(factor(gauge)) * deviation / F64(tallies.size).sqrt() * t
+}
+
 // All are in square feet per acre.
 pub data Figures {
   truth: F64,

@@ -1,5 +1,6 @@
 // All that the student learns at the end of a cruise.
 import ./causes { Causes }
+import ./confidence
 import ./gauge { Gauge }
 import ./miscounts { Miscount }
 import ./stakes { Grid }
@@ -14,6 +15,7 @@ pub data PointReport { terrain: Terrain, crowds: Size?, counted: Size, belonging
 pub data Review {
   grid: Grid?,
   causes: Causes,
+  limits: Int?,
   miscounts: List<Miscount>,
   points: List<PointReport>,
 }
@@ -22,7 +24,7 @@ pub fn Review.has_every_stake(self) -> Bool { stakes.are_all_taken(@grid, @point
 
 pub fn Review.new(wood: Wood, gauge: Gauge, grid: Grid?, points: [Point]) -> Review {
   require not points.is_empty()
-  claim result.grid == grid
+  claim result.grid == grid and result.limits == confidence.limits(gauge, grid, points)
   claim result.miscounts == miscounts.find(wood, gauge, points)
   claim result.causes.truth == wood.true_area()
   claim result.causes.estimate == tally.estimate(gauge, points)
@@ -72,6 +74,7 @@ pub fn Review.new(wood: Wood, gauge: Gauge, grid: Grid?, points: [Point]) -> Rev
     } else {
       causes.find(wood, gauge, points, usual)
     },
+    limits: confidence.limits(gauge, grid, points),
     miscounts: miscounts.find(wood, gauge, points),
     points: reports,
   }

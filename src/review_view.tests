@@ -62,6 +62,14 @@ test "and once every stake is taken" (seed: growth.Seed, gauge: Gauge, grid: Gri
   for stake in reverse plain.stakes(state.wood, grid) { take_careless_point(edit state, stake) }
   check_summary(state)
   expect choice_notes(press(state, "r")) == ["None. The grid chose your points."]
+
+  screen = press(state, "r").screen
+  tallies = state.points.map(point => F64(point.circles.sum(circle => circle.counted.size)))
+  limits = number_after("95% limits ±", screen)
+  expect limits.is_near(plain.limits(gauge, tallies), 0.0501)
+  expect number_after("95% limits ±", press(state, "").screen) == limits
+  holds = number_after("Error", screen).abs() <= limits
+  expect screen.contains(if holds { "hold the true total" } else { "miss the true total" })
 }
 
 fn check_summary(state: App) {
@@ -193,6 +201,7 @@ test "while stakes remain, the error is split as in a free cruise" {
   expect number_after("Your estimate", shown.screen) == 160.0
   expect cause_titles.map(title => number_after(title, shown.screen)) == [0.0, 48.6, 5.7]
   expect choice_notes(shown) == ["You have taken 2 of 6 stakes."]
+  expect not walking.screen.contains("limits") and not shown.screen.contains("limits")
 }
 
 // The estimate, the three shares of its error, and luck's normal range.
@@ -206,6 +215,8 @@ test "with all six stakes counted faultlessly, the whole error is luck" {
   shown = press(walking.state, "r")
   expect walking.screen.contains("Tallies: 6 10 6 5 1 9") and walking.screen.contains("No stakes")
   expect summary_figures(shown.screen) == [123.3, 0.0, 0.0, 17.6, 53.5]
+  expect walking.screen.contains("95% limits ±66.9")
+  expect shown.screen.contains("95% limits ±66.9 hold the true total")
   expect choice_notes(shown) == ["None. The grid chose your points."]
 
   fresh = press(shown.state, "ny").state
@@ -218,6 +229,12 @@ test "trees that she passes over at the mirages are miscounts, and don't change 
   expect walking.screen.contains("Tallies: 3 7 3 5 1 9")
   expect summary_figures(screen) == [93.3, -30.0, 0.0, 17.6, 53.5]
   expect screen.contains("9 missed and 0 wrongly counted")
+  expect screen.contains("95% limits ±61.8")
+}
+
+test "if she counts nothing, her limits have no width, and miss the true total" {
+  screen = press(cruise_of_wood_7(6, careful_circles: 0), "r").screen
+  expect screen.contains("95% limits ±0.0 miss the true total")
 }
 
 test "fifteen stakes from the south-east corner, with factor 10" {
@@ -227,4 +244,5 @@ test "fifteen stakes from the south-east corner, with factor 10" {
   expect state.points.map(point => point.tally())
     == [19, 10, 10, 15, 21, 6, 1, 14, 1, 4, 7, 8, 9, 9, 5]
   expect summary_figures(screen) == [92.7, 0.0, 0.0, -13.0, 28.4]
+  expect screen.contains("95% limits ±32.7 hold the true total")
 }

@@ -2,6 +2,7 @@
 import extra/term_ui as ui
 import extra/tui { Key, Run }
 import ./app { App }
+import ./confidence
 import ./ground { Direction }
 import ./maps
 import ./paint
@@ -99,7 +100,8 @@ fn legend_row(state: App, cover: Cover) {
 }
 
 fn running_estimate(state: App) {
-  if state.grid is some(grid) {
+  limits = confidence.limits(state.gauge, state.grid, state.points)
+  if state.grid is some(grid) and limits is none {
     ui.label("{state.points.size} of {grid.stakes} stakes taken")
   }
 
@@ -107,6 +109,7 @@ fn running_estimate(state: App) {
 
   ui.label("Your estimate", style: paint.quiet)
   ui.label("{tenths(tally.estimate(state.gauge, state.points))} sq ft/acre", style: paint.heading)
+  if limits is some(width) { ui.label(confidence.title(width)) }
   ui.text("Tallies: " + state.points.map(point => "{point.tally()}").join(" "))
 }
 
