@@ -22,7 +22,7 @@ pub table Refusal | message: Str {
   no_points       | "There's nothing to review yet. Press Enter to take a point."
 }
 
-pub type Dialog = help | finish_early | drop_point | new_wood | quit
+pub type Dialog = help | stakes_help | finish_early | drop_point | new_wood | quit
 pub type Page = summary | trees | points
 
 // Her place in a review, with the row that's selected in each list.

@@ -10,6 +10,7 @@ const not_saved = "This cruise isn't saved."
 pub fn show(edit state: App, dialog: Dialog) {
   match dialog {
     :help => help(edit state)
+    :stakes_help => stakes_help(edit state)
     :finish_early => {
       action = if state.stations().size > 1 { "finish this circle" } else { "finish the point" }
       if confirm(edit state, "You haven't turned the whole circle.", action) {
@@ -52,10 +53,19 @@ fn help(edit state: App) {
   )
   ui.dialog("help", "How to cruise a wood", width: :fixed(76), gap: 1, () => {
     ui.text("Estimate the wood's trunk area per acre, without measuring every tree.")
-    section("1. Walk to a point, and press Enter", [
-      "Arrows or h j k l walk, faster with Shift. Spread six or more",
-      "points over the stands by their area, and keep off the edge.",
-    ])
+    if state.grid is none {
+      section("1. Walk to a point, and press Enter", [
+        "Arrows or h j k l walk, faster with Shift. Spread six or more",
+        "points over the stands by their area, and keep off the edge.",
+        "Or press s, and let a grid of stakes choose your points.",
+      ])
+    } else {
+      section("1. Walk to each stake, and press Enter", [
+        "Arrows or h j k l walk, faster with Shift. Stakes are marked +.",
+        "At one near the edge, you go on to count at its mirages too.",
+      ])
+    }
+
     section("2. Turn, and count each trunk that looks wider than the gauge", [
       "← and → turn, and Space counts a trunk, as {state.gauge.factor} sq ft per acre.",
       "Hidden trees count too, so step aside with a and d to look",
@@ -68,13 +78,44 @@ fn help(edit state: App) {
     section("4. Press r for the review", [
       "It gives the true total, and shows where your error came from.",
     ])
-    ui.text("Enter closes this, and ? brings it back.", style: paint.quiet)
-    if ui.is_pressed(:enter) or ui.is_pressed(:escape) or ui.is_pressed(:char('?')) {
-      state.dialog = none
-    }
-
-    if ui.is_pressed(:char('q')) { ask_to_quit(edit state) }
+    help_keys(edit state, "→ explains stakes.")
+    if ui.is_pressed(:right) { state.dialog = :stakes_help }
   })
+}
+
+fn stakes_help(edit state: App) {
+  ui.dialog("stakes_help", "How to cruise by stakes", width: :fixed(76), gap: 1, () => {
+    ui.text("A grid of stakes covers the whole wood fairly, right up to its edge.")
+    section("1. Press s for 6, 10 or 15 stakes, before your first point", [
+      "The maps mark untaken stakes with +, and you're told the paces to",
+      "the nearest. Take them in any order, by pressing Enter on each.",
+    ])
+    section("2. Near the edge, count again at each mirage", [
+      "A mirage is the stake's mirror image in that edge, out in the",
+      "field. It makes up for the part of your circle that has no trees.",
+      "Near two edges there are three. Finishing a circle leads to the",
+      "next. Count afresh there, even trees that you've counted already.",
+      "The circles add up to one point, and Esc drops them all.",
+    ])
+    section("3. Take every stake, to get your 95% limits", [
+      "They come from how much your own tallies differ, right or wrong,",
+      "and the review says whether they hold the true total. The grid",
+      "chose your points, so your error is all miscounts and luck. The",
+      "limits, and luck's normal range, tend to run wide for a grid.",
+    ])
+    help_keys(edit state, "← goes back.")
+    if ui.is_pressed(:left) { state.dialog = :help }
+  })
+}
+
+// The foot of either page of the instructions.
+fn help_keys(edit state: App, other_page: Str) {
+  ui.text("{other_page} Enter closes this, and ? brings it back.", style: paint.quiet)
+  if ui.is_pressed(:enter) or ui.is_pressed(:escape) or ui.is_pressed(:char('?')) {
+    state.dialog = none
+  }
+
+  if ui.is_pressed(:char('q')) { ask_to_quit(edit state) }
 }
 
 fn section(title: Str, lines: [Text]) {

@@ -246,6 +246,21 @@ test "the help fits the screen, and has the limits for her gauge" {
   expect after("?k\r").screen == after("").screen
 }
 
+test "the help's second page explains stakes, and fits the screen" {
+  screen = after("?{right}").screen
+  for words in ["Press s", "mirror image", "95% limits", "Enter closes this"] {
+    expect screen.contains(words)
+  }
+
+  expect after("?{right}{left}").screen == after("?").screen
+  expect after("?{right}" + each("\r", "?", escape)).screen == after("").screen
+}
+
+test "the help warns only a free cruise off the edge" {
+  expect after("?").screen.contains("keep off the edge")
+  expect not after(each("s?", "s?{right}")).screen.contains("keep off")
+}
+
 table Press  | keys: Str {
   north      | "\x1b[A"
   south      | "\x1b[B"
@@ -275,8 +290,17 @@ test "any keys at any size leave a review that's true to her notes" (
   steps: List<Step>,
 ) {
   set_time_limit(120s)
-  var state = App.new(seed, growth.grow(seed)), session = ui.Session.new((80, 24))
-  session.send_keys("\r l\ry")
+  check_steps(App.new(seed, growth.grow(seed)), "\r l\ry", steps)
+}
+
+test "so do any keys from a mirage on" (steps: List<Step>) {
+  set_time_limit(120s)
+  check_steps(typing.at_corner_stake(), " l\ry \ry", steps)
+}
+
+fn check_steps(take state: App, opening: Str, steps: [Step]) {
+  var session = ui.Session.new((80, 24))
+  session.send_keys(opening)
   for step in steps {
     before = state
     match step {
@@ -301,7 +325,18 @@ test "any keys at any size leave a review that's true to her notes" (
   }
 }
 
-const openings: List<Text> = ["", "q", "\r", "r", "r?", "rn", "rq", "r{right}", "r{right}{right}"]
+const openings: List<Text> = [
+  "",
+  "q",
+  "\r",
+  "r",
+  "r?",
+  "r?{right}",
+  "rn",
+  "rq",
+  "r{right}",
+  "r{right}{right}",
+]
 
 type FewPresses = List<Press> where it.size <= 8
 
@@ -338,6 +373,8 @@ test "every screen can be drawn at any size" {
   keys = each(
     "",
     "?",
+    "?{right}",
+    "s",
     "\rt",
     "{careless_point}r",
     "{careless_point}rn",
@@ -361,5 +398,30 @@ test "no screen is cut short on a terminal of 80 by 24 or more" (columns: Column
   expect not typing.press(App.new(1, small_wood), "", (columns, rows)).screen.contains("…")
   for keys in ["", "?", "\rt", "r", "rn", "r{right}", "r{right}{right}"] {
     expect not typing.press(cruise, keys, (columns, rows)).screen.contains("…")
+  }
+}
+
+test "nor is any screen of a staked cruise" (columns: Columns, rows: Rows) {
+  set_time_limit(120s)
+  for size in [(80, 24), (columns, rows)] { check_staked_screens(size) }
+}
+
+// The tallies here are long, and the last stake has three mirages.
+fn check_staked_screens(size: (Int, Int)) {
+  var state = typing.staking(:narrow, :fine, typing.wood_7(Spot { column: 109, row: 65 }))
+  check_uncut(state, ["", "\r", "?", "?{right}"], size)
+  stakes = state.untaken_stakes()
+  for stake in stakes[..14] { typing.take_careless_point(edit state, stake) }
+  typing.walk_to(edit state, stakes[0])
+  check_uncut(state, ["", "\r", "s", "r", "r{right}", "r{right}{right}"], size)
+  typing.walk_to(edit state, stakes[14])
+  check_uncut(state, ["", "\r t", "\r \ry\ry\ry t"], size)
+  typing.take_careless_point(edit state, stakes[14])
+  check_uncut(state, ["", "\r", "r", "r{right}{end}", "r{right}{right}"], size)
+}
+
+fn check_uncut(state: App, routes: [Text], size: (Int, Int)) {
+  for keys in routes {
+    expect not typing.press(state, keys, size).screen.contains("…")
   }
 }
