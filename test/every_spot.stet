@@ -1,6 +1,6 @@
 // It's proved that she can count every tree that belongs, but not that she gets to see it, which
-// depends on how the trees happen to grow. This tries that at every open spot of some woods, with
-// each gauge, using only her own moves. slow/many_woods.sh runs it on more.
+// depends on how the trees happen to grow. This tries that at every open spot of some woods and at
+// its mirages, with each gauge, using only her own moves. slow/many_woods.sh runs it on more.
 //
 // It rightly reports one tree in each of woods 8027, 10251 and 78437, which she has to tape unseen.
 import cli
@@ -8,6 +8,7 @@ import cores
 import /src/gauge { Gauge }
 import /src/ground { Station }
 import /src/growth { Seed }
+import /src/mirages
 import /src/panorama { max_steps_aside }
 import /src/sweep { Side, Sweep }
 import /src/wood { TreeId, Wood }
@@ -54,9 +55,11 @@ fn faults_in(seed: Seed) -> List<Text> {
   var faults = List<Text>()
   for spot in ground.all_spots().filter(spot => wood.is_open(spot)) {
     for gauge in Gauge.all {
-      for id in out_of_reach(wood, gauge, spot.station()) {
-        place = "wood {seed}, column {spot.column}, row {spot.row}, factor {gauge.factor}"
-        faults.push("{place}: tree {id + 1} can't be seen and counted")
+      for station in mirages.stations(gauge, :coarse, spot) {
+        for id in out_of_reach(wood, gauge, station) {
+          place = "wood {seed}, column {station.column}, row {station.row}, factor {gauge.factor}"
+          faults.push("{place}: tree {id + 1} can't be seen and counted")
+        }
       }
     }
   }

@@ -1,5 +1,5 @@
 #!/usr/bin/env python3
-"""Plays a cruise in the built program, $PROGRAM, on a pseudo-terminal."""
+"""Plays a free cruise and a staked one in the built program, $PROGRAM, on a pseudo-terminal."""
 import fcntl
 import os
 import pty
@@ -9,10 +9,26 @@ import struct
 import subprocess
 import termios
 
-keyboard, terminal = pty.openpty()
-fcntl.ioctl(terminal, termios.TIOCSWINSZ, struct.pack("4H", 24, 80, 0, 0))
-program = subprocess.Popen([os.environ["PROGRAM"], "--wood", "1"], stdin=terminal, stdout=terminal)
-os.close(terminal)
+
+def play(arguments, cruise):
+    """Starts the program, plays the cruise, and quits."""
+    global keyboard
+    keyboard, terminal = pty.openpty()
+    fcntl.ioctl(terminal, termios.TIOCSWINSZ, struct.pack("4H", 24, 80, 0, 0))
+    program = subprocess.Popen([os.environ["PROGRAM"], *arguments], stdin=terminal, stdout=terminal)
+    os.close(terminal)
+    try:
+        wait_for("How to cruise")
+        cruise()
+        os.write(keyboard, b"qy")
+        try:
+            while read():
+                pass
+        except OSError:
+            pass  # On Linux, this is how a read says that the program has closed the terminal.
+        assert program.wait(20) == 0
+    finally:
+        program.kill()
 
 
 def read():
@@ -33,8 +49,7 @@ def press(keys, text):
     wait_for(text)
 
 
-try:
-    wait_for("How to cruise")
+def free_cruise():
     press("\rg", "factor 40")
     press("LL\rt ", "1 tree × 40")
     press("\ryr", "True total 109.1 sq ft/acre, or 655 sq ft in all, from all 744 trees")
@@ -52,12 +67,19 @@ try:
     press("nq", "y quit")
     press("n", " 301 ")
 
-    os.write(keyboard, b"qy")
-    try:
-        while read():
-            pass
-    except OSError:
-        pass  # On Linux, this is how a read says that the program has closed the terminal.
-    assert program.wait(20) == 0
-finally:
-    program.kill()
+
+def staked_cruise():
+    """Takes the most stakes with the narrowest gauge, a row at a time, and counts nothing."""
+    press("\rggsss", "0 of 15 stakes taken")
+    for row, walk in enumerate(["K" * 2 + "k" * 2, "j" * 22, "j" * 22]):
+        press(walk + "H" * 22 + "l" * 21, "You're at a stake")
+        for column in range(5):
+            circles = (2 if row == 2 else 1) * (2 if column == 4 else 1)
+            press("\r", f"Point {5 * row + column + 1}")
+            press("\ry" * circles + "l" * 22, "Tallies: 0")
+    press("r", "Your 95% limits ±0.0 miss the true total")
+    press("\x1b[C\x1b[F", " 15 south 362 ")
+
+
+play(["--wood", "1"], free_cruise)
+play(["--wood", "7", "--anchor", "109,65"], staked_cruise)
