@@ -85,6 +85,14 @@ pub type App {
     point.circles.size == route.size
       and every turn, circle in point.circles { route.get(turn) == circle.station }
   }
+  // In a staked cruise, every point is at a stake, and no stake is taken twice.
+  claim if @grid is some(grid) {
+    @points.all_distinct(point => point.spot)
+      and every point in @points { grid.lay_out(@wood).has(point.spot) }
+  }
+  claim if @grid is not none and @activity is :sweeping(..) {
+    stakes.untaken(@wood, @grid, @points).has(@spot)
+  }
   // In a circle she sees from its station through her own gauge, wherever she has stepped.
   claim if @activity is :sweeping(current, _) {
     current.view.is_true_to(@wood, @gauge, current.circle.station)
@@ -144,6 +152,13 @@ fn App.point_refusal(self) -> Refusal? {
 pub fn App.stations(self) -> List<Station> { mirages.stations(@gauge, @grid, @spot) }
 
 pub fn App.start_point(edit self) {
+  // Any stake that's left can be taken, from its own circle and an empty tally.
+  claim if @untaken_stakes().has(@spot) {
+    @activity is :sweeping(current, earlier)
+      and earlier.is_empty()
+      and current.circle.counted.is_empty()
+  }
+
   @refusal = @point_refusal()
   if @refusal is none {
     @activity = :sweeping(Sweep.new(@wood, @gauge, @spot.station()), [])

@@ -3,6 +3,7 @@
 import ./gauge { Gauge }
 import ./ground { Spot, Station, pace, spot_columns, spot_rows }
 import ./stakes { Grid }
+import ./wood { Wood }
 
 pub type Mirage = west | east | north | south | corner
 
@@ -58,4 +59,9 @@ pub fn at(station: Station) -> Mirage? {
     (true, false) => if station.row < 0 { :north } else { :south }
     (false, false) => :corner
   }
+}
+
+// However close to the edge the trees grow, she always has room to stand at a mirage.
+pub proof fn has_room(wood: Wood, station: Station) {
+  claim if at(station) is not none { wood.has_room(station) }
 }

@@ -22,6 +22,9 @@ pub table next_grid(grid: Grid?) -> Grid? {
 pub fn Grid.lay_out(self, wood: Wood) -> List<Spot> {
   claim result.size == @stakes
   claim every stake in result { wood.is_open(stake) }
+  claim every place, spot in @through(wood.anchor) {
+    if wood.is_open(spot) { result[place] == spot }
+  }
 
   @through(wood.anchor).map(spot => nearest_open(wood, spot))
 }
@@ -37,10 +40,20 @@ fn Grid.through(self, anchor: Spot) -> List<Spot> {
   }
 
   in_row = spot_columns / @across
-  List.filled_by(in_row * (spot_rows / @down), place => Spot {
+  spots = List.filled_by(in_row * (spot_rows / @down), place => Spot {
     column: anchor.column % @across + place % in_row * @across,
     row: anchor.row % @down + place / in_row * @down,
   })
+
+  prove every spot: Spot {
+    if (spot.column - anchor.column) % @across == 0 and (spot.row - anchor.row) % @down == 0 {
+      spots[spot.row / @down * in_row + spot.column / @across] == spot
+    }
+  } by {
+    cases self
+  }
+
+  spots
 }
 
 // The stakes that have no point yet.
@@ -60,6 +73,11 @@ pub fn untaken(wood: Wood, grid: Grid?, points: [Point]) -> List<Spot> {
 pub fn are_all_taken(grid: Grid?, points: Size) -> Bool { grid?.stakes == points }
 
 pub fn nearest(stakes: [Spot], from: Spot) -> Spot? {
+  claim (result is none) == stakes.is_empty()
+  claim if result is some(found) {
+    stakes.has(found) and every other in stakes { is_as_near(found, other, from) }
+  }
+
   stakes.min_by(stake => remoteness(stake, from))
 }
 
@@ -77,4 +95,13 @@ fn nearest_open(wood: Wood, spot: Spot) -> Spot {
 // Puts the nearest spot first. Ties go to the northernmost, and then to the westernmost.
 fn remoteness(spot: Spot, from: Spot) -> (Int, Int, Int) {
   (spot.center().squared_distance(from.center()), spot.row, spot.column)
+}
+
+// Whether `one` is nearer than `other`, or else ties and is no further south, and then east.
+spec fn is_as_near(one: Spot, other: Spot, from: Spot) -> Bool {
+  lead =
+    other.center().squared_distance(from.center()) - one.center().squared_distance(from.center())
+  lead > 0
+    or (lead == 0
+      and (one.row < other.row or (one.row == other.row and one.column <= other.column)))
 }

@@ -42,7 +42,7 @@ pub spec fn is_mean_count(
 
 // Returns an entry for each terrain that the wood has.
 pub fn usual_counts(wood: Wood, gauge: Gauge, grid: Grid?) -> Map<Terrain, Usual> {
-  claim every terrain, usual in result { is_mean_count(usual.mean, wood, gauge, grid, terrain) }
+  claim every terrain, summary in result { is_mean_count(summary.mean, wood, gauge, grid, terrain) }
 
   counts = tally_everywhere(wood, gauge, grid)
   var by_terrain = Map<Terrain, List<Int>>()
@@ -55,7 +55,18 @@ pub fn usual_counts(wood: Wood, gauge: Gauge, grid: Grid?) -> Map<Terrain, Usual
     by_terrain.get_or_insert(terrain_at(wood, gauge, spot), []).push(counts[spot.index()])
   }
 
-  Map.of_pairs(by_terrain.map((terrain, found) => (terrain, summarize(found))))
+  prove every terrain, found in by_terrain {
+    found == counts_on(wood, gauge, grid, terrain, ground.all_spots())
+  }
+
+  var usual = Map<Terrain, Usual>()
+  for terrain, found in by_terrain {
+    invariant every done, summary in usual { is_mean_count(summary.mean, wood, gauge, grid, done) }
+
+    usual[terrain] = summarize(found)
+  }
+
+  usual
 }
 
 // What the whole wood usually reads, whatever the terrain.
@@ -74,11 +85,14 @@ fn tally_everywhere(wood: Wood, gauge: Gauge, grid: Grid?) -> List<Int> {
   claim every spot: Spot { result[spot.index()] == belonging(wood, gauge, grid, spot) }
 
   counts = count_everywhere(wood, gauge)
-  ground.all_spots().map(spot => {
-    at_mirages =
-      mirages.stations(gauge, grid, spot)[1..].sum(station => wood.sample(gauge, station).size)
-    counts[spot.index()] + at_mirages
-  })
+  ground.all_spots().map(spot => counts[spot.index()] + count_at_mirages(wood, gauge, grid, spot))
+}
+
+fn count_at_mirages(wood: Wood, gauge: Gauge, grid: Grid?, spot: Spot) -> Int {
+  claim result + wood.trees.count(tree => tree.is_in(gauge, spot.station()))
+    == belonging(wood, gauge, grid, spot)
+
+  mirages.stations(gauge, grid, spot)[1..].sum(station => wood.sample(gauge, station).size)
 }
 
 // The size of the sample at each of `ground.all_spots`. Each tree visits the spots within its
