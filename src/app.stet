@@ -188,6 +188,12 @@ pub fn App.tape(edit self) {
 }
 
 pub fn App.ask_to_finish_circle(edit self) {
+  // She either stays as she is, or goes on with this circle kept as she left it.
+  claim if old @activity is :sweeping(current, earlier) and @activity is :sweeping(next, finished) {
+    identical(@activity, old @activity)
+      or (identical(finished, earlier + [current.circle]) and next.circle.counted.is_empty())
+  }
+
   if @activity is :sweeping(current, _) and not current.is_full_circle() {
     @dialog = :finish_early
   } else {
@@ -253,6 +259,6 @@ pub fn App.has_work_to_lose(self) -> Bool {
 
   match @activity {
     :walking => not @points.is_empty()
-    :sweeping(_, _) | :reviewing(_) => true
+    :sweeping(..) | :reviewing(_) => true
   }
 }

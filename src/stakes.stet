@@ -49,8 +49,6 @@ fn Grid.through(self, anchor: Spot) -> List<Spot> {
     if (spot.column - anchor.column) % @across == 0 and (spot.row - anchor.row) % @down == 0 {
       spots[spot.row / @down * in_row + spot.column / @across] == spot
     }
-  } by {
-    cases self
   }
 
   spots

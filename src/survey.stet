@@ -105,6 +105,7 @@ fn count_everywhere(wood: Wood, gauge: Gauge) -> List<Int> {
 
   var counts = List.filled(ground.spot_columns * ground.spot_rows, 0)
   for id, tree in wood.trees {
+    // Each spot has its count of the trees so far.
     invariant every spot: Spot {
       counts[spot.index()] == wood.trees[..id].count(other => other.is_in(gauge, spot.station()))
     }
@@ -128,6 +129,7 @@ fn count_everywhere(wood: Wood, gauge: Gauge) -> List<Int> {
       }
 
       for column in max(home.column - paces, 0)..min(home.column + paces + 1, ground.spot_columns) {
+        // This tree has been added at the spots that come before this one.
         invariant every other: Spot {
           is_done = other.row < row or (other.row == row and other.column < column)
           counts[other.index()]
