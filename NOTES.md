@@ -29,7 +29,7 @@ None.
 - Distance runs from the point to the trunk's center, on flat ground. A tree exactly at its limit
   is in.
 - The wood is 660 by 396 feet, which is 6 acres. The student walks in paces of 6 feet, can't leave
-  the wood, and isn't stopped by trunks.
+  the wood except to count at a mirage, and isn't stopped by trunks.
 - A spot is near the edge if an 18-inch tree outside the wood could count from it: 49.5, 35 or 24.7
   feet for factors 10, 20 and 40.
 - A free cruise has no correction at the edge. Nothing grows beyond it, so a point near it reads

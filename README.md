@@ -6,26 +6,55 @@ your tallies into trunk area per acre. Its review gives the true total, lists ev
 missed or wrongly counted, and splits your error into miscounts, choice of points and luck.
 
     stet build
-    tmp/main             # a new wood
-    tmp/main --wood 7    # the same wood every time, to retry or to set for a class
+    tmp/main                          # a new wood
+    tmp/main --wood 7                 # the same wood every time, to retry or to set for a class
+    tmp/main --wood 7 --anchor 1,1    # and with any stakes lined up on that spot
 
 It's laid out for a UTF-8 terminal of 80 by 24 or more, and looks best in full color. On a terminal
 with only 16 colors it uses none, since they can't keep one trunk apart from the next.
 
 | Where | Keys |
 |-|-|
-| Walking | Arrows or `h j k l` walk, and Shift goes faster. Enter takes a point. `g` changes the gauge, before your first point. `r` opens the review. |
-| At a point | ← and → turn to the next trunk. Space counts it or takes it back. `a` and `d` step aside, to see behind a trunk. `t` tapes it. Enter finishes the point, and Esc drops it. |
+| Walking | Arrows or `h j k l` walk, and Shift goes faster. Enter takes a point. Before your first point, `g` changes the gauge and `s` the stakes. `r` opens the review. |
+| At a point | ← and → turn to the next trunk. Space counts it or takes it back. `a` and `d` step aside, to see behind a trunk. `t` tapes it. Enter finishes the point, or leads to its next mirage, and Esc drops it. |
 | In the review | ← and → change the page, and ↑ and ↓ move through it. Esc goes back for more points. `n` starts a new wood, after asking. |
-| Anywhere | `?` shows the instructions, and `q` quits, after asking if you have work in hand. |
+| Anywhere | `?` shows the instructions, where → turns to the page on stakes. `q` quits, after asking if you have work in hand. |
 
 A tree belongs in a sample when its distance is within a limit: 2.75, about 1.94 or 1.375 feet for
 each inch of diameter, with a gauge of factor 10, 20 or 40. Each counted tree stands for that factor
 in square feet per acre. NOTES.md has the other rules.
 
+## Cruising by stakes
+A cruise starts free: you choose the points, and those near the edge read low. A forester follows a
+grid instead. Press `s` to step through 6, 10, 15 and no stakes, which are 55 by 22, 22 by 33 and
+22 by 22 paces apart, east by south. A new wood keeps your choice.
+
+**Stakes.** Both maps mark untaken stakes with `+`, and you're told the paces to the nearest. Take
+them in any order, by pressing Enter on each. Every grid passes through the wood's anchor, a spot
+that comes from its number. `--anchor C,R` sets it for the first wood, in paces east and south of
+the north-west spot, from 0,0 to 109,65. A stake with a trunk in its way moves to the nearest open
+spot.
+
+**Mirages.** Near the edge, part of your circle is empty field. To make up for it, you count again
+from the stake's mirage, which is its mirror image in that edge. Near two edges there are three:
+west or east, north or south, and the corner. Finishing one circle leads to the next, where you turn,
+step aside, tape and count from an empty tally. Widths, distances and hiding are from the mirage, so
+one tree can count up to four times. The circles add up to one point. Esc at any of them drops them
+all, and leaves the stake untaken. The review judges each circle by itself, and names the mirage of
+each miscount.
+
+**Limits.** Once you've taken every stake, the grid has chosen your points, so your error is all
+miscounts and luck. You also get 95% limits, from your own tallies alone, right or wrong: the factor,
+times the tallies' sample standard deviation, over the square root of their number, times 2.571,
+2.262 or 2.145 for 6, 10 or 15 stakes. The Summary says whether they hold the true total. Luck's
+normal range is then twice the factor, times the standard deviation of a faultless count over all
+spots, over that same square root. Both ranges tend to run wide for a grid, because they treat the
+stakes as if they were scattered at random, and a grid covers the stands more evenly than that.
+
 ## What's proved
 These hold for every wood and gauge. They're about what the program works out and remembers, and,
-but for the last, stop short of the screen and the keys. They don't rule out a crash.
+but for the last, stop short of the screen and the keys. They don't rule out a crash. What's said of
+counting, taping and miscounts holds in each circle, at a mirage too.
 
 - A spot's true sample has exactly the trees whose straight-line distance is within their limits,
   whatever hides them.
@@ -34,11 +63,13 @@ but for the last, stop short of the screen and the keys. They don't rule out a c
 - The view that's chosen for a miscounted tree shows as much of it as any step aside would.
 - The true total is the trunk area of all the trees, and your estimate is the factor times your
   mean tally, each to the nearest tenth.
-- A point's Belong is the size of its true sample. Its Usual is the mean of that over the spots
-  with the same kind of ground. Listing the spots, and telling their kinds apart, is only tested.
+- A point's Belong is the size of its true sample, added up over its circles. Its Usual is the mean
+  of that over the spots with the same kind of ground, with their mirages in a staked cruise.
+  Listing the spots, and telling their kinds apart, is only tested.
 - The miscounts' share is what the trees that you counted too many or too few are worth, to within
   a tenth. It's zero if you count the right number at every point. Choice of points is the factor
-  times your points' mean Usual, less the true total. Luck is the rest of the error.
+  times your points' mean Usual, less the true total, or zero once every stake is taken. Luck is
+  the rest of the error.
 - "Well spread" is never among the notes on choice of points when that share, high or low, is more
   than a tenth of the true total. That you do get it when it's deserved is only tested.
 - At a point, a trunk whose width works out greater than your gauge's is in, and one that works out
@@ -50,24 +81,39 @@ but for the last, stop short of the screen and the keys. They don't rule out a c
 - A point is taken at the spot where you stand, however many you've taken, and stays there. Taking
   it doesn't move you.
 - Counting changes only the tree in the gauge. Turning, stepping aside and taping don't change your
-  tally, and finishing a point records it as you left it.
-- Once you've finished a point, nothing changes it, the wood or the gauge until you start a new wood.
+  tally, and finishing a circle records it as you left it.
+- A grid's stakes are on open spots, and are at the spots that line up with the anchor wherever
+  those are open. Where a blocked one moves to is only tested.
+- In a staked cruise every point is at a stake, no stake is taken twice, and any that's left can be
+  taken.
+- A stake's point is finished only after one circle there and one at each of its mirror images in
+  the edges that it's near. Each starts with an empty tally, and no trunk is ever in the way at a
+  mirage. The mirages' order and names are only tested. A free cruise's point has just one circle.
+- You get limits exactly when you've taken as many points as there are stakes, and they're what the
+  formula above gives for your own tallies, to the nearest tenth.
+- Once you've finished a point, nothing changes it, the wood, the gauge or the stakes until you start
+  a new wood.
 - It takes your `y` to a question to start a new wood, or to quit once you've finished a point,
   Ctrl-C aside. What the question says, and that no key gets past it, is only tested.
 
 ## What's only tested
 - That the keys do what's said here, and that the screen shows those numbers, lists and widths. The
   tape, the picture and the review's three pages are compared with separate, plain working
-  (src/plain.tests), with each gauge and with points at different spots.
-- That a point starts with an empty tally.
+  (src/plain.tests), with each gauge and with points at different spots and mirages.
+- That a free cruise's point starts with an empty tally.
+- That a staked cruise is fair. test/fair.stet averages complete, faultless cruises over every
+  anchor of 40 woods, with each gauge and grid, and slow/many_woods.sh of 2,000. The worst of those
+  is 0.9% low, and the rule allows 2%.
+- That anchors fall evenly, the paces that you're told to the nearest stake, and the Summary's
+  "hold" or "miss".
 - That colors don't join the sighted trunk to its neighbors, and that no screen is cut short at
   80 by 24 or more.
 - The summary's bars, the drawing of a miscounted tree, and the reason that's given for it.
 - Which points are near the edge or each other, luck's normal range, and the rest of the advice.
 - Which trunks hide which, and that stepping aside brings some of each tree that belongs into sight.
-  test/every_spot.stet tries every open spot of 8 woods with each gauge, and slow/many_woods.sh of
-  300. There are rare exceptions, in woods 8027, 10251 and 78437 with factor 10. There the gauge
-  stops at the tree once you're 16 feet aside, and you tape it unseen.
+  test/every_spot.stet tries every open spot and mirage of 8 woods with each gauge, and
+  slow/many_woods.sh of 300. There are rare exceptions, in woods 8027, 10251 and 78437 with factor
+  10. There the gauge stops at the tree once you're 16 feet aside, and you tape it unseen.
 - That woods are believable, and that the same number grows the same one.
 
 To check a change, run `stet prove --thorough` and `stet test --thorough --scripts`.
