@@ -1,7 +1,13 @@
 # Notes
 
 ## Open questions about the spec
-None.
+- Should `b` reopen a finished point? Its ticket says that `b` goes back into "the circle that she
+  finished last", and that may be the last circle of a point. But rule 8 says that a finished point
+  is never changed or removed, and the ticket doesn't lift it. So the rule is kept, and `b` goes
+  back only within the point in progress. The Enter that finishes a point can't be taken back, and
+  so `b` is no help in a free cruise, or at a stake with no mirage. To allow it, rule 8 would have
+  to change, and the owner would have to say what becomes of rules 10 and 11 if she has walked on,
+  and whether she may recount once the review has shown her the answers.
 
 ## Rules that must always hold
 1. A tree belongs in my sample exactly when its distance is within the limit set by its diameter,
@@ -22,6 +28,8 @@ None.
     2% of the true total.
 13. Every rule about finding, taping and miscounting trees holds at a mirage too.
 14. My limits come from my own tallies alone, right or wrong.
+15. When I go back, I find the circle exactly as I left it.
+16. However often I go back, each circle is in my tally and my review once, as I last left it.
 
 ## Other rules
 - "Timber" means trunk area (basal area), per acre and for the whole wood. There are no heights or
@@ -46,10 +54,13 @@ None.
 - A point can't be taken within half a foot of a trunk's bark.
 - If there's no trunk to turn to from the point, the first that a step uncovers goes into the gauge.
 - The gauge's factor is 10, 20 or 40, and can change only before the first point is finished.
-- She's asked before finishing a circle without turning fully, dropping a point with a tally in any
-  of its circles, starting a new wood, or quitting with work in hand, even from the review or the
-  instructions. No key reaches the screen behind a question. `n` or Esc goes back to it, on the same
-  page and row.
+- She's asked before finishing a circle without turning fully, going back from a circle with a
+  tally, dropping a point with a tally in any of its circles, starting a new wood, or quitting with
+  work in hand, even from the review or the instructions. No key reaches the screen behind a
+  question. `n` or Esc goes back to it, on the same page and row.
+- While she walks, or is in a point's first circle, `b` changes nothing, and she's told "There's no
+  circle to go back to." If she has finished a point, she's also told that it can't be changed. In a
+  circle, that stays on the screen until she next turns, steps, counts, tapes or leaves it.
 - The tape rounds down to a tenth of a foot, except that a tree which is out never reads as a tie.
   It gives the numbers, and leaves the decision to her.
 - A figure for the whole wood is six times the rounded figure per acre, so it can be a square foot
@@ -85,6 +96,8 @@ None.
 - A stake has a mirage in each edge that it's near, and a third if it's near two. Their circles come
   after the stake's: west or east, north or south, and then the corner. Each starts with nothing
   counted or taped, and is judged by itself. Together they make one point.
+- A circle that she has gone back into is unfinished again, so going back from it drops it like any
+  other. Only a tally gets a question: turning, steps and tape readings are dropped without one.
 - Counted, Belong, Usual and every faultless figure include mirages. Miscounts are listed by point,
   then by circle, and then by tree.
 - While stakes remain, the error is split as in a free cruise, and the only note on choice of points
