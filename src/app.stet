@@ -7,11 +7,12 @@ import ./miscounts
 import ./review { Review }
 import ./stakes { Grid }
 import ./sweep { Side, Sweep }
-import ./tally { Circle, Point }
+import ./tally { Point }
 import ./wood { TreeId, Wood }
 
-// While she turns a circle, `earlier` has those of the same point that she has finished.
-pub type Activity = walking | sweeping(Sweep, earlier: List<Circle>) | reviewing(Review)
+// While she turns a circle, `earlier` has those of the same point that she has finished, each just
+// as she left it.
+pub type Activity = walking | sweeping(Sweep, earlier: List<Sweep>) | reviewing(Review)
 
 pub table Refusal | message: Str {
   no_room         | "A trunk is in the way. Move a pace."
@@ -50,10 +51,7 @@ pub type App {
   claim every method except [visit] {
     identical(@points, old @points)
       or (old @activity is :sweeping(current, earlier)
-        and identical(
-          @points,
-          old @points + [Point { spot: @spot, circles: earlier + [current.circle] }],
-        ))
+        and identical(@points, old @points + [point_of(@spot, earlier + [current])]))
   }
   // Her tallies are judged in the wood, and by the gauge and grid, that they were made with.
   claim every method except [visit] {
@@ -76,7 +74,7 @@ pub type App {
   claim if @activity is :sweeping(current, earlier) {
     route = mirages.stations(@gauge, @grid, @spot)
     route.get(earlier.size) == current.circle.station
-      and every turn, circle in earlier { route.get(turn) == circle.station }
+      and every turn, finished in earlier { route.get(turn) == finished.circle.station }
   }
   claim every method except [walk, visit] { @spot == old @spot }
   // A finished point has all of its circles, and no others.
@@ -101,6 +99,14 @@ pub type App {
   claim if @activity is :reviewing(found) {
     not @points.is_empty() and identical(found, Review.new(@wood, @gauge, @grid, @points))
   }
+
+// A finished point keeps what she counted and taped in each circle.
+fn point_of(spot: Spot, sweeps: [Sweep]) -> Point {
+  claim result.spot == spot and result.circles.size == sweeps.size
+  claim every turn, circle in result.circles { identical(circle, sweeps[turn].circle) }
+
+  Point { spot, circles: sweeps.map(finished => finished.circle) }
+}
 
 pub fn App.new(seed: Seed, take wood: Wood) -> App { App { seed, wood } }
 
@@ -191,7 +197,7 @@ pub fn App.ask_to_finish_circle(edit self) {
   // She either stays as she is, or goes on with this circle kept as she left it.
   claim if old @activity is :sweeping(current, earlier) and @activity is :sweeping(next, finished) {
     identical(@activity, old @activity)
-      or (identical(finished, earlier + [current.circle]) and next.circle.counted.is_empty())
+      or (identical(finished, earlier + [current]) and next.circle.counted.is_empty())
   }
 
   if @activity is :sweeping(current, _) and not current.is_full_circle() {
@@ -208,31 +214,31 @@ pub fn App.ask_to_drop_point(edit self) {
 // What she has counted in all the circles of the point that's in progress.
 pub fn App.tally_in_hand(self) -> Int {
   :sweeping(current, earlier) = @activity else return 0
-  earlier.sum(circle => circle.counted.size) + current.circle.counted.size
+  earlier.sum(finished => finished.circle.counted.size) + current.circle.counted.size
 }
 
 // Leads on to the next mirage, or after the last circle finishes the point.
 pub fn App.finish_circle(edit self) {
   // The circle goes into her notes just as she left it, and the earlier ones don't change.
   claim if old @activity is :sweeping(current, earlier) {
-    circles = earlier + [current.circle]
-    if circles.size < @stations().size {
+    sweeps = earlier + [current]
+    if sweeps.size < @stations().size {
       identical(@points, old @points)
         and @activity is :sweeping(next, finished)
-        and identical(finished, circles)
+        and identical(finished, sweeps)
         and next.circle.counted.is_empty()
     } else {
-      @activity is :walking and identical(@points, old @points + [Point { spot: @spot, circles }])
+      @activity is :walking and identical(@points, old @points + [point_of(@spot, sweeps)])
     }
   }
 
-  :sweeping(current, earlier) = @activity else return
-  circles = earlier + [current.circle]
-  if @stations().get(circles.size) is some(station) {
-    @activity = :sweeping(Sweep.new(@wood, @gauge, station), circles)
+  if @activity is not :sweeping(..) { return }
+  :sweeping(current, earlier) = replace(edit @activity, :walking) else panic("she's in a circle")
+  sweeps = earlier + [current]
+  if @stations().get(sweeps.size) is some(station) {
+    @activity = :sweeping(Sweep.new(@wood, @gauge, station), sweeps)
   } else {
-    @points.push(Point { spot: @spot, circles })
-    @activity = :walking
+    @points.push(point_of(@spot, sweeps))
   }
 }
 
