@@ -23,7 +23,7 @@ pub table Refusal | message: Str {
   no_points       | "There's nothing to review yet. Press Enter to take a point."
 }
 
-pub type Dialog = help | stakes_help | finish_early | drop_point | new_wood | quit
+pub type Dialog = help | stakes_help | finish_early | drop_circle | drop_point | new_wood | quit
 pub type Page = summary | trees | points
 
 // Her place in a review, with the row that's selected in each list.
@@ -59,13 +59,27 @@ pub type App {
       and @wood == old @wood
       and ((old @points).is_empty() or (@gauge == old @gauge and @grid == old @grid))
   }
-  // In a circle, only counting changes her tally, and nothing changes the circles before it.
-  claim every method except [start_point, toggle_count, finish_circle, ask_to_finish_circle] {
+  // While she stays in a circle, only counting changes her tally, and nothing changes the circles
+  // before it.
+  claim every method except [
+    start_point,
+    toggle_count,
+    finish_circle,
+    ask_to_finish_circle,
+    go_back,
+    ask_to_go_back,
+  ] {
     if old @activity is :sweeping(before, _) and @activity is :sweeping(current, _) {
       identical(current.circle.counted, before.circle.counted)
     }
   }
-  claim every method except [start_point, finish_circle, ask_to_finish_circle] {
+  claim every method except [
+    start_point,
+    finish_circle,
+    ask_to_finish_circle,
+    go_back,
+    ask_to_go_back,
+  ] {
     if old @activity is :sweeping(_, before) and @activity is :sweeping(_, earlier) {
       identical(earlier, before)
     }
@@ -240,6 +254,44 @@ pub fn App.finish_circle(edit self) {
   } else {
     @points.push(point_of(@spot, sweeps))
   }
+}
+
+pub fn App.ask_to_go_back(edit self) {
+  // She goes back at once if that loses no tally, and otherwise stays as she is.
+  claim if old @activity is :sweeping(current, earlier)
+      and not earlier.is_empty()
+      and current.circle.counted.is_empty() {
+    @is_back_in_last_of(earlier)
+  } else {
+    identical(@activity, old @activity)
+  }
+
+  if @activity is :sweeping(current, earlier)
+      and not earlier.is_empty()
+      and not current.circle.counted.is_empty() {
+    @dialog = :drop_circle
+  } else {
+    @go_back()
+  }
+}
+
+// Drops the circle that she's in, and reopens the one before it. She never goes back into a
+// finished point, since that mustn't change (rule 8).
+pub fn App.go_back(edit self) {
+  claim if old @activity is :sweeping(_, earlier) and not earlier.is_empty() {
+    @is_back_in_last_of(earlier)
+  } else {
+    identical(@activity, old @activity)
+  }
+
+  if edit @activity is :sweeping(current, earlier) and earlier.pop() is some(previous) {
+    current = previous
+  }
+}
+
+// Whether she's in the last of these circles, exactly as it was, with just the others before it.
+spec fn App.is_back_in_last_of(self, sweeps: [Sweep]) -> Bool {
+  @activity is :sweeping(current, earlier) and identical(earlier + [current], sweeps)
 }
 
 pub fn App.start_review(edit self) {

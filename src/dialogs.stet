@@ -17,6 +17,12 @@ pub fn show(edit state: App, dialog: Dialog) {
         state.finish_circle()
       }
     }
+    :drop_circle => {
+      warning = "This circle's tally will be lost."
+      if confirm(edit state, warning, "go back a circle", otherwise: "stay here") {
+        state.go_back()
+      }
+    }
     :drop_point => {
       if confirm(edit state, "This point's tally will be lost.", "drop it") { state.walk_on() }
     }
@@ -33,13 +39,13 @@ pub fn show(edit state: App, dialog: Dialog) {
 }
 
 // Returns true when she answers yes.
-fn confirm(edit state: App, warning: Str, action: Str) -> Bool {
+fn confirm(edit state: App, warning: Str, action: Str, otherwise: Str = "go back") -> Bool {
   claim if result { ui.is_pressed(:char('y')) returned true }
 
   var is_confirmed = false
   ui.dialog("confirm", "Are you sure?", gap: 1, () => {
     ui.text(warning)
-    ui.text("y {action}  n go back", style: paint.quiet)
+    ui.text("y {action}  n {otherwise}", style: paint.quiet)
     is_confirmed = ui.is_pressed(:char('y'))
     if is_confirmed or ui.is_pressed(:char('n')) or ui.is_pressed(:escape) { state.dialog = none }
   })

@@ -29,6 +29,7 @@ pub fn show(edit state: App) {
   if ui.is_pressed(:char(' ')) { state.toggle_count() }
   if ui.is_pressed(:char('t')) { state.tape() }
   if ui.is_pressed(:enter) { state.ask_to_finish_circle() }
+  if ui.is_pressed(:char('b')) { state.ask_to_go_back() }
   if ui.is_pressed(:escape) { state.ask_to_drop_point() }
 }
 

@@ -4,8 +4,8 @@ import ./ground { Spot, Station }
 import ./growth { Seed }
 import ./plain
 import ./typing {
-  at_corner_stake, count_circle, drawn_width, escape, holding, number_after, press, staking, sight,
-  walk_to,
+  at_corner_stake, count_by_keys, count_circle, drawn_width, escape, holding, number_after, press,
+  staking, sight, walk_to,
 }
 import ./wood { Wood }
 
@@ -153,4 +153,101 @@ test "Esc at a mirage doesn't ask if no circle has a tally" {
   expect press(state, escape).state.activity is :walking
   expect press(state, " {escape}").screen.contains("tally will be lost")
   expect press(state, "q").screen.contains("y quit")
+}
+
+// The trees that belong in each circle of the corner stake.
+const belonging: List<List<Int>> = [[58, 387, 677], [387, 677], [387], []]
+
+// In each of the next circles she turns fully, counts these trees, and presses Enter.
+fn finish_circles(take state: App, tallies: [List<Int>]) -> App {
+  for tags in tallies { state = press(count_by_keys(state, tags), "\r").state }
+  state
+}
+
+fn expect_shown(screen: Str, phrases: [Text]) {
+  for phrase in phrases { expect screen.contains(phrase) }
+}
+
+test "b takes her back to the stake, to count a tree that she left out" {
+  back = press(finish_circles(at_corner_stake(), [[58, 387]]), "b")
+  expect back.state.dialog is none
+  expect_shown(back.screen, ["At the stake", "circle 1/4", "2 trees × 20"])
+
+  done = press(finish_circles(back.state, [[677], [387, 677], [387], []]), "")
+  expect done.state.points.map(point => point.tally()) == [6]
+  expect_shown(done.screen, ["Tallies: 6", "120.0 sq ft/acre"])
+  expect press(done.state, "r").screen.contains("Miscounted trees (0)")
+}
+
+test "she finds the same trunk in the gauge, its tape reading and her step aside" {
+  var before = press(at_corner_stake(), "l".repeat(30))
+  while not before.screen.contains("Tree 387,") { before = press(before.state, "l") }
+  before = press(before.state, "tdd")
+
+  back = press(before.state, "\rb")
+  expect back == before and number_after("Distance", back.screen) == 22.0
+  expect_shown(back.screen, ["Tree 387,", "Stepped 4 ft right.", "You've turned fully."])
+  next = press(back.state, "\r")
+  expect next.state.dialog is none and next.screen.contains("At the west mirage")
+}
+
+test "a circle that she finished without turning is still to be turned" {
+  back = press(at_corner_stake(), "\ryb")
+  expect_shown(back.screen, ["At the stake", "Keep turning."])
+  expect press(back.state, "\r").screen.contains("You haven't turned the whole circle.")
+}
+
+test "b asks before it drops a circle with a tally, which then starts afresh" {
+  arrived = press(finish_circles(at_corner_stake(), belonging[..1]), "")
+  var state = arrived.state
+  for tag in belonging[1] { state = press(count_by_keys(state, [tag]), "t").state }
+  asked = press(state, "b")
+  expect_shown(asked.screen, [
+    "This circle's tally will be lost.",
+    "y go back a circle  n stay here",
+  ])
+
+  stayed = press(asked.state, each("n", escape))
+  expect stayed.state == state
+  expect_shown(stayed.screen, ["At the west mirage", "2 trees × 20", "5 in all circles"])
+
+  back = press(stayed.state, "by")
+  expect_shown(back.screen, ["At the stake", "3 trees × 20"])
+  again = press(back.state, "\r")
+  expect again == arrived and not again.screen.contains("Distance")
+  expect_shown(again.screen, ["At the west mirage", "0 trees × 20", "3 in all circles"])
+}
+
+test "a circle that's only taped is dropped with no question" {
+  arrived = finish_circles(at_corner_stake(), belonging[..1])
+  expect press(arrived, "tdlb\r").state == arrived
+}
+
+test "a tree that she wrongly counts after going back is in the review once" {
+  back = press(finish_circles(at_corner_stake(), belonging[..2]), "b")
+  expect back.screen.contains("At the west mirage")
+
+  done = finish_circles(back.state, [[58], [387], []])
+  expect_shown(press(done, "").screen, ["Tallies: 7", "140.0 sq ft/acre"])
+  expect press(done, "r").screen.contains("Miscounts          +20.0")
+  [row] = press(done, "r{typing.right}").rows().filter(line => line.contains(" ft "))
+    else panic("the list has one row")
+  expect row.starts_with("1 west 58 ") and row.contains(" 66.7 ft 59.1 ft wrongly counted")
+}
+
+test "b does nothing in the instructions or a question" {
+  state = count_by_keys(finish_circles(at_corner_stake(), belonging[..2]), [387])
+  unturned = finish_circles(at_corner_stake(), belonging[..1])
+  for (start, keys) in [
+    (state, "?"),
+    (state, "?{typing.right}"),
+    (state, "b"),
+    (state, "q"),
+    (state, escape),
+    (unturned, "?"),
+    (unturned, "\r"),
+  ] {
+    opened = press(start, keys)
+    expect opened.state.dialog is not none and press(opened.state, "b") == opened
+  }
 }

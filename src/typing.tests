@@ -126,6 +126,17 @@ pub fn count_circle(edit state: App, tags: [Int]) {
   state.finish_circle()
 }
 
+// With the keys, she turns fully and then counts the trees that have these tags.
+pub fn count_by_keys(state: App, tags: [Int]) -> App {
+  var next = press(state, "l".repeat(30)).state
+  for tag in tags {
+    sight(edit next, tag)
+    next = press(next, " ").state
+  }
+
+  next
+}
+
 // She walks to each of these stakes, and counts faultlessly in its first so many circles, and
 // nothing in the rest.
 pub fn take_stakes(take state: App, stakes: [Spot], careful_circles: Size = 4) -> App {

@@ -276,6 +276,7 @@ table Press  | keys: Str {
   review     | "r"
   gauge      | "g"
   grid       | "s"
+  go_back    | "b"
   back       | "\x1b"
   yes        | "y"
   no         | "n"
