@@ -21,6 +21,8 @@ pub table Refusal | message: Str {
   no_stake        | "There's no stake here."
   stake_taken     | "You've taken this stake."
   no_points       | "There's nothing to review yet. Press Enter to take a point."
+  no_circle       | "There's no circle to go back to."
+  point_finished  | "There's no circle to go back to. A finished point can't be changed."
 }
 
 pub type Dialog = help | stakes_help | finish_early | drop_circle | drop_point | new_wood | quit
@@ -186,10 +188,12 @@ pub fn App.start_point(edit self) {
 }
 
 pub fn App.turn(edit self, side: Side) {
+  @refusal = none
   if edit @activity is :sweeping(current, _) { current.turn(side) }
 }
 
 pub fn App.step_aside(edit self, side: Side) {
+  @refusal = none
   if edit @activity is :sweeping(current, _) { current.step_aside(side, @wood, @gauge) }
 }
 
@@ -200,10 +204,12 @@ pub fn App.toggle_count(edit self) {
     }
   }
 
+  @refusal = none
   if edit @activity is :sweeping(current, _) { current.toggle_count() }
 }
 
 pub fn App.tape(edit self) {
+  @refusal = none
   if edit @activity is :sweeping(current, _) { current.tape() }
 }
 
@@ -247,6 +253,7 @@ pub fn App.finish_circle(edit self) {
   }
 
   if @activity is not :sweeping(..) { return }
+  @refusal = none
   :sweeping(current, earlier) = replace(edit @activity, :walking) else panic("she's in a circle")
   sweeps = earlier + [current]
   if @stations().get(sweeps.size) is some(station) {
@@ -286,6 +293,8 @@ pub fn App.go_back(edit self) {
 
   if edit @activity is :sweeping(current, earlier) and earlier.pop() is some(previous) {
     current = previous
+  } else {
+    @refusal = if @points.is_empty() { :no_circle } else { :point_finished }
   }
 }
 
@@ -309,7 +318,10 @@ pub fn App.start_review(edit self) {
 }
 
 // Goes back to walking, and drops any point that's in progress.
-pub fn App.walk_on(edit self) { @activity = :walking }
+pub fn App.walk_on(edit self) {
+  @refusal = none
+  @activity = :walking
+}
 
 pub fn App.has_work_to_lose(self) -> Bool {
   // Nothing is saved, so a finished point is work to lose, whatever she's doing.

@@ -49,6 +49,7 @@ fn draw(state: App, current: Sweep, number: Int) {
     side_panel(state, current, number)
   })
 
+  if state.refusal is some(refusal) { ui.label(refusal.message, style: paint.warning) }
   ui.label(sighting(state, current))
   ui.label(
     "←→ turn  Space count  t tape  a d step aside  Enter finish  Esc drop  ? help",

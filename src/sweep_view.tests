@@ -251,3 +251,59 @@ test "b does nothing in the instructions or a question" {
     expect opened.state.dialog is not none and press(opened.state, "b") == opened
   }
 }
+
+const no_circle = "There's no circle to go back to."
+
+test "b goes back one circle at a time, as far as the stake" {
+  north = press(finish_circles(at_corner_stake(), belonging[..3]), "b")
+  expect north.state.dialog is none
+  expect_shown(north.screen, ["At the north mirage", "1 tree × 20", "6 in all circles"])
+  west = press(north.state, "by")
+  expect_shown(west.screen, ["At the west mirage", "2 trees × 20", "5 in all circles"])
+  stake = press(west.state, "by")
+  expect_shown(stake.screen, ["At the stake", "3 trees × 20"])
+  expect not stake.screen.contains(no_circle)
+
+  refused = press(stake.state, "b")
+  expect_shown(refused.screen, [no_circle, "At the stake", "3 trees × 20", "Tree 677,"])
+  expect refused.state.activity == stake.state.activity and refused.state.dialog is none
+}
+
+test "there's no circle to go back to at the start, or once she has dropped the point" {
+  start = press(staking(:medium, :coarse, typing.wood_7()), "b")
+  expect start.screen.contains(no_circle) and start.state.activity is :walking
+
+  var state = start.state
+  walk_to(edit state, corner_stake)
+  at_mirage = finish_circles(press(state, "\r").state, belonging[..1])
+  dropped = press(press(at_mirage, escape).state, "yb")
+  expect_shown(dropped.screen, [no_circle, "0 of 6 stakes taken"])
+  expect dropped.state.activity is :walking and dropped.state.spot == corner_stake
+  expect press(dropped.state, "\rb").screen.contains(no_circle)
+}
+
+test "once she's told so, her next key in the circle works as usual and clears the message" {
+  keys = each("l", "h", "a", "d", " ", "t", "\ry", escape)
+  expect press(at_corner_stake(), "b{keys}") == press(at_corner_stake(), keys)
+}
+
+test "b doesn't reopen a finished point, from its spot, from elsewhere or from the next point" {
+  staked = finish_circles(at_corner_stake(), belonging)
+  free = press(holding(:medium, small_wood), "\r lll\r").state
+  next_point = "L".repeat(11) + "\r "
+  keys = each("", "j", next_point)
+  for finished in [staked, free] {
+    before = press(finished, keys).state
+    expect (before.activity is :sweeping(..)) == (keys == next_point)
+    refused = press(before, "b")
+    expect refused.screen.contains("{no_circle} A finished point can't be changed.")
+    expect refused.state.points == finished.points and finished.points.size == 1
+    expect refused.state.activity == before.activity and refused.state.spot == before.spot
+  }
+}
+
+test "b does nothing in the review" {
+  keys = "r" + typing.right.repeat(each(0..3))
+  reviewing = press(finish_circles(at_corner_stake(), belonging), keys)
+  expect press(reviewing.state, "b") == reviewing
+}

@@ -50,7 +50,18 @@ test "a dropped point isn't in her notes" {
 
 test "a finished point stays as it is, whatever she does next in that wood" {
   finished = after("\r lt ll\r").state
-  keys = each("KLjh", "g", "?\r", "n", "qn", "\rl t{escape}y", "\r \rn", "r{right}{down}{escape}")
+  keys = each(
+    "KLjh",
+    "b ",
+    "\rb ",
+    "g",
+    "?\r",
+    "n",
+    "qn",
+    "\rl t{escape}y",
+    "\r \rn",
+    "r{right}{down}{escape}",
+  )
   expect finished.points == [point_at(middle, [0, 2], taped: [2])]
   expect typing.press(finished, keys).state.points == finished.points
 }
@@ -377,6 +388,7 @@ test "every screen can be drawn at any size" {
     "?{right}",
     "s",
     "\rt",
+    "\rtb",
     "{careless_point}r",
     "{careless_point}rn",
     "{careless_point}r{right}",
@@ -416,7 +428,7 @@ fn check_staked_screens(size: (Int, Int)) {
   typing.walk_to(edit state, stakes[0])
   check_uncut(state, ["", "\r", "s", "r", "r{right}", "r{right}{right}"], size)
   typing.walk_to(edit state, stakes[14])
-  check_uncut(state, ["", "\r t", "\r \ry\ry\ry t"], size)
+  check_uncut(state, ["", "b", "\r t", "\r tb", "\r \ry\ry\ry t", "\r \ry tb"], size)
   typing.take_careless_point(edit state, stakes[14])
   check_uncut(state, ["", "\r", "r", "r{right}{end}", "r{right}{right}"], size)
 }

@@ -69,6 +69,7 @@ pub fn show(edit state: App) {
   if ui.is_pressed(:char('r')) { state.start_review() }
   if ui.is_pressed(:char('g')) { state.change_gauge() }
   if ui.is_pressed(:char('s')) { state.change_grid() }
+  if ui.is_pressed(:char('b')) { state.go_back() }
 }
 
 fn side_panel(state: App, columns: Size) {
