@@ -16,7 +16,7 @@ with only 16 colors it uses none, since they can't keep one trunk apart from the
 | Where | Keys |
 |-|-|
 | Walking | Arrows or `h j k l` walk, and Shift goes faster. Enter takes a point. Before your first point, `g` changes the gauge and `s` the stakes. `r` opens the review. |
-| At a point | ← and → turn to the next trunk. Space counts it or takes it back. `a` and `d` step aside, to see behind a trunk. `t` tapes it. Enter finishes the point, or leads to its next mirage, and Esc drops it. |
+| At a point | ← and → turn to the next trunk. Space counts it or takes it back. `a` and `d` step aside, to see behind a trunk. `t` tapes it. Enter finishes the point, or leads to its next mirage, and Esc drops it. At a mirage, `b` goes back a circle. |
 | In the review | ← and → change the page, and ↑ and ↓ move through it. Esc goes back for more points. `n` starts a new wood, after asking. |
 | Anywhere | `?` shows the instructions, where → turns to the page on stakes. `q` quits, after asking if you have work in hand. |
 
@@ -42,6 +42,13 @@ step aside, tape and count from an empty tally. Widths, distances and hiding are
 one tree can count up to four times. The circles add up to one point. Esc at any of them drops them
 all, and leaves the stake untaken. The review judges each circle by itself, and names the mirage of
 each miscount.
+
+**Going back.** If you pressed Enter too soon, `b` takes you from a mirage back into the circle
+before, just as you left it: your tally, your tape readings, the trunk in the gauge, your steps aside
+and how far you had turned. Work there as usual, and go on with Enter, or press `b` again to go back
+another circle. The circle that you leave is dropped, and starts afresh when you come to it again,
+so you're asked first if it has a tally. `b` stays within the point in progress. Finishing its last
+circle finishes the point for good, and a dropped point's circles are gone.
 
 **Limits.** Once you've taken every stake, the grid has chosen your points, so your error is all
 miscounts and luck. You also get 95% limits, from your own tallies alone, right or wrong: the factor,

@@ -69,6 +69,7 @@ fn help(edit state: App) {
       section("1. Walk to each stake, and press Enter", [
         "Arrows or h j k l walk, faster with Shift. Stakes are marked +.",
         "At one near the edge, you go on to count at its mirages too.",
+        "At a mirage, b takes you back to the circle before.",
       ])
     }
 
@@ -102,6 +103,8 @@ fn stakes_help(edit state: App) {
       "Near two edges there are three. Finishing a circle leads to the",
       "next. Count afresh there, even trees that you've counted already.",
       "The circles add up to one point, and Esc drops them all.",
+      "Until you finish the last, b goes back to the one before, just as",
+      "you left it. The circle that you leave starts afresh.",
     ])
     section("3. Take every stake, to get your 95% limits", [
       "They come from how much your own tallies differ, right or wrong,",

@@ -71,7 +71,7 @@ fn side_panel(state: App, current: Sweep, number: Int) {
     ui.label("{trees.with_noun("tree", "trees")} × {state.gauge.factor}", style: paint.heading)
     ui.label("= {trees * state.gauge.factor} sq ft/acre")
     if number > 1 { ui.label("{state.tally_in_hand()} in all circles") }
-    ui.label("")
+    ui.label(if number > 1 { "b goes back a circle" } else { "" }, style: paint.quiet)
     if current.sighted is some(id) and current.circle.taped.has(id) {
       tape_reading(state.wood.trees[id].tape(state.gauge, current.circle.station))
     }

@@ -107,6 +107,7 @@ test "a stake in a corner leads to three mirages, whose tallies add up to one po
     screen = press(state, "").screen
     expect screen.contains("At the {name}") and screen.contains("Point 1, circle {place + 1}/4")
     expect screen.contains("0 trees × 20") and screen.contains("Over the point.")
+    expect screen.contains("b goes back a circle") == (place > 0)
     expect state.points.is_empty()
     expect state.wood.sample(:medium, state.stations()[place]).map(id => id + 1) == tags
 

@@ -259,12 +259,16 @@ test "the help fits the screen, and has the limits for her gauge" {
 
 test "the help's second page explains stakes, and fits the screen" {
   screen = after("?{right}").screen
-  for words in ["Press s", "mirror image", "95% limits", "Enter closes this"] {
+  for words in ["Press s", "mirror image", "b goes back", "95% limits", "Enter closes this"] {
     expect screen.contains(words)
   }
 
   expect after("?{right}{left}").screen == after("?").screen
   expect after("?{right}" + each("\r", "?", escape)).screen == after("").screen
+}
+
+test "a staked cruise's help teaches b on its first page too" {
+  expect after("s?").screen.contains("b takes you back")
 }
 
 test "the help warns only a free cruise off the edge" {
