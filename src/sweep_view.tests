@@ -308,3 +308,78 @@ test "b does nothing in the review" {
   reviewing = press(finish_circles(at_corner_stake(), belonging), keys)
   expect press(reviewing.state, "b") == reviewing
 }
+
+// A `y` does nothing unless there's a question.
+table Move   | keys: Str {
+  turn_left  | "h"
+  turn_right | "l"
+  step_left  | "a"
+  step_right | "d"
+  tape       | "t"
+  count      | " "
+  go_on      | "\ry"
+  go_back    | "by"
+}
+
+// What an onlooker would note of a circle: its last screen, and the tags that she counted.
+data Noted { screen: Text, tags: Set<Int> = Set() }
+
+test "however she goes to and fro, each circle is as she last left it, and is reviewed once" (
+  gauge: Gauge,
+  moves: List<Move>,
+) {
+  set_time_limit(120s)
+  var start = staking(gauge, :coarse, typing.wood_7())
+  walk_to(edit start, corner_stake)
+  var now = press(start, "\r")
+  var notes: List<Noted> = [Noted { screen: now.screen }]
+  stations = plain.stations(gauge, corner_stake)
+
+  // She begins at the north mirage, so that even a few moves can go either way.
+  for move in [Move.count, :go_on, :count, :go_on] + moves {
+    if move is :go_on and notes.size == stations.size { continue }
+    if move is :go_back and notes.size == 1 { continue }
+    now = check_move(now, move, edit notes)
+  }
+
+  while notes.size < stations.size { now = check_move(now, :go_on, edit notes) }
+  done = press(now.state, "\ryr").state
+  [point] = done.points else panic("she has one point")
+  expect point.circles.map(circle => circle.station) == stations
+  var wrong = 0
+  for turn, station in stations {
+    expect Set.of(point.circles[turn].counted.map(id => id + 1)) == notes[turn].tags
+    for id, tree in done.wood.trees {
+      if plain.belongs(tree, gauge, station) != notes[turn].tags.has(id + 1) { wrong += 1 }
+    }
+  }
+
+  expect press(done, "").screen.contains("Miscounted trees ({wrong})")
+}
+
+// The last of `notes` is for the circle that she's in.
+fn check_move(before: typing.Outcome, move: Move, edit notes: List<Noted>) -> typing.Outcome {
+  after = press(before.state, move.keys)
+  var noted = notes.pop() else panic("she's in a circle")
+  match move {
+    :go_back => {
+      expect press(before.state, "b").screen.contains("Are you sure?") == not noted.tags.is_empty()
+      expect after.screen == notes.last()?.screen
+    }
+    :go_on => {
+      expect_shown(after.screen, ["0 trees ×", "Over the point."])
+      expect not after.screen.contains("Distance")
+      notes += [noted, Noted { screen: after.screen }]
+    }
+    :turn_left | :turn_right | :step_left | :step_right | :tape | :count => {
+      if move is :count and before.screen.contains("\nTree ") {
+        tag = number_after("\nTree ", before.screen).to_int() else panic("a tag is a number")
+        if noted.tags.has(tag) { _ = noted.tags.swap_remove(tag) } else { noted.tags.add(tag) }
+      }
+
+      notes.push(Noted { ..noted, screen: after.screen })
+    }
+  }
+
+  after
+}

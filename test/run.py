@@ -68,6 +68,14 @@ def free_cruise():
     press("n", " 301 ")
 
 
+def go_to_and_fro():
+    """From a stake with three mirages, goes to the last and back, far more than anyone would."""
+    for _ in range(100):
+        press("\ry" * 3, "At the corner mirage")
+        press(" b", "y go back a circle")
+        press("ybbb", "There's no circle to go back to.")
+
+
 def staked_cruise():
     """Takes the most stakes with the narrowest gauge, a row at a time, and counts nothing."""
     press("\rggsss", "0 of 15 stakes taken")
@@ -76,6 +84,8 @@ def staked_cruise():
         for column in range(5):
             circles = (2 if row == 2 else 1) * (2 if column == 4 else 1)
             press("\r", f"Point {5 * row + column + 1}")
+            if circles == 4:
+                go_to_and_fro()
             press("\ry" * circles + "l" * 22, "Tallies: 0")
     press("r", "Your 95% limits ±0.0 miss the true total")
     press("\x1b[C\x1b[F", " 15 south 362 ")
