@@ -99,6 +99,8 @@ pub type App {
     point.circles.size == route.size
       and every turn, circle in point.circles { route.get(turn) == circle.station }
   }
+  // However often she has gone back, no circle is in a point twice.
+  claim every point in @points { point.circles.all_distinct(circle => circle.station) }
   // In a staked cruise, every point is at a stake, and no stake is taken twice.
   claim if @grid is some(grid) {
     @points.all_distinct(point => point.spot)
@@ -107,9 +109,15 @@ pub type App {
   claim if @grid is not none and @activity is :sweeping(..) {
     stakes.untaken(@wood, @grid, @points).has(@spot)
   }
-  // In a circle she sees from its station through her own gauge, wherever she has stepped.
+  // In a circle she sees from its station through her own gauge, wherever she has stepped, and so
+  // she will in any that she goes back to.
   claim if @activity is :sweeping(current, _) {
     current.view.is_true_to(@wood, @gauge, current.circle.station)
+  }
+  claim if @activity is :sweeping(_, earlier) {
+    every finished in earlier {
+      finished.view.is_true_to(@wood, @gauge, finished.circle.station)
+    }
   }
   // A review is never out of date.
   claim if @activity is :reviewing(found) {
@@ -273,13 +281,16 @@ pub fn App.ask_to_go_back(edit self) {
     identical(@activity, old @activity)
   }
 
-  if @activity is :sweeping(current, earlier)
-      and not earlier.is_empty()
-      and not current.circle.counted.is_empty() {
-    @dialog = :drop_circle
-  } else {
-    @go_back()
-  }
+  if @would_drop_a_tally() { @dialog = :drop_circle } else { @go_back() }
+}
+
+// Whether going back would cost her any trees that she has counted.
+pub fn App.would_drop_a_tally(self) -> Bool {
+  claim result
+    == (@activity is :sweeping(here, before) and before.size > 0 and here.circle.counted.size > 0)
+
+  :sweeping(current, earlier) = @activity else return false
+  not earlier.is_empty() and not current.circle.counted.is_empty()
 }
 
 // Drops the circle that she's in, and reopens the one before it. She never goes back into a

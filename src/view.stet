@@ -17,6 +17,11 @@ pub fn show(edit state: App) {
     last dialogs.confirm returned true or last App.has_work_to_lose returned false
   }
 
+  // Going back loses a tally only by her own yes.
+  claim before App.go_back(student) {
+    last dialogs.confirm returned true or not student.would_drop_a_tally()
+  }
+
   // The key that takes a point doesn't move her first.
   claim before App.start_point(taker) { taker.spot == old state.spot }
 
