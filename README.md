@@ -89,6 +89,9 @@ counting, taping and miscounts holds in each circle, at a mirage too.
   it doesn't move you.
 - Counting changes only the tree in the gauge. Turning, stepping aside and taping don't change your
   tally, and finishing a circle records it as you left it.
+- Going back puts you in the circle before, exactly as you left it, and leaves those before that as
+  they were. With no earlier circle in this point, you stay as you are. However often you go back,
+  the finished point has each of its circles once, as you last left it.
 - A grid's stakes are on open spots, and are at the spots that line up with the anchor wherever
   those are open. Where a blocked one moves to is only tested.
 - In a staked cruise every point is at a stake, no stake is taken twice, and any that's left can be
@@ -100,14 +103,17 @@ counting, taping and miscounts holds in each circle, at a mirage too.
   formula above gives for your own tallies, to the nearest tenth.
 - Once you've finished a point, nothing changes it, the wood, the gauge or the stakes until you start
   a new wood.
-- It takes your `y` to a question to start a new wood, or to quit once you've finished a point,
-  Ctrl-C aside. What the question says, and that no key gets past it, is only tested.
+- It takes your `y` to a question to start a new wood, to go back from a circle with a tally, or to
+  quit once you've finished a point, Ctrl-C aside. What the question says, and that no key gets past
+  it, is only tested.
 
 ## What's only tested
 - That the keys do what's said here, and that the screen shows those numbers, lists and widths. The
   tape, the picture and the review's three pages are compared with separate, plain working
   (src/plain.tests), with each gauge and with points at different spots and mirages.
 - That a free cruise's point starts with an empty tally.
+- That the screen looks the same when you go back, that a circle you dropped loses its tape readings
+  and steps too, and what you're told when there's no circle to go back to.
 - That a staked cruise is fair. test/fair.stet averages complete, faultless cruises over every
   anchor of 40 woods, with each gauge and grid, and slow/many_woods.sh of 2,000. The worst of those
   is 0.9% low, and the rule allows 2%.
