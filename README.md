@@ -59,29 +59,30 @@ spots, over that same square root. Both ranges tend to run wide for a grid, beca
 stakes as if they were scattered at random, and a grid covers the stands more evenly than that.
 
 ## What's proved
-These hold for every wood and gauge. They're about what the program works out and remembers, and,
-but for the last, stop short of the screen and the keys. They don't rule out a crash. What's said of
-counting, taping and miscounts holds in each circle, at a mirage too.
+These hold for every wood and gauge, and in every circle, at a mirage too. They're about what the
+program works out and remembers. Only the last is about the keys, and none is about what the screen
+shows. They don't rule out a crash.
 
 - A spot's true sample has exactly the trees whose straight-line distance is within their limits,
   whatever hides them.
 - The review's list has every missed or wrongly counted tree, under the right fault, and no tree
-  that you got right. An open review is always that of your present points and gauge.
+  that you got right. That it lists each miscount just once is only tested.
+- An open review is always that of your present points and gauge.
 - The view that's chosen for a miscounted tree shows as much of it as any step aside would.
 - The true total is the trunk area of all the trees, and your estimate is the factor times your
   mean tally, each to the nearest tenth.
-- A point's Belong is the size of its true sample, added up over its circles. Its Usual is the mean
-  of that over the spots with the same kind of ground, with their mirages in a staked cruise.
-  Listing the spots, and telling their kinds apart, is only tested.
+- On the review's Points page, Belong is a faultless count at that point, in all of its circles.
+  Usual is the mean of that count over all spots with the same kind of ground. Listing the spots,
+  and telling their kinds apart, is only tested.
 - The miscounts' share is what the trees that you counted too many or too few are worth, to within
   a tenth. It's zero if you count the right number at every point. Choice of points is the factor
   times your points' mean Usual, less the true total, or zero once every stake is taken. Luck is
   the rest of the error.
 - "Well spread" is never among the notes on choice of points when that share, high or low, is more
   than a tenth of the true total. That you do get it when it's deserved is only tested.
-- At a point, a trunk whose width works out greater than your gauge's is in, and one that works out
-  less is out, wherever you've stepped. Comparing a tape reading's distance with its limit always
-  gives the right answer. That the screen has the reading for your gauge and tree is only tested.
+- A trunk whose whole width works out greater than your gauge's is in, and one that works out less
+  is out, wherever you've stepped. A tape reading's distance is within its limit exactly when the
+  tree is in. That you're shown the reading for your gauge and tree is only tested.
 - You can count every tree that belongs, by stepping as far to the right as you can and turning.
   That you also get to see it is only tested.
 - The gauge is empty only when there's no trunk to turn to.
@@ -93,19 +94,20 @@ counting, taping and miscounts holds in each circle, at a mirage too.
   they were. With no earlier circle in this point, you stay as you are. However often you go back,
   the finished point has each of its circles once, as you last left it.
 - A grid's stakes are on open spots, and are at the spots that line up with the anchor wherever
-  those are open. Where a blocked one moves to is only tested.
+  those are open. The paces between stakes, and where a blocked one moves to, are only tested.
 - In a staked cruise every point is at a stake, no stake is taken twice, and any that's left can be
   taken.
 - A stake's point is finished only after one circle there and one at each of its mirror images in
   the edges that it's near. Each starts with an empty tally, and no trunk is ever in the way at a
-  mirage. The mirages' order and names are only tested. A free cruise's point has just one circle.
+  mirage. How close counts as near, and the mirages' order and names, are only tested.
+- A free cruise's point has just one circle.
 - You get limits exactly when you've taken as many points as there are stakes, and they're what the
   formula above gives for your own tallies, to the nearest tenth.
 - Once you've finished a point, nothing changes it, the wood, the gauge or the stakes until you start
   a new wood.
 - It takes your `y` to a question to start a new wood, to go back from a circle with a tally, or to
-  quit once you've finished a point, Ctrl-C aside. What the question says, and that no key gets past
-  it, is only tested.
+  quit once you've finished a point, Ctrl-C aside. The other questions, such as the one before Esc
+  drops a point, are only tested. So are their words, and that no key gets past them.
 
 ## What's only tested
 - That the keys do what's said here, and that the screen shows those numbers, lists and widths. The
@@ -120,7 +122,8 @@ counting, taping and miscounts holds in each circle, at a mirage too.
 - That anchors fall evenly, the paces that you're told to the nearest stake, and the Summary's
   "hold" or "miss".
 - That colors don't join the sighted trunk to its neighbors, and that no screen is cut short at
-  80 by 24 or more.
+  80 by 24 or more. The exception is the walking screen's list of tallies, which can run out of room
+  after about 35 points.
 - The summary's bars, the drawing of a miscounted tree, and the reason that's given for it.
 - Which points are near the edge or each other, luck's normal range, and the rest of the advice.
 - Which trunks hide which, and that stepping aside brings some of each tree that belongs into sight.
