@@ -169,6 +169,43 @@ fn expect_shown(screen: Str, phrases: [Text]) {
   for phrase in phrases { expect screen.contains(phrase) }
 }
 
+const not_turned = "You haven't turned the whole circle."
+
+test "a doubled Enter doesn't finish a mirage that has one trunk" {
+  var state = staking(:medium, :coarse, typing.wood_7(Spot { column: 0, row: 41 }))
+  walk_to(edit state, Spot { column: 0, row: 41 })
+  mirage = press(count_by_keys(press(state, "\r").state, [118]), "\r")
+  expect_shown(mirage.screen, ["At the west mirage", "Tree 118,", "Keep turning."])
+
+  asked = press(mirage.state, "\r\r")
+  expect asked.screen.contains(not_turned) and asked.state.points.is_empty()
+  turned = press(asked.state, "n {typing.right}")
+  expect turned.screen.contains("You've turned fully.")
+  done = press(turned.state, "\r")
+  expect done.state.dialog is none and done.state.points.map(point => point.tally()) == [2]
+  expect press(done.state, "r").screen.contains("Miscounted trees (0)")
+}
+
+test "taping, counting and stepping aside aren't turning, though there's only one trunk" {
+  var state = holding(:medium, growth.grow(7))
+  walk_to(edit state, Spot { column: 32, row: 28 })
+  for key in ["\r", "t", " ", "d", "a"] {
+    state = press(state, key).state
+    expect_shown(press(state, "").screen, ["Tree 655,", "Keep turning."])
+  }
+
+  expect press(state, "\r").screen.contains(not_turned)
+  done = press(state, "\rn{typing.left}\r").state
+  expect done.dialog is none and done.points.map(point => point.tally()) == [1]
+}
+
+test "a circle with no trunk to turn to needs no turn" {
+  var state = holding(:medium, growth.grow(7))
+  walk_to(edit state, Spot { column: 33, row: 33 })
+  done = press(state, "\r\r").state
+  expect done.dialog is none and done.points.map(point => point.tally()) == [0]
+}
+
 test "b takes her back to the stake, to count a tree that she left out" {
   back = press(finish_circles(at_corner_stake(), [[58, 387]]), "b")
   expect back.state.dialog is none
