@@ -86,6 +86,19 @@ pub type App {
       identical(earlier, before)
     }
   }
+  // Nor does anything but turning complete it.
+  claim every method except [
+    start_point,
+    turn,
+    finish_circle,
+    ask_to_finish_circle,
+    go_back,
+    ask_to_go_back,
+  ] {
+    if old @activity is :sweeping(before, _) and @activity is :sweeping(current, _) {
+      current.is_full_circle() == before.is_full_circle()
+    }
+  }
   // A point is taken where she stands, and then at each mirage in turn. Only walking moves her.
   claim if @activity is :sweeping(current, earlier) {
     route = mirages.stations(@gauge, @grid, @spot)
@@ -228,11 +241,11 @@ pub fn App.ask_to_finish_circle(edit self) {
       or (identical(finished, earlier + [current]) and next.circle.counted.is_empty())
   }
 
-  if @activity is :sweeping(current, _) and not current.is_full_circle() {
-    @dialog = :finish_early
-  } else {
-    @finish_circle()
-  }
+  if @has_turning_left() { @dialog = :finish_early } else { @finish_circle() }
+}
+
+pub fn App.has_turning_left(self) -> Bool {
+  @activity is :sweeping(current, _) and not current.is_full_circle()
 }
 
 pub fn App.ask_to_drop_point(edit self) {

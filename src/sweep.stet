@@ -26,6 +26,8 @@ pub type Sweep {
   claim every method {
     if (old self).is_aimed() { @is_aimed() }
   }
+  // Only turning completes a circle.
+  claim every method except [turn] { @is_full_circle() == (old self).is_full_circle() }
 
 // Whether a trunk is in the gauge, or else she's rightly told that there's none to turn to.
 spec fn Sweep.is_aimed(self) -> Bool { @sighted is not none or @stops().is_empty() }
@@ -34,6 +36,9 @@ spec fn Sweep.is_aimed(self) -> Bool { @sighted is not none or @stops().is_empty
 pub fn Sweep.new(wood: Wood, gauge: Gauge, station: Station) -> Sweep {
   claim result.is_aimed()
   claim result.circle.station == station and result.circle.counted.is_empty()
+
+  // She has to turn if there's any trunk to turn to.
+  claim result.is_full_circle() == Panorama.new(wood, gauge, station, 0).targets().is_empty()
 
   view = Panorama.new(wood, gauge, station, 0)
   in_plain_sight = view.targets().map(trunk => trunk.id)

@@ -1,5 +1,5 @@
-import ./fixtures { small_wood }
-import ./gauge { Gauge }
+import ./fixtures { oak, small_wood, wood_of }
+import ./gauge { Diameter, Gauge }
 import ./ground { Spot, Station }
 import ./growth { Seed }
 import ./plain
@@ -419,4 +419,45 @@ fn check_move(before: typing.Outcome, move: Move, edit notes: List<Noted>) -> ty
   }
 
   after
+}
+
+// These are all the keys of a circle but those that turn or leave it.
+table Fidget | keys: Str {
+  step_left  | "a"
+  step_right | "d"
+  tape       | "t"
+  count      | " "
+  decline    | "\rn"
+}
+
+type Paces = Int where -7 <= it <= 7
+type FewTrees = List<(Paces, Paces, Diameter)> where it.size <= 4
+
+test "however few the trunks, Enter alone never finishes a circle that she hasn't turned in" (
+  gauge: Gauge,
+  trees: FewTrees,
+  fidgets: List<Fidget>,
+) {
+  set_time_limit(120s)
+
+  // Each is halfway between spots, so she has room to stand.
+  wood = wood_of(trees.map(((east, north, width)) => oak(60 * east + 30, 60 * north, width)))
+  var now = press(holding(gauge, wood), "\r")
+  if now.screen.contains("No trunk in sight") {
+    keys = fidgets.filter(fidget => fidget is not :decline).map(fidget => fidget.keys).join("")
+    expect press(now.state, "{keys}\r").state.points.size == 1
+    return
+  }
+
+  for fidget in fidgets + [Fidget.decline] {
+    expect now.screen.contains("Keep turning.")
+    asked = press(now.state, "\r\r\r")
+    expect asked.screen.contains(not_turned) and asked.state.points.is_empty()
+    now = press(now.state, fidget.keys)
+  }
+
+  // A turn for each tree takes her all the way round, either way.
+  for key in ["h", "l"] {
+    expect press(now.state, key.repeat(trees.size) + "\r").state.points.size == 1
+  }
 }

@@ -22,6 +22,11 @@ pub fn show(edit state: App) {
     last dialogs.confirm returned true or not student.would_drop_a_tally()
   }
 
+  // It takes her own yes to finish a circle before she has turned it.
+  claim before App.finish_circle(student) {
+    last dialogs.confirm returned true or not student.has_turning_left()
+  }
+
   // The key that takes a point doesn't move her first.
   claim before App.start_point(taker) { taker.spot == old state.spot }
 
