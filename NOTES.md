@@ -30,6 +30,8 @@
 14. My limits come from my own tallies alone, right or wrong.
 15. When I go back, I find the circle exactly as I left it.
 16. However often I go back, each circle is in my tally and my review once, as I last left it.
+17. Enter alone, however often I press it, never finishes a circle that has a trunk to turn to from
+    its point, if I haven't turned in it.
 
 ## Other rules
 - "Timber" means trunk area (basal area), per acre and for the whole wood. There are no heights or
@@ -53,6 +55,9 @@
   from the tree, so a step changes what's hidden and never how wide a trunk looks.
 - A point can't be taken within half a foot of a trunk's bark.
 - If there's no trunk to turn to from the point, the first that a step uncovers goes into the gauge.
+- She has turned fully once she has turned at least once, either way, and has had every trunk that
+  she can turn to from the point in the gauge. Counting, taping and stepping aside aren't turning. A
+  circle with no trunk to turn to from its point needs no turn, even if a step uncovers one.
 - The gauge's factor is 10, 20 or 40, and can change only before the first point is finished.
 - She's asked before finishing a circle without turning fully, going back from a circle with a
   tally, dropping a point with a tally in any of its circles, starting a new wood, or quitting with

@@ -22,7 +22,10 @@ pub type Sweep {
   pub readonly visited: Set<TreeId> = Set(),
   // The trees that can be sighted without stepping aside.
   in_plain_sight: List<TreeId>,
+  // The first trunk comes into the gauge by itself, which is no turn of hers.
+  has_turned: Bool = false,
 }
+  claim if @has_turned { @sighted is not none }
   claim every method {
     if (old self).is_aimed() { @is_aimed() }
   }
@@ -84,6 +87,7 @@ pub fn Sweep.turn(edit self, side: Side) {
     none => 0
   }
 
+  @has_turned = @sighted is not none
   @sighted = stops[place].id
   @visited.add(stops[place].id)
   proof filter_same(@view.trunks, trunk => @stops_at(trunk), trunk => (old self).stops_at(trunk))
@@ -118,5 +122,8 @@ pub fn Sweep.tape(edit self) {
   if @sighted is some(id) { @circle.taped.add(id) }
 }
 
-// Whether she has sighted every trunk that can be seen without stepping aside.
-pub fn Sweep.is_full_circle(self) -> Bool { @in_plain_sight.all(id => @visited.has(id)) }
+// Whether she has turned, and sighted every trunk that can be seen without stepping aside. With no
+// such trunk, she needn't turn.
+pub fn Sweep.is_full_circle(self) -> Bool {
+  @in_plain_sight.is_empty() or (@has_turned and @in_plain_sight.all(id => @visited.has(id)))
+}
