@@ -246,3 +246,42 @@ test "fifteen stakes from the south-east corner, with factor 10" {
   expect summary_figures(screen) == [92.7, 0.0, 0.0, -13.0, 28.4]
   expect screen.contains("95% limits ±32.7 hold the true total")
 }
+
+// The review of a faultless cruise that has taken every stake.
+fn whole_grid_review(seed: growth.Seed, gauge: Gauge, grid: Grid, anchor: Spot) -> Outcome {
+  start = staking(gauge, grid, Wood { ..growth.grow(seed), anchor })
+  press(typing.take_stakes(start, start.untaken_stakes()), "r")
+}
+
+// Luck's share of the error, and the note below it.
+fn luck_and_note(shown: Outcome) -> (F64, Text) {
+  rows = shown.rows()
+  luck = rows.find_where(row => row.starts_with("Sampling luck")) else panic("it has a row")
+  (number_after("Sampling luck", shown.screen), rows[luck + 1])
+}
+
+fn ordinary(range: Str) -> Text {
+  "Ordinary: ±{range} is normal here. Four times the points would halve that."
+}
+
+fn rare_by_grid(range: Str) -> Text {
+  "Beyond the normal ±{range}. That's rare luck, and none of your doing."
+}
+
+test "luck that's common in her wood is ordinary, though her limits miss" {
+  shown = whole_grid_review(64, :narrow, :coarse, Spot { column: 40, row: 10 })
+  expect number_after("Your estimate", shown.screen) == 175.0
+  expect number_after("True total", shown.screen) == 117.7
+  expect shown.screen.contains("Your 95% limits ±35.6 miss the true total.")
+  expect luck_and_note(shown) == (57.3, ordinary("74.0"))
+}
+
+fn luck_in_wood_7(grid: Grid, column: ground.Column, row: ground.Row) -> (F64, Text) {
+  luck_and_note(whole_grid_review(7, :medium, grid, Spot { column, row }))
+}
+
+test "a whole grid's luck is ordinary up to its range, and rare beyond it" {
+  expect luck_in_wood_7(:coarse, 1, 4) == (44.3, ordinary("44.3"))
+  expect luck_in_wood_7(:coarse, 0, 6) == (51.0, rare_by_grid("44.3"))
+  expect luck_in_wood_7(:fine, 1, 1) == (-8.4, ordinary("21.0"))
+}
