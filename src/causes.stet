@@ -2,6 +2,7 @@
 import math { pi }
 import ./gauge { Gauge }
 import ./ground { Spot }
+import ./stakes { Grid }
 import ./survey { Usual }
 import ./tally { Point }
 import ./wood { Wood }
@@ -112,6 +113,18 @@ pub spec fn is_worth_of_slips(tenths: Int, wood: Wood, gauge: Gauge, points: [Po
   })
 
   (tenths * points.size - 10 * gauge.factor * (counted - belonging)).abs() <= points.size
+}
+
+// From how many anchors a whole grid's luck, high or low, is more than this.
+pub spec fn anchors_beyond(range: Int, wood: Wood, gauge: Gauge, grid: Grid) -> Int {
+  ground.all_spots().count(anchor => luck_from(anchor, wood, gauge, grid).abs() > range)
+}
+
+// What a faultless count at every stake reads, to the nearest tenth, less the true total.
+spec fn luck_from(anchor: Spot, wood: Wood, gauge: Gauge, grid: Grid) -> Int {
+  stakes = grid.lay_out(Wood { ..wood, anchor })
+  trees = stakes.sum(stake => survey.belonging(wood, gauge, grid, stake))
+  (20 * gauge.factor * trees + grid.stakes) / (2 * grid.stakes) - wood.true_area()
 }
 
 // Whether this is the factor times a mean count, to the nearest tenth. No wood has a million trees.

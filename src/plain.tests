@@ -95,14 +95,19 @@ pub fn nearest(spots: [Spot], from: Spot) -> Spot {
 
 pub fn stakes(wood: Wood, grid: Grid) -> List<Spot> {
   (east, south) = spacing(grid)
-  spots = every_spot()
-  spots
+  every_spot()
     .filter(spot => spot.column % east == wood.anchor.column % east)
     .filter(spot => spot.row % south == wood.anchor.row % south)
-    .map(spot => {
-      // Trunks are too far apart to block all the ground within 20 feet.
-      nearest(spots.filter(other => feet_apart(spot, other) < 20.0 and has_room(wood, other)), spot)
-    })
+    .map(spot => staked_at(wood, spot))
+}
+
+// Where a stake that's meant for this spot ends up.
+fn staked_at(wood: Wood, spot: Spot) -> Spot {
+  if has_room(wood, spot) { return spot }
+
+  // Trunks are too far apart to block all the ground within 20 feet.
+  near = every_spot().filter(other => feet_apart(spot, other) < 20.0)
+  nearest(near.filter(other => has_room(wood, other)), spot)
 }
 
 // A stake and its mirages, in the order that she goes to them.
@@ -197,6 +202,35 @@ pub fn limits(gauge: Gauge, tallies: [F64]) -> F64 {
   F64(factor(gauge)) * deviation / F64(tallies.size).sqrt() * t
 }
 
+fn true_total(wood: Wood) -> F64 {
+  wood.trees.sum(tree => pi * (inches(tree) / 24.0).powi(2)) / 6.0
+}
+
+// The luck that a whole grid is shown from each anchor, in tenths of a square foot per acre.
+fn luck_by_anchor(wood: Wood, gauge: Gauge, grid: Grid) -> List<F64> {
+  (east, south) = spacing(grid)
+  truth = (10.0 * true_total(wood)).round()
+  counts = Map.of(every_spot(), spot => (spot, belonging(wood, gauge, grid, staked_at(wood, spot))))
+  every_spot().map(anchor => {
+    var tallies = List<F64>()
+    for row in anchor.row % south..66 by south {
+      for column in anchor.column % east..110 by east {
+        tallies.push(F64(counts[Spot { column, row }]))
+      }
+    }
+
+    (10.0 * F64(factor(gauge)) * mean(tallies)).round() - truth
+  })
+}
+
+// This widens the range a tenth at a time, until it holds luck from 95% of the anchors.
+fn grid_luck_range(wood: Wood, gauge: Gauge, grid: Grid) -> F64 {
+  lucks = luck_by_anchor(wood, gauge, grid)
+  var range = 0.0
+  while 100 * lucks.count(luck => -range <= luck <= range) < 95 * 7260 { range += 1.0 }
+  range / 10.0
+}
+
 // All are in square feet per acre.
 pub data Figures {
   truth: F64,
@@ -204,21 +238,20 @@ pub data Figures {
   miscounts: F64,
   choice: F64,
   luck: F64,
-  standard_error: F64,
+  luck_range: F64,
 }
 
 pub fn figures(wood: Wood, gauge: Gauge, grid: Grid?, points: [Point]) -> Figures {
   per_tree = F64(factor(gauge)) / F64(points.size)
-  truth = wood.trees.sum(tree => pi * (inches(tree) / 24.0).powi(2)) / 6.0
+  truth = true_total(wood)
   estimate = per_tree * F64(points.sum(point => point.circles.sum(circle => circle.counted.size)))
   miscounts =
     estimate - per_tree * F64(points.sum(point => belonging(wood, gauge, grid, point.spot)))
   if grid is some(laid)
       and stakes(wood, laid).all(stake => points.any(point => point.spot == stake)) {
-    counts = every_spot().map(spot => F64(belonging(wood, gauge, grid, spot)))
-    standard_error = F64(factor(gauge)) * variance(counts).sqrt() / F64(points.size).sqrt()
+    luck_range = grid_luck_range(wood, gauge, laid)
     luck = estimate - miscounts - truth
-    return Figures { truth, estimate, miscounts, choice: 0.0, luck, standard_error }
+    return Figures { truth, estimate, miscounts, choice: 0.0, luck, luck_range }
   }
 
   grounds = points.map(point => counts_on_like_ground(wood, gauge, grid, point.spot))
@@ -238,6 +271,6 @@ pub fn figures(wood: Wood, gauge: Gauge, grid: Grid?, points: [Point]) -> Figure
     miscounts,
     choice,
     luck: estimate - truth - miscounts - choice,
-    standard_error: per_tree * total_variance.sqrt(),
+    luck_range: 2.0 * per_tree * total_variance.sqrt(),
   }
 }

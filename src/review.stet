@@ -52,6 +52,13 @@ pub fn Review.new(wood: Wood, gauge: Gauge, grid: Grid?, points: [Point]) -> Rev
     )
   }
 
+  // A whole grid's luck is beyond its range from at most one anchor in twenty, and wouldn't be with
+  // a narrower range.
+  claim if grid is some(laid) and points.size == laid.stakes {
+    20 * causes.anchors_beyond(result.causes.luck_range, wood, gauge, laid) <= 7260
+      and 20 * causes.anchors_beyond(result.causes.luck_range - 1, wood, gauge, laid) > 7260
+  }
+
   by_terrain = survey.usual_counts(wood, gauge, grid)
   usual = points.map(point => by_terrain[survey.terrain_at(wood, gauge, point.spot)])
   var reports = List<PointReport>()

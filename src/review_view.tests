@@ -80,7 +80,7 @@ fn check_summary(state: App) {
   rounding = 0.0501
   expect number_after("Your estimate", screen).is_near(figures.estimate, rounding)
   expect number_after("True total", screen).is_near(figures.truth, rounding)
-  expect normal_range(screen).is_near(2.0 * figures.standard_error, rounding)
+  expect normal_range(screen).is_near(figures.luck_range, rounding)
   expect number_after("Error", screen).is_near(figures.estimate - figures.truth, 2.0 * rounding)
 
   shown = cause_titles.map(title => number_after(title, screen))
@@ -103,7 +103,7 @@ test "the normal range agrees with plain working where the points' circles overl
   gauge = each(Gauge.all)
   route = [(50, 30), (52, 31), (55, 34), (60, 30)].map(((column, row)) => Spot { column, row })
   state = careless_cruise(gauge, thinned(growth.grow(1)), route)
-  range = 2.0 * plain.figures(state.wood, gauge, none, state.points).standard_error
+  range = plain.figures(state.wood, gauge, none, state.points).luck_range
   expect state.points.size == 4
   expect number_after("±", press(state, "r").screen).is_near(range, 0.0501)
 }
