@@ -32,6 +32,7 @@
 16. However often I go back, each circle is in my tally and my review once, as I last left it.
 17. Enter alone, however often I press it, never finishes a circle that has a trunk to turn to from
     its point, if I haven't turned in it.
+18. With every stake taken, luck is called rare from at most one anchor in twenty, in every wood.
 
 ## Other rules
 - "Timber" means trunk area (basal area), per acre and for the whole wood. There are no heights or
@@ -108,8 +109,9 @@
 - While stakes remain, the error is split as in a free cruise, and the only note on choice of points
   says how many she has taken.
 - Once all are taken, choice of points is zero, and luck is the faultless figure less the true
-  total. Its normal range is twice the factor, times the standard deviation of Belong over all
-  spots, over the root of the number of stakes. Rare luck isn't then put down to her.
+  total. Its normal range is the least figure that luck, high or low and as shown, stays within from
+  at least 95% of the wood's 7,260 anchors. That's for her gauge and grid, with mirages, and with
+  blocked stakes moved. Luck equal to the range is ordinary. Rare luck isn't then put down to her.
 - Only then does she get 95% limits: the factor, times the sample standard deviation of her tallies,
   over the root of their number, times 2.571, 2.262 or 2.145. They're rounded to the nearest tenth,
   with a half going up. They hold the true total if the error, as shown, is no greater.

@@ -54,8 +54,8 @@ circle finishes the point for good, and a dropped point's circles are gone.
 miscounts and luck. You also get 95% limits, from your own tallies alone, right or wrong: the factor,
 times the tallies' sample standard deviation, over the square root of their number, times 2.571,
 2.262 or 2.145 for 6, 10 or 15 stakes. The Summary says whether they hold the true total. Luck's
-normal range is then twice the factor, times the standard deviation of a faultless count over all
-spots, over that same square root. Both ranges tend to run wide for a grid, because they treat the
+normal range is then the least figure that luck stays within from at least 95% of the wood's 7,260
+anchors, with your gauge and grid. The limits tend to run wide for a grid, because they treat the
 stakes as if they were scattered at random, and a grid covers the stands more evenly than that.
 
 ## What's proved

@@ -58,9 +58,8 @@ pub fn find(wood: Wood, gauge: Gauge, points: [Point], usual: [Usual]) -> Causes
   }
 }
 
-// Once she has taken every stake, she has had no choice of points. `overall` is what the whole wood
-// usually reads.
-pub fn of_whole_grid(wood: Wood, gauge: Gauge, points: [Point], overall: Usual) -> Causes {
+// Once she has taken every stake, she has had no choice of points.
+pub fn of_whole_grid(wood: Wood, gauge: Gauge, grid: Grid, points: [Point]) -> Causes {
   require not points.is_empty()
   claim result.truth == wood.true_area() and result.choice() == 0
   claim result.estimate == tally.estimate(gauge, points)
@@ -76,8 +75,34 @@ pub fn of_whole_grid(wood: Wood, gauge: Gauge, points: [Point], overall: Usual) 
     expected: wood.true_area(),
     faultless: faultless(wood, gauge, points),
     estimate: tally.estimate(gauge, points),
-    luck_range: area(gauge, 2.0 * (overall.variance / F64(points.size)).sqrt()),
+    luck_range: grid_luck_range(wood, gauge, grid),
   }
+}
+
+// A grid can fall in step with the stands, so no formula gives its range. This tries every anchor.
+fn grid_luck_range(wood: Wood, gauge: Gauge, grid: Grid) -> Int {
+  claim is_luck_range(result, wood, gauge, grid, grid.layouts(wood))
+
+  counts = survey.tally_everywhere(wood, gauge, grid)
+  truth = wood.true_area()
+  layouts = grid.layouts(wood)
+  lucks = layouts.map(layout => {
+    trees = layout.sum(stake => counts[stake.index()])
+    prove trees == layout.sum(stake => survey.belonging(wood, gauge, grid, stake))
+    (tally.area_from_count(gauge, trees, grid.stakes) - truth).abs()
+  })
+
+  prove lucks == layouts.map(layout => luck_of(layout, wood, gauge, grid).abs())
+  ninety_fifth_percentile(lucks)
+}
+
+// The least figure that at most one in twenty of these are above.
+fn ninety_fifth_percentile(figures: [Int]) -> Int {
+  require not figures.is_empty()
+  claim 20 * figures.count(figure => figure > result) <= figures.size
+  claim 20 * figures.count(figure => figure >= result) > figures.size
+
+  figures.sorted()[figures.size - 1 - figures.size / 20]
 }
 
 fn faultless(wood: Wood, gauge: Gauge, points: [Point]) -> Int {
@@ -115,15 +140,23 @@ pub spec fn is_worth_of_slips(tenths: Int, wood: Wood, gauge: Gauge, points: [Po
   (tenths * points.size - 10 * gauge.factor * (counted - belonging)).abs() <= points.size
 }
 
-// From how many anchors a whole grid's luck, high or low, is more than this.
-pub spec fn anchors_beyond(range: Int, wood: Wood, gauge: Gauge, grid: Grid) -> Int {
-  ground.all_spots().count(anchor => luck_from(anchor, wood, gauge, grid).abs() > range)
+// Whether luck, high or low, is beyond this range in at most one in twenty of these layouts of
+// stakes, and would be in more with a narrower range.
+pub spec fn is_luck_range(
+  range: Int,
+  wood: Wood,
+  gauge: Gauge,
+  grid: Grid,
+  layouts: [List<Spot>],
+) -> Bool {
+  lucks = layouts.map(layout => luck_of(layout, wood, gauge, grid).abs())
+  20 * lucks.count(luck => luck > range) <= layouts.size
+    and 20 * lucks.count(luck => luck >= range) > layouts.size
 }
 
-// What a faultless count at every stake reads, to the nearest tenth, less the true total.
-spec fn luck_from(anchor: Spot, wood: Wood, gauge: Gauge, grid: Grid) -> Int {
-  stakes = grid.lay_out(Wood { ..wood, anchor })
-  trees = stakes.sum(stake => survey.belonging(wood, gauge, grid, stake))
+// What a faultless count at these stakes reads, to the nearest tenth, less the true total.
+spec fn luck_of(layout: [Spot], wood: Wood, gauge: Gauge, grid: Grid) -> Int {
+  trees = layout.sum(stake => survey.belonging(wood, gauge, grid, stake))
   (20 * gauge.factor * trees + grid.stakes) / (2 * grid.stakes) - wood.true_area()
 }
 

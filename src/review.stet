@@ -55,8 +55,7 @@ pub fn Review.new(wood: Wood, gauge: Gauge, grid: Grid?, points: [Point]) -> Rev
   // A whole grid's luck is beyond its range from at most one anchor in twenty, and wouldn't be with
   // a narrower range.
   claim if grid is some(laid) and points.size == laid.stakes {
-    20 * causes.anchors_beyond(result.causes.luck_range, wood, gauge, laid) <= 7260
-      and 20 * causes.anchors_beyond(result.causes.luck_range - 1, wood, gauge, laid) > 7260
+    causes.is_luck_range(result.causes.luck_range, wood, gauge, laid, laid.layouts(wood))
   }
 
   by_terrain = survey.usual_counts(wood, gauge, grid)
@@ -76,8 +75,8 @@ pub fn Review.new(wood: Wood, gauge: Gauge, grid: Grid?, points: [Point]) -> Rev
 
   Review {
     grid,
-    causes: if stakes.are_all_taken(grid, points.size) {
-      causes.of_whole_grid(wood, gauge, points, survey.overall(wood, gauge, grid))
+    causes: if grid is some(laid) and stakes.are_all_taken(laid, points.size) {
+      causes.of_whole_grid(wood, gauge, laid, points)
     } else {
       causes.find(wood, gauge, points, usual)
     },

@@ -214,7 +214,7 @@ test "with all six stakes counted faultlessly, the whole error is luck" {
   walking = press(cruise_of_wood_7(6), "")
   shown = press(walking.state, "r")
   expect walking.screen.contains("Tallies: 6 10 6 5 1 9") and walking.screen.contains("No stakes")
-  expect summary_figures(shown.screen) == [123.3, 0.0, 0.0, 17.6, 53.5]
+  expect summary_figures(shown.screen) == [123.3, 0.0, 0.0, 17.6, 44.3]
   expect walking.screen.contains("95% limits ±66.9")
   expect shown.screen.contains("95% limits ±66.9 hold the true total")
   expect choice_notes(shown) == ["None. The grid chose your points."]
@@ -227,7 +227,7 @@ test "trees that she passes over at the mirages are miscounts, and don't change 
   walking = press(cruise_of_wood_7(6, careful_circles: 1), "")
   screen = press(walking.state, "r").screen
   expect walking.screen.contains("Tallies: 3 7 3 5 1 9")
-  expect summary_figures(screen) == [93.3, -30.0, 0.0, 17.6, 53.5]
+  expect summary_figures(screen) == [93.3, -30.0, 0.0, 17.6, 44.3]
   expect screen.contains("9 missed and 0 wrongly counted")
   expect screen.contains("95% limits ±61.8")
 }
@@ -243,7 +243,8 @@ test "fifteen stakes from the south-east corner, with factor 10" {
   screen = press(state, "r").screen
   expect state.points.map(point => point.tally())
     == [19, 10, 10, 15, 21, 6, 1, 14, 1, 4, 7, 8, 9, 9, 5]
-  expect summary_figures(screen) == [92.7, 0.0, 0.0, -13.0, 28.4]
+  expect summary_figures(screen) == [92.7, 0.0, 0.0, -13.0, 18.4]
+  check_summary(state)
   expect screen.contains("95% limits ±32.7 hold the true total")
 }
 

@@ -26,7 +26,25 @@ pub fn Grid.lay_out(self, wood: Wood) -> List<Spot> {
     if wood.is_open(spot) { result[place] == spot }
   }
 
+  claim every place, spot in @through(wood.anchor) { is_nearest_open(result[place], wood, spot) }
+
   @through(wood.anchor).map(spot => nearest_open(wood, spot))
+}
+
+// The stakes that each of `ground.all_spots` would give as the anchor. Each spot is checked for
+// trunks just once, which is far quicker than laying out every grid.
+pub fn Grid.layouts(self, wood: Wood) -> List<List<Spot>> {
+  claim result.size == 7260
+  claim every anchor: Spot {
+    layout = result[anchor.index()]
+    layout.size == @stakes
+      and every place, spot in @through(anchor) { is_nearest_open(layout[place], wood, spot) }
+  }
+
+  moved = ground.all_spots().map(spot => nearest_open(wood, spot))
+  prove every spot: Spot { ground.all_spots()[spot.index()] == spot }
+  prove every spot: Spot { is_nearest_open(moved[spot.index()], wood, spot) }
+  ground.all_spots().map(anchor => @through(anchor).map(spot => moved[spot.index()]))
 }
 
 // Where the stakes would stand if no trunk were in the way.
@@ -82,12 +100,23 @@ pub fn nearest(stakes: [Spot], from: Spot) -> Spot? {
 fn nearest_open(wood: Wood, spot: Spot) -> Spot {
   claim wood.is_open(result)
   claim if wood.is_open(spot) { result == spot }
+  claim is_nearest_open(result, wood, spot)
 
   if wood.is_open(spot) { return spot }
-  ground.all_spots()
-      .sorted_by(other => remoteness(other, spot))
-      .first_where(other => wood.is_open(other))
-    else panic("a wood has room to stand")
+  by_distance = ground.all_spots().sorted_by(other => remoteness(other, spot))
+  prove every other: Spot { ground.all_spots()[other.index()] == other }
+  prove every other: Spot { by_distance.has(other) }
+  prove every later, other in by_distance {
+    every earlier in 0..=later { is_as_near(by_distance[earlier], other, spot) }
+  }
+
+  by_distance.first_where(other => wood.is_open(other)) else panic("a wood has room to stand")
+}
+
+spec fn is_nearest_open(found: Spot, wood: Wood, from: Spot) -> Bool {
+  wood.is_open(found) and every other: Spot {
+    if wood.is_open(other) { is_as_near(found, other, from) }
+  }
 }
 
 // Puts the nearest spot first. Ties go to the northernmost, and then to the westernmost.

@@ -69,18 +69,13 @@ pub fn usual_counts(wood: Wood, gauge: Gauge, grid: Grid?) -> Map<Terrain, Usual
   usual
 }
 
-// What the whole wood usually reads, whatever the terrain.
-pub fn overall(wood: Wood, gauge: Gauge, grid: Grid?) -> Usual {
-  summarize(tally_everywhere(wood, gauge, grid))
-}
-
 fn summarize(counts: [Int]) -> Usual {
   mean = F64(counts.sum()) / F64(counts.size)
   Usual { mean, variance: counts.sum(count => (F64(count) - mean).powi(2)) / F64(counts.size) }
 }
 
 // The faultless tally at each of `ground.all_spots`, with any mirages.
-fn tally_everywhere(wood: Wood, gauge: Gauge, grid: Grid?) -> List<Int> {
+pub fn tally_everywhere(wood: Wood, gauge: Gauge, grid: Grid?) -> List<Int> {
   claim result.size == ground.spot_columns * ground.spot_rows
   claim every spot: Spot { result[spot.index()] == belonging(wood, gauge, grid, spot) }
 
