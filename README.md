@@ -55,8 +55,9 @@ miscounts and luck. You also get 95% limits, from your own tallies alone, right 
 times the tallies' sample standard deviation, over the square root of their number, times 2.571,
 2.262 or 2.145 for 6, 10 or 15 stakes. The Summary says whether they hold the true total. Luck's
 normal range is then the least figure that luck stays within from at least 95% of the wood's 7,260
-anchors, with your gauge and grid. The limits tend to run wide for a grid, because they treat the
-stakes as if they were scattered at random, and a grid covers the stands more evenly than that.
+anchors, with your gauge and grid. The limits usually run wide, because they treat the stakes as if
+they were scattered at random, and a grid covers the stands more evenly than that. But with 6 stakes
+they run narrow in about one wood in ten, and your tallies can't reveal it.
 
 ## What's proved
 These hold for every wood and gauge, and in every circle, at a mirage too. They're about what the

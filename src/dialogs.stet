@@ -107,10 +107,10 @@ fn stakes_help(edit state: App) {
       "you left it. The circle that you leave starts afresh.",
     ])
     section("3. Take every stake, to get your 95% limits", [
-      "They come from how much your own tallies differ, right or wrong,",
-      "and the review says whether they hold the true total. The grid",
-      "chose your points, so your error is all miscounts and luck. The",
-      "limits, and luck's normal range, tend to run wide for a grid.",
+      "They come from how your own tallies differ, right or wrong. They",
+      "usually run wide, but with 6 stakes they run narrow in about",
+      "one wood in ten. The review says if they hold the true total. The",
+      "grid chose your points, so your error is all miscounts and luck.",
     ])
     help_keys(edit state, "← goes back.")
     if ui.is_pressed(:left) { state.dialog = :help }

@@ -267,6 +267,13 @@ test "the help's second page explains stakes, and fits the screen" {
   expect after("?{right}" + each("\r", "?", escape)).screen == after("").screen
 }
 
+test "the help warns that the limits can run narrow" {
+  screen = after("?{right}").screen
+  for words in ["usually run wide", "with 6 stakes they run narrow", "one wood in ten"] {
+    expect screen.contains(words)
+  }
+}
+
 test "a staked cruise's help teaches b on its first page too" {
   expect after("s?").screen.contains("b takes you back")
 }
