@@ -286,3 +286,13 @@ test "a whole grid's luck is ordinary up to its range, and rare beyond it" {
   expect luck_in_wood_7(:coarse, 0, 6) == (51.0, rare_by_grid("44.3"))
   expect luck_in_wood_7(:fine, 1, 1) == (-8.4, ordinary("21.0"))
 }
+
+test "rare luck at the one stake that she has taken isn't her doing, as it may be at a free point" {
+  wood = Wood { ..growth.grow(12), anchor: Spot { column: 55, row: 33 } }
+  staked = press(staking(:medium, :coarse, wood), "\r\ryr")
+  expect number_after("Choice of points", staked.screen) == 22.3
+  expect luck_and_note(staked) == (136.1, rare_by_grid("107.8"))
+
+  free = press(holding(:medium, wood), "\r\ryr")
+  expect free.screen.contains("Rare luck, or were you drawn to big trunks?")
+}
