@@ -88,13 +88,21 @@ fn points_in(found: Review, cover: Cover) -> Size {
 
 fn points_are(count: Size) -> Text { count.with_noun("point is", "points are") }
 
-pub fn on_luck(found: Causes, has_every_stake: Bool) -> Text {
-  range = "±{tenths(found.luck_range)}"
-  if found.luck().abs() <= found.luck_range {
+pub fn on_luck(found: Review) -> Text {
+  // Luck within its range is ordinary. Beyond it, a staked cruise's is never put down to her.
+  claim if found.causes.luck().abs() <= found.causes.luck_range {
+    result.starts_with("Ordinary: ")
+  } else {
+    found.grid is none or result.ends_with(". That's rare luck, and none of your doing.")
+  }
+
+  luck = found.causes.luck()
+  range = "±{tenths(found.causes.luck_range)}"
+  if luck.abs() <= found.causes.luck_range {
     "Ordinary: {range} is normal here. Four times the points would halve that."
-  } else if has_every_stake {
+  } else if found.has_every_stake() {
     "Beyond the normal {range}. That's rare luck, and none of your doing."
-  } else if found.luck() > 0 {
+  } else if luck > 0 {
     "Beyond the normal {range}. Rare luck, or were you drawn to big trunks?"
   } else {
     "Beyond the normal {range}. Rare luck, or were you drawn to openings?"

@@ -61,18 +61,33 @@ test "each way of choosing badly is named" {
   ]
 }
 
-test "luck is ordinary only within its range" {
-  even = Causes { truth: 900, expected: 1000, faultless: 1000, estimate: 1000, luck_range: 200 }
-  expect on_luck(Causes { ..even, faultless: each(800, 1200) }, false)
-    .starts_with("Ordinary: ±20.0")
-  expect on_luck(Causes { ..even, faultless: 1201 }, false).contains("big trunks")
-  expect on_luck(Causes { ..even, faultless: 799 }, false).contains("openings")
+// The note on this much luck after so many points, where ±20.0 is normal.
+fn luck_note(luck: Int, grid: Grid?, taken: Size) -> Text {
+  var found = Review.new(wood_of([]), :medium, grid, List.filled(taken, point_at(middle)))
+  found.causes = Causes {
+    truth: 900,
+    expected: 1000,
+    faultless: 1000 + luck,
+    estimate: 1000,
+    luck_range: 200,
+  }
+
+  on_luck(found)
 }
 
-test "with every stake taken, rare luck isn't put down to where she went" {
-  faultless = each(799, 1201)
-  rare = Causes { truth: 1000, expected: 1000, faultless, estimate: faultless, luck_range: 200 }
-  expect on_luck(rare, true) == "Beyond the normal ±20.0. That's rare luck, and none of your doing."
+test "luck is ordinary only within its range" {
+  expect luck_note(each(-200, 200), none, 1).starts_with("Ordinary: ±20.0")
+  expect luck_note(201, none, 1).contains("big trunks")
+  expect luck_note(-201, none, 1).contains("openings")
+}
+
+test "however many stakes she has taken, rare luck isn't put down to where she went" {
+  grid = each(Grid.all)
+  luck = each(-201, 201)
+  for taken in 1..=grid.stakes {
+    expect luck_note(luck, grid, taken)
+      == "Beyond the normal ±20.0. That's rare luck, and none of your doing."
+  }
 }
 
 test "limits hold the true total up to a tie, on either side" {

@@ -50,8 +50,7 @@ fn summary(state: App, found: Review) {
     ui.label("{figure("Error", signed_tenths(causes.error()))} sq ft/acre, made up of:")
     cause("Miscounts", causes.miscounts(), scale, :red, [advice.on_miscounts(found)])
     cause("Choice of points", causes.choice(), scale, :yellow, advice.on_choice(found, state.wood))
-    luck_note = advice.on_luck(causes, found.has_every_stake())
-    cause("Sampling luck", causes.luck(), scale, :cyan, [luck_note])
+    cause("Sampling luck", causes.luck(), scale, :cyan, [advice.on_luck(found)])
   })
 }
 
