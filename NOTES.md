@@ -33,6 +33,7 @@
 17. Enter alone, however often I press it, never finishes a circle that has a trunk to turn to from
     its point, if I haven't turned in it.
 18. With every stake taken, luck is called rare from at most one anchor in twenty, in every wood.
+19. A staked cruise's review never puts luck down to me.
 
 ## Other rules
 - "Timber" means trunk area (basal area), per acre and for the whole wood. There are no heights or
@@ -111,7 +112,9 @@
 - Once all are taken, choice of points is zero, and luck is the faultless figure less the true
   total. Its normal range is the least figure that luck, high or low and as shown, stays within from
   at least 95% of the wood's 7,260 anchors. That's for her gauge and grid, with mirages, and with
-  blocked stakes moved. Luck equal to the range is ordinary. Rare luck isn't then put down to her.
+  blocked stakes moved. Luck equal to the range is ordinary.
+- However many stakes she has taken, luck beyond the range, high or low, gets "That's rare luck, and
+  none of your doing." Only a free cruise is asked whether she was drawn to big trunks or openings.
 - Only then does she get 95% limits: the factor, times the sample standard deviation of her tallies,
   over the root of their number, times 2.571, 2.262 or 2.145. They're rounded to the nearest tenth,
   with a half going up. They hold the true total if the error, as shown, is no greater.

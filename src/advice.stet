@@ -100,7 +100,7 @@ pub fn on_luck(found: Review) -> Text {
   range = "±{tenths(found.causes.luck_range)}"
   if luck.abs() <= found.causes.luck_range {
     "Ordinary: {range} is normal here. Four times the points would halve that."
-  } else if found.has_every_stake() {
+  } else if found.grid is not none {
     "Beyond the normal {range}. That's rare luck, and none of your doing."
   } else if luck > 0 {
     "Beyond the normal {range}. Rare luck, or were you drawn to big trunks?"
