@@ -234,3 +234,36 @@ test "a miscount at a mirage is pictured from there, with that circle's ticks" {
     expect drawn_width(screen) == width and screen.contains("█✓█") == (row == 1)
   }
 }
+
+const tape_first = "Tape a trunk before you count it, unless it's plainly wider than the gauge."
+const look_behind = "The rule holds for hidden trees. Step aside to look behind wide trunks."
+const see_both_edges = "Step aside until you can see both edges of a trunk."
+
+// She turns to the tree that has this tag, from where she stands.
+fn turned_to(take state: App, tag: Int) -> App {
+  for _ in state.wood.trees {
+    if press(state, "").screen.contains("Tree {tag},") { return state }
+    state.turn(:right)
+  }
+
+  panic("the gauge doesn't stop at that tree")
+}
+
+test "a hidden tree that she wrongly counted doesn't get a missed tree's lesson" {
+  var state = holding(:medium, growth.grow(7))
+  walk_to(edit state, Spot { column: 9, row: 8 })
+  state = press(turned_to(press(state, "\r").state, 145), " dd").state
+  state = press(turned_to(state, 677), " \ryr{right}").state
+  :reviewing(found) = state.activity else panic("she's in the review")
+  for (tag, words, lesson) in [
+    (145, "wrongly counted partly hidden", tape_first),
+    (677, "wrongly counted hidden", tape_first),
+    (380, "missed hidden", look_behind),
+    (526, "missed partly hidden", see_both_edges),
+  ] {
+    place = found.miscounts.find_where(listed => listed.tree + 1 == tag) else panic("it's listed")
+    rows = press(state, down.repeat(place)).rows()
+    expect rows.any(row => row.starts_with("1 {tag} ") and row.contains(" ft {words}"))
+    expect rows.has(lesson)
+  }
+}
