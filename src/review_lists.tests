@@ -77,6 +77,56 @@ test "so it does at mirages" (seed: Seed, gauge: Gauge, anchor: Spot) {
   if not state.points.is_empty() { check_miscount_rows(state) }
 }
 
+test "and when she steps right aside, tapes a few trunks, and gets every one wrong" (
+  seed: Seed,
+  gauge: Gauge,
+  spot: Spot,
+) {
+  set_time_limit(120s)
+  var state = holding(gauge, growth.grow(seed))
+  if not state.wood.is_open(spot) { return }
+  walk_to(edit state, spot)
+  state.start_point()
+  for _ in 0..panorama.max_steps_aside { state.step_aside(:right) }
+
+  var met = Set<Size>()
+  while state.activity is :sweeping(current, _)
+      and current.sighted is some(id)
+      and not met.has(id) {
+    met.add(id)
+    if not plain.belongs(state.wood.trees[id], gauge, plain.over(spot)) { state.toggle_count() }
+    if met.size % 4 == 0 { state.tape() }
+    state.turn(:right)
+  }
+
+  state.finish_circle()
+  check_miscount_rows(state)
+}
+
+const tape_first = "Tape a trunk before you count it, unless it's plainly wider than the gauge."
+const look_behind = "The rule holds for hidden trees. Step aside to look behind wide trunks."
+const see_both_edges = "Step aside until you can see both edges of a trunk."
+
+// The lesson that goes with a row of the list. Stepping aside can only find her more trees, so it's
+// no lesson for one that she shouldn't have counted.
+fn lesson_for(row: Str) -> Text {
+  if row.contains("taped") {
+    return "A tree counts when its distance is no more than its limit."
+  }
+
+  if row.contains("a close call") {
+    return "When a trunk looks about as wide as the gauge, tape it."
+  }
+
+  if row.contains("plain to see") {
+    return "Turn the whole circle, and count just the trunks wider than the gauge."
+  }
+
+  expect row.contains("hidden")
+  if row.contains("wrongly counted") { return tape_first }
+  if row.contains("partly") { see_both_edges } else { look_behind }
+}
+
 fn check_miscount_rows(state: App) {
   gauge = state.gauge
   var circles = List<(Int, Station, Set<Size>)>()
@@ -104,6 +154,7 @@ fn check_miscount_rows(state: App) {
       true_distance = plain.feet_away(tree, station)
       true_limit = plain.limit_feet(gauge, plain.inches(tree))
       expect row.contains(if belongs { " ft missed " } else { " ft wrongly counted " })
+      expect rows.has(lesson_for(row))
       expect (distance <= limit) == belongs
       expect distance.is_near(true_distance, 0.1) and limit.is_near(true_limit, 0.1)
       expect F64(drawn_width(shown.screen)) <= 12.0 * true_limit / true_distance + 0.501
@@ -234,10 +285,6 @@ test "a miscount at a mirage is pictured from there, with that circle's ticks" {
     expect drawn_width(screen) == width and screen.contains("█✓█") == (row == 1)
   }
 }
-
-const tape_first = "Tape a trunk before you count it, unless it's plainly wider than the gauge."
-const look_behind = "The rule holds for hidden trees. Step aside to look behind wide trunks."
-const see_both_edges = "Step aside until you can see both edges of a trunk."
 
 // She turns to the tree that has this tag, from where she stands.
 fn turned_to(take state: App, tag: Int) -> App {
