@@ -88,6 +88,8 @@
   whole, and each stand that has no point is named, in the legend's order.
 - The review pictures a miscounted tree from the nearest step that shows the most of it. That's
   nearly always all of it.
+- A miscounted tree that's listed as "hidden" or "partly hidden" gets a lesson on stepping aside only
+  if she missed it. If she wrongly counted it, the lesson is to tape it first.
 - She can go back from a review and add points. A new wood is never the one that she has just
   left. Nothing is saved.
 

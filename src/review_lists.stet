@@ -3,7 +3,7 @@ import extra/term_ui as ui { TableColumn }
 import ./app { App }
 import ./maps
 import ./mirages
-import ./miscounts { Miscount, Reason }
+import ./miscounts { Fault, Miscount, Reason }
 import ./panorama
 import ./review { PointReport, Review }
 import ./scene
@@ -34,13 +34,21 @@ const point_columns = [
 
 const map_columns = 33
 
-// A few words for the list, and then the lesson.
-table explain(reason: Reason) -> (Str, Str) {
-  :misread_tape  => ("taped", "A tree counts when its distance is no more than its limit.")
-  :hidden        => ("hidden", "The rule holds for hidden trees. Step aside to look behind wide trunks.")
-  :partly_hidden => ("partly hidden", "Step aside until you can see both edges of a trunk.")
-  :close_call    => ("a close call", "When a trunk looks about as wide as the gauge, tape it.")
-  :plain         => ("plain to see", "Turn the whole circle, and count just the trunks wider than the gauge.")
+table reason_title(reason: Reason) -> Str {
+  :misread_tape  => "taped"
+  :hidden        => "hidden"
+  :partly_hidden => "partly hidden"
+  :close_call    => "a close call"
+  :plain         => "plain to see"
+}
+
+table lesson(fault: Fault, reason: Reason) -> Str {
+  _                | :misread_tape             => "A tree counts when its distance is no more than its limit."
+  :missed          | :hidden                   => "The rule holds for hidden trees. Step aside to look behind wide trunks."
+  :missed          | :partly_hidden            => "Step aside until you can see both edges of a trunk."
+  :wrongly_counted | :hidden or :partly_hidden => "Tape a trunk before you count it, unless it's plainly wider than the gauge."
+  _                | :close_call               => "When a trunk looks about as wide as the gauge, tape it."
+  _                | :plain                    => "Turn the whole circle, and count just the trunks wider than the gauge."
 }
 
 // Returns the row that's selected.
@@ -58,7 +66,7 @@ pub fn trees(state: App, found: Review, selected: Size) -> Size {
     scene.draw(edit frame, state.wood, view, view.trunk(miscount.tree), circle.counted)
   })
 
-  ui.text(explain(miscount.reason(state.wood, state.gauge, state.points)).1)
+  ui.text(lesson(miscount.fault, miscount.reason(state.wood, state.gauge, state.points)))
   var columns = copy tree_columns[..]
   if state.grid is not none { columns.insert(1, mirage_column) }
   ui.table_list("trees", columns, found.miscounts.size, selected, (row, column) => {
@@ -77,7 +85,7 @@ fn tree_cell(state: App, miscount: Miscount, column: Size) -> Text {
     4 => "{tenths(reading.distance)} ft"
     5 => "{tenths(reading.limit)} ft"
     6 => miscount.fault.title
-    else => explain(miscount.reason(state.wood, state.gauge, state.points)).0
+    else => reason_title(miscount.reason(state.wood, state.gauge, state.points))
   }
 }
 
