@@ -1,3 +1,4 @@
+import unicode
 import ./fixtures { small_wood, wood_of }
 import ./gauge { Gauge }
 import ./ground { Spot }
@@ -130,4 +131,42 @@ test "a staked cruise isn't warned off the edge, in words or by shading" {
   frame = session.render((edit provider) => with ui.View = edit provider { show(edit state) })
   expect frame.runs()[0][..2].map(run => run.text) == ["░░░░░", " ".repeat(47)]
   expect not press(state, "HH").screen.contains("edge")
+}
+
+// She takes a point where she stands, and counts the first so many trunks.
+fn take_point(edit state: App, trees: Size) {
+  state.start_point()
+  for _ in 0..trees {
+    state.toggle_count()
+    state.turn(:right)
+  }
+
+  state.finish_circle()
+}
+
+// The list's words, and its room, which runs to the right edge and down to the two rows at the
+// foot.
+data TallyList { words: List<Text>, columns: Int, rows: Int }
+
+fn tally_list(screen: Str, size: (Int, Int) = (80, 24)) -> TallyList {
+  rows = screen.lines()[..size.1 - 2]
+  first = rows.find_where(row => row.contains("Tallies:")) else panic("the list is on the screen")
+  margin = rows[first].cut_text("Tallies:").0.char_count()
+  var words = List<Text>()
+  for row in rows[first..] {
+    for word in row[unicode.first_graphemes(row, margin).size..].words() { words.push(word) }
+  }
+
+  TallyList { words, columns: size.0 - margin, rows: rows.size - first }
+}
+
+test "when her tallies don't all fit, the newest are shown" {
+  var state = holding(:narrow, growth.grow(7))
+  for _ in 0..33 { take_point(edit state, 10) }
+  expect tally_list(press(state, "").screen).words.join(" ") == "Tallies:" + " 10".repeat(33)
+
+  for trees in [10, 10, 10, 10, 10, 10, 3] { take_point(edit state, trees) }
+  screen = press(state, "").screen
+  expect tally_list(screen).words.join(" ") == "Tallies: …" + " 10".repeat(31) + " 3"
+  expect screen.contains("98.3 sq ft/acre")
 }
