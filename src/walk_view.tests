@@ -1,5 +1,5 @@
 import unicode
-import ./fixtures { small_wood, wood_of }
+import ./fixtures { oak, small_wood, wood_of }
 import ./gauge { Gauge }
 import ./ground { Spot }
 import ./plain
@@ -169,4 +169,46 @@ test "when her tallies don't all fit, the newest are shown" {
   screen = press(state, "").screen
   expect tally_list(screen).words.join(" ") == "Tallies: …" + " 10".repeat(31) + " 3"
   expect screen.contains("98.3 sq ft/acre")
+}
+
+fn TallyList.has_room_for(self, words: [Text]) -> Bool {
+  var row = 1, used = -1
+  for word in words {
+    used += 1 + word.char_count()
+    if used > @columns { (row, used) = (row + 1, word.char_count()) }
+  }
+
+  row <= @rows
+}
+
+type Tally = Int where 0 <= it <= 12
+type Pattern = List<Tally> where 1 <= it.size <= 7
+type Columns = Int where 80 <= it <= 140
+type Rows = Int where 22 <= it <= 30
+
+test "the list has all of her tallies, or else as many of the newest as fit, at any size" (
+  pattern: Pattern,
+  columns: Columns,
+  rows: Rows,
+) {
+  set_time_limit(120s)
+  var state = holding(:medium, wood_of(List.filled_by(12, i => oak(50 * i - 275, 200, 200))))
+  var tallies = List<Text>(), times_cut = 0
+  while times_cut < 10 {
+    trees = pattern[tallies.size % pattern.size]
+    take_point(edit state, trees)
+    tallies.push("{trees}")
+
+    list = tally_list(press(state, "", (columns, rows)).screen, (columns, rows))
+    whole: List<Text> = ["Tallies:"] + tallies
+    if list.has_room_for(whole) {
+      expect list.words == whole
+    } else {
+      times_cut += 1
+      opening: List<Text> = ["Tallies:", "…"]
+      shown = list.words.size - opening.size
+      expect list.words == opening + tallies.last_items(shown)
+      expect not list.has_room_for(opening + tallies.last_items(shown + 1))
+    }
+  }
 }
