@@ -68,6 +68,8 @@
 - While she walks, or is in a point's first circle, `b` changes nothing, and she's told "There's no
   circle to go back to." If she has finished a point, she's also told that it can't be changed. In a
   circle, that stays on the screen until she next turns, steps, counts, tapes or leaves it.
+- If her tallies don't all fit on the walking screen, the list begins "Tallies: …", and shows as many
+  of the newest as fit, whole and in order.
 - The tape rounds down to a tenth of a foot, except that a tree which is out never reads as a tie.
   It gives the numbers, and leaves the decision to her.
 - A figure for the whole wood is six times the rounded figure per acre, so it can be a square foot

@@ -123,8 +123,7 @@ shows. They don't rule out a crash.
 - That anchors fall evenly, the paces that you're told to the nearest stake, and the Summary's
   "hold" or "miss".
 - That colors don't join the sighted trunk to its neighbors, and that no screen is cut short at
-  80 by 24 or more. The exception is the walking screen's list of tallies, which can run out of room
-  after about 35 points.
+  80 by 24 or more. If the walking screen has no room for all your tallies, it shows the newest.
 - The summary's bars, the drawing of a miscounted tree, and the reason that's given for it.
 - Which points are near the edge or each other, luck's normal range, and the rest of the advice.
 - Which trunks hide which, and that stepping aside brings some of each tree that belongs into sight.

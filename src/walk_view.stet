@@ -1,6 +1,7 @@
 // The screen on which the student walks the wood and chooses her points.
 import extra/term_ui as ui
 import extra/tui { Key, Run }
+import unicode/wrapping
 import ./app { App }
 import ./confidence
 import ./ground { Direction }
@@ -111,7 +112,24 @@ fn running_estimate(state: App) {
   ui.label("Your estimate", style: paint.quiet)
   ui.label("{tenths(tally.estimate(state.gauge, state.points))} sq ft/acre", style: paint.heading)
   if limits is some(width) { ui.label(confidence.title(width)) }
-  ui.text("Tallies: " + state.points.map(point => "{point.tally()}").join(" "))
+  tallies = state.points.map(point => "{point.tally()}")
+  ui.with_size((columns, rows) => {
+    for row in tally_rows(tallies, columns, rows) { ui.label(row) }
+  })
+}
+
+// Leaves out as few of the oldest tallies as it takes to fit the rest.
+fn tally_rows(tallies: [Text], columns: Size, rows: Size) -> List<Text> {
+  left_out = List
+    .filled_by(tallies.size, count => count)
+    .partition_point(count => wrap_tallies(tallies, count, columns).size > rows)
+  wrap_tallies(tallies, left_out, columns)
+}
+
+fn wrap_tallies(tallies: [Text], left_out: Size, columns: Size) -> List<Text> {
+  opening = if left_out == 0 { "Tallies:" } else { "Tallies: …" }
+  list = "{opening} {tallies[left_out..].join(" ")}"
+  wrapping.at_spaces(list, F64(columns), word => F64(word.char_count()))
 }
 
 fn invitation(state: App) {

@@ -59,7 +59,7 @@ def free_cruise():
     wait_for("Tallies: 1")
     for number in range(2, 302):
         press("\r", f"Point {number} ")
-        press("\ry", "Tallies: 1 0")
+        press("\ry", "Tallies: 1 0" if number <= 51 else "Tallies: … 0")
     press("r", "from 301 points")
     press("\x1b[C\x1b[F", " 301 ")
 
