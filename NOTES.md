@@ -1,13 +1,7 @@
 # Notes
 
 ## Open questions about the spec
-- Should `b` reopen a finished point? Its ticket says that `b` goes back into "the circle that she
-  finished last", and that may be the last circle of a point. But rule 8 says that a finished point
-  is never changed or removed, and the ticket doesn't lift it. So the rule is kept, and `b` goes
-  back only within the point in progress. The Enter that finishes a point can't be taken back, and
-  so `b` is no help in a free cruise, or at a stake with no mirage. To allow it, rule 8 would have
-  to change, and the owner would have to say what becomes of rules 10 and 11 if she has walked on,
-  and whether she may recount once the review has shown her the answers.
+None.
 
 ## Rules that must always hold
 1. A tree belongs in my sample exactly when its distance is within the limit set by its diameter,
@@ -34,6 +28,7 @@
     its point, if I haven't turned in it.
 18. With every stake taken, luck is called rare from at most one anchor in twenty, in every wood.
 19. A staked cruise's review never puts luck down to me.
+20. `b` never reopens a finished point, since the review may have shown me its answers.
 
 ## Other rules
 - "Timber" means trunk area (basal area), per acre and for the whole wood. There are no heights or
