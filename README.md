@@ -16,7 +16,7 @@ with only 16 colors it uses none, since they can't keep one trunk apart from the
 | Where | Keys |
 |-|-|
 | Walking | Arrows or `h j k l` walk, and Shift goes faster. Enter takes a point. Before your first point, `g` changes the gauge and `s` the stakes. `r` opens the review. |
-| At a point | ← and → turn to the next trunk. Space counts it or takes it back. `a` and `d` step aside, to see behind a trunk. `t` tapes it. Enter finishes the point, or leads to its next mirage, and Esc drops it. At a mirage, `b` goes back a circle. |
+| At a point | ← and → turn to the next trunk. Space counts it or takes it back. `a` and `d` step aside, to see behind a trunk. `t` tapes it. Enter finishes the point, or leads to its next mirage, after asking if you haven't turned fully. Esc drops the point. At a mirage, `b` goes back a circle. |
 | In the review | ← and → change the page, and ↑ and ↓ move through it. Esc goes back for more points. `n` starts a new wood, after asking. |
 | Anywhere | `?` shows the instructions, where → turns to the page on stakes. `q` quits, after asking if you have work in hand. |
 
@@ -81,12 +81,19 @@ shows. They don't rule out a crash.
   the rest of the error.
 - "Well spread" is never among the notes on choice of points when that share, high or low, is more
   than a tenth of the true total. That you do get it when it's deserved is only tested.
+- Once every stake is taken, luck's normal range is the least figure that a faultless cruise's luck
+  stays within from at least 95% of the anchors. That your own luck is the one that was worked out
+  for your anchor is only tested.
+- The note on luck calls it ordinary when it's within its range. Beyond that, a staked cruise's note
+  ends "That's rare luck, and none of your doing.", however many stakes you've taken.
 - A trunk whose whole width works out greater than your gauge's is in, and one that works out less
   is out, wherever you've stepped. A tape reading's distance is within its limit exactly when the
   tree is in. That you're shown the reading for your gauge and tree is only tested.
 - You can count every tree that belongs, by stepping as far to the right as you can and turning.
   That you also get to see it is only tested.
 - The gauge is empty only when there's no trunk to turn to.
+- A circle starts as fully turned only if there's no trunk to turn to from its point, and nothing but
+  turning makes it so. That turning all the way round does is only tested.
 - A point is taken at the spot where you stand, however many you've taken, and stays there. Taking
   it doesn't move you.
 - Counting changes only the tree in the gauge. Turning, stepping aside and taping don't change your
@@ -94,8 +101,8 @@ shows. They don't rule out a crash.
 - Going back puts you in the circle before, exactly as you left it, and leaves those before that as
   they were. With no earlier circle in this point, you stay as you are. However often you go back,
   the finished point has each of its circles once, as you last left it.
-- A grid's stakes are on open spots, and are at the spots that line up with the anchor wherever
-  those are open. The paces between stakes, and where a blocked one moves to, are only tested.
+- A grid's stakes are at the spots that line up with the anchor, and a blocked one is at the nearest
+  open spot. The paces between stakes are only tested.
 - In a staked cruise every point is at a stake, no stake is taken twice, and any that's left can be
   taken.
 - A stake's point is finished only after one circle there and one at each of its mirror images in
@@ -106,9 +113,10 @@ shows. They don't rule out a crash.
   formula above gives for your own tallies, to the nearest tenth.
 - Once you've finished a point, nothing changes it, the wood, the gauge or the stakes until you start
   a new wood.
-- It takes your `y` to a question to start a new wood, to go back from a circle with a tally, or to
-  quit once you've finished a point, Ctrl-C aside. The other questions, such as the one before Esc
-  drops a point, are only tested. So are their words, and that no key gets past them.
+- It takes your `y` to a question to start a new wood, to finish a circle that isn't fully turned,
+  to go back from a circle with a tally, or to quit once you've finished a point, Ctrl-C aside. The
+  other questions, such as the one before Esc drops a point, are only tested. So are their words,
+  and that no key gets past them.
 
 ## What's only tested
 - That the keys do what's said here, and that the screen shows those numbers, lists and widths. The
@@ -124,8 +132,9 @@ shows. They don't rule out a crash.
   "hold" or "miss".
 - That colors don't join the sighted trunk to its neighbors, and that no screen is cut short at
   80 by 24 or more. If the walking screen has no room for all your tallies, it shows the newest.
-- The summary's bars, the drawing of a miscounted tree, and the reason that's given for it.
-- Which points are near the edge or each other, luck's normal range, and the rest of the advice.
+- The summary's bars, the drawing of a miscounted tree, and the reason and lesson that it's given.
+- Which points are near the edge or each other, luck's normal range in a free cruise or while stakes
+  remain, and the rest of the advice.
 - Which trunks hide which, and that stepping aside brings some of each tree that belongs into sight.
   test/every_spot.stet tries every open spot and mirage of 8 woods with each gauge, and
   slow/many_woods.sh of 300. There are rare exceptions, in woods 8027, 10251 and 78437 with factor
