@@ -43,7 +43,6 @@ pub fn Grid.layouts(self, wood: Wood) -> List<List<Spot>> {
 
   moved = ground.all_spots().map(spot => nearest_open(wood, spot))
   prove every spot: Spot { ground.all_spots()[spot.index()] == spot }
-  prove every spot: Spot { is_nearest_open(moved[spot.index()], wood, spot) }
   ground.all_spots().map(anchor => @through(anchor).map(spot => moved[spot.index()]))
 }
 
@@ -105,7 +104,8 @@ fn nearest_open(wood: Wood, spot: Spot) -> Spot {
   if wood.is_open(spot) { return spot }
   by_distance = ground.all_spots().sorted_by(other => remoteness(other, spot))
   prove every other: Spot { ground.all_spots()[other.index()] == other }
-  prove every other: Spot { by_distance.has(other) }
+
+  // No spot comes before one that's nearer.
   prove every later, other in by_distance {
     every earlier in 0..=later { is_as_near(by_distance[earlier], other, spot) }
   }

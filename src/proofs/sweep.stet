@@ -10,14 +10,16 @@ pub fn can_count(take current: Sweep, wood: Wood, gauge: Gauge, id: TreeId) -> B
   spec station = current.circle.station
   for steps in 0..2 * max_steps_aside {
     invariant current.stance >= steps - max_steps_aside
+
+    // Stepping aside keeps her at the station, with a true view from it.
     invariant current.circle.station == station and current.view.is_true_to(wood, gauge, station)
 
     current.step_aside(:right, wood, gauge)
   }
 
   // At her last step, the tree is one of the gauge's stops even if it's hidden.
-  spec ring = current.stops()
   prove any trunk in current.view.trunks { trunk.id == id and current.stops_at(trunk) }
+  spec ring = current.stops()
   spec goal = ring.find_where(trunk => trunk.id == id) else 0
 
   current.turn(:right)
