@@ -63,8 +63,8 @@ None.
 - While she walks, or is in a point's first circle, `b` changes nothing, and she's told "There's no
   circle to go back to." If she has finished a point, she's also told that it can't be changed. In a
   circle, that stays on the screen until she next turns, steps, counts, tapes or leaves it.
-- If her tallies don't all fit on the walking screen, the list begins "Tallies: …", and shows as many
-  of the newest as fit, whole and in order.
+- If her tallies don't all fit on the walking screen, the list begins "Tallies: …", and shows as
+  many of the newest as fit, whole and in order.
 - The tape rounds down to a tenth of a foot, except that a tree which is out never reads as a tie.
   It gives the numbers, and leaves the decision to her.
 - A figure for the whole wood is six times the rounded figure per acre, so it can be a square foot
@@ -85,8 +85,8 @@ None.
   whole, and each stand that has no point is named, in the legend's order.
 - The review pictures a miscounted tree from the nearest step that shows the most of it. That's
   nearly always all of it.
-- A miscounted tree that's listed as "hidden" or "partly hidden" gets a lesson on stepping aside only
-  if she missed it. If she wrongly counted it, the lesson is to tape it first.
+- A miscounted tree that's listed as "hidden" or "partly hidden" gets a lesson on stepping aside
+  only if she missed it. If she wrongly counted it, the lesson is to tape it first.
 - She can go back from a review and add points. A new wood is never the one that she has just
   left. Nothing is saved.
 
@@ -112,10 +112,10 @@ None.
   total. Its normal range is the least figure that luck, high or low and as shown, stays within from
   at least 95% of the wood's 7,260 anchors. That's for her gauge and grid, with mirages, and with
   blocked stakes moved. Luck equal to the range is ordinary.
-- However many stakes she has taken, luck beyond the range, high or low, gets "That's rare luck, and
-  none of your doing." Only a free cruise is asked whether she was drawn to big trunks or openings.
 - Only then does she get 95% limits: the factor, times the sample standard deviation of her tallies,
   over the root of their number, times 2.571, 2.262 or 2.145. They're rounded to the nearest tenth,
   with a half going up. They hold the true total if the error, as shown, is no greater.
+- However many stakes she has taken, luck beyond the range, high or low, gets "That's rare luck, and
+  none of your doing." Only a free cruise is asked whether she was drawn to big trunks or openings.
 - She's never warned off the edge, by the walking screen, the map's shading, the instructions or the
   review. The Points page still says which stakes are near it, since Usual depends on that.

@@ -92,8 +92,8 @@ shows. They don't rule out a crash.
 - You can count every tree that belongs, by stepping as far to the right as you can and turning.
   That you also get to see it is only tested.
 - The gauge is empty only when there's no trunk to turn to.
-- A circle starts as fully turned only if there's no trunk to turn to from its point, and nothing but
-  turning makes it so. That turning all the way round does is only tested.
+- A circle starts as fully turned only if there's no trunk to turn to from its point, and nothing
+  but turning makes it so. That turning all the way round does is only tested.
 - A point is taken at the spot where you stand, however many you've taken, and stays there. Taking
   it doesn't move you.
 - Counting changes only the tree in the gauge. Turning, stepping aside and taping don't change your
