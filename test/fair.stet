@@ -1,4 +1,4 @@
-// Rule 12. In some woods, this averages complete, faultless staked cruises over every anchor, with
+// Rule 11. In some woods, this averages complete, faultless staked cruises over every anchor, with
 // each gauge and grid. It can't be proved, since the trees over 18 inches and the stakes that move
 // leave a small bias, which depends on how a wood happens to grow. slow/many_woods.sh tries more.
 import cli
