@@ -1,6 +1,6 @@
 // A careful student, who uses only what the keys let her do, has to be able to get it all right.
+import ./cruises
 import ./panorama
-import ./typing
 
 fn sweep_of(state: App) -> Sweep {
   :sweeping(current, _) = state.activity else panic("she's at a point")
@@ -50,7 +50,7 @@ test "a careful student is never charged with a miscount" (seed: Seed, gauge: Ga
 }
 
 test "nor is she at a stake's mirages" (seed: Seed, gauge: Gauge, anchor: Spot) {
-  wood = Wood { ..growth.grow(seed), anchor: typing.toward_corner(anchor) }
+  wood = Wood { ..growth.grow(seed), anchor: cruises.toward_corner(anchor) }
   var state = App { seed, wood, gauge, grid: :coarse }
   for stake in state.untaken_stakes() {
     state.spot = stake

@@ -5,7 +5,7 @@ import unix { FakeTerminal }
 import ./gauge { Gauge }
 import ./ground { Spot }
 import ./monitor
-import ./typing
+import ./readback
 
 with Env = FakeEnv.new(),
   Log = FakeLog.new(),
@@ -91,7 +91,7 @@ test "with 16 colors, a trunk that's plainly out doesn't look wider than the gau
   screens = play(7, "xterm", ["\rggLLLL\r"] + List.filled(15, Text("l")))
   screen = screens.first_where(screen => screen.text().contains("Tree 71, oak. Is it wider"))
     else panic("tree 71 is in plain sight")
-  expect typing.drawn_width(screen.text()) + screen.false_width() == 9
+  expect readback.drawn_width(screen.text()) + screen.false_width() == 9
 }
 
 // The keys that close the help, choose a gauge, and take a point at this spot.
@@ -106,7 +106,7 @@ test "with 256 colors, a birch's dark marks don't join it to the trunk beside it
   screens = play(57, "xterm-256color", [start] + List.filled(30, Text("l")))
   screen = screens.first_where(screen => screen.text().contains("Tree 361, birch. Is it wider"))
     else panic("tree 361 is in plain sight")
-  expect typing.drawn_width(screen.text()) + screen.false_width() == 9
+  expect readback.drawn_width(screen.text()) + screen.false_width() == 9
 }
 
 test "the sighted trunk never blends into what's beside it, on any kind of terminal" (

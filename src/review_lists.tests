@@ -1,12 +1,12 @@
+import ./cruises { Route, at_corner_stake, careless_cruise, holding, staking }
+import ./direct
 import ./fixtures { oak, small_wood, thinned, wood_of }
 import ./gauge { Gauge }
 import ./ground { Spot, Station }
 import ./growth { Seed }
 import ./plain
-import ./typing {
-  Outcome, Route, at_corner_stake, careless_cruise, count_circle, down, drawn_width, escape,
-  holding, pine_and_oak, point_after, press, right, staking, take_careless_point, walk_to,
-}
+import ./readback { Outcome, drawn_width }
+import ./typing { down, escape, pine_and_oak, point_after, press, right }
 import ./wood { Cover, Wood }
 
 // With factor 10, from the middle of the wood, and then from 30 feet east of it:
@@ -68,10 +68,10 @@ test "the list has just the trees that plain working finds, and the picture foll
 
 test "so it does at mirages" (seed: Seed, gauge: Gauge, anchor: Spot) {
   set_time_limit(120s)
-  wood = Wood { ..growth.grow(seed), anchor: typing.toward_corner(anchor) }
+  wood = Wood { ..growth.grow(seed), anchor: cruises.toward_corner(anchor) }
   var state = staking(gauge, :coarse, wood)
   for stake in plain.stakes(wood, :coarse).filter(stake => stake.row < 4 or stake.row > 61) {
-    take_careless_point(edit state, stake)
+    direct.take_careless_point(edit state, stake)
   }
 
   if not state.points.is_empty() { check_miscount_rows(state) }
@@ -85,7 +85,7 @@ test "and when she steps right aside, tapes a few trunks, and gets every one wro
   set_time_limit(120s)
   var state = holding(gauge, growth.grow(seed))
   if not state.wood.is_open(spot) { return }
-  walk_to(edit state, spot)
+  direct.walk_to(edit state, spot)
   state.start_point()
   for _ in 0..panorama.max_steps_aside { state.step_aside(:right) }
 
@@ -206,12 +206,12 @@ test "so does each stake's row, which takes in its mirages" (
 ) {
   set_time_limit(120s)
   var state = staking(gauge, :coarse, Wood { ..thinned(growth.grow(seed)), anchor })
-  for stake in plain.stakes(state.wood, :coarse) { take_careless_point(edit state, stake) }
+  for stake in plain.stakes(state.wood, :coarse) { direct.take_careless_point(edit state, stake) }
   check_point_rows(state)
 }
 
 test "Usual includes mirages" {
-  rows = press(typing.cruise_of_wood_7(2), "r{right}{right}").rows()
+  rows = press(cruises.cruise_of_wood_7(2), "r{right}{right}").rows()
   expect rows.any(row => row.starts_with("1 ") and row.ends_with(" 6 6 8.9 the edge"))
   expect rows.any(row => row.starts_with("2 ") and row.ends_with(" 10 10 6.5 the edge"))
 }
@@ -243,7 +243,7 @@ test "the map marks the selected point, and numbers the others" {
 
 test "a tree that's hidden wherever she stands is listed like any other" {
   var state = holding(:narrow, growth.grow(8027))
-  walk_to(edit state, Spot { column: 103, row: 28 })
+  direct.walk_to(edit state, Spot { column: 103, row: 28 })
   row = state.wood.sample(:narrow, state.spot.station()).find(395) else panic("tree 396 belongs")
   shown = press(state, "\r\ryr{right}" + down.repeat(row))
   expect shown.rows().any(line => line.starts_with("1 396 ") and line.ends_with("missed hidden"))
@@ -253,7 +253,7 @@ test "a tree that's hidden wherever she stands is listed like any other" {
 test "a tree that no step shows whole is pictured from the step that shows the most" {
   // Tree 41 is 16 half cells wide. It's hidden from the point, and the best step shows 15.
   var state = holding(:medium, growth.grow(3))
-  walk_to(edit state, Spot { column: 108, row: 2 })
+  direct.walk_to(edit state, Spot { column: 108, row: 2 })
   shown = press(state, "\r\ryr{right}")
   expect shown.rows().has("1 41 25.2 in 36.7 ft 49.0 ft missed hidden")
   expect drawn_width(shown.screen) == 15
@@ -262,16 +262,16 @@ test "a tree that no step shows whole is pictured from the step that shows the m
 // At the stake at 1,1 she leaves out tree 677 at the west mirage, and counts it at the north one.
 fn swapped_mirages() -> App {
   var state = at_corner_stake()
-  count_circle(edit state, [58, 387, 677])
-  count_circle(edit state, [387])
-  count_circle(edit state, [387, 677])
-  count_circle(edit state, [])
+  direct.count_circle(edit state, [58, 387, 677])
+  direct.count_circle(edit state, [387])
+  direct.count_circle(edit state, [387, 677])
+  direct.count_circle(edit state, [])
   state
 }
 
 test "miscounts at two mirages are both listed, though they cancel out" {
   state = swapped_mirages()
-  expect typing.number_after("Miscounts", press(state, "r").screen) == 0.0
+  expect readback.number_after("Miscounts", press(state, "r").screen) == 0.0
   expect press(state, "r{right}{right}").rows().any(row => row.starts_with("1 Old pine 6 6 "))
   expect press(state, "r{right}").rows().filter(row => row.contains(" ft ")) == [
     "1 west 677 24.1 in 37.4 ft 46.8 ft missed plain to see",
@@ -298,7 +298,7 @@ fn turned_to(take state: App, tag: Int) -> App {
 
 test "a hidden tree that she wrongly counted doesn't get a missed tree's lesson" {
   var state = holding(:medium, growth.grow(7))
-  walk_to(edit state, Spot { column: 9, row: 8 })
+  direct.walk_to(edit state, Spot { column: 9, row: 8 })
   state = press(turned_to(press(state, "\r").state, 145), " dd").state
   state = press(turned_to(state, 677), " \ryr{right}").state
   :reviewing(found) = state.activity else panic("she's in the review")

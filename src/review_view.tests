@@ -1,13 +1,13 @@
+import ./cruises { Route, careless_cruise, cruise_of_wood_7, holding, staking }
+import ./direct
 import ./fixtures { small_wood, thinned }
 import ./gauge { Gauge }
 import ./ground { Spot }
 import ./growth
 import ./plain
+import ./readback { Outcome, number_after }
 import ./stakes { Grid }
-import ./typing {
-  Outcome, Route, careless_cruise, cruise_of_wood_7, holding, number_after, pine_and_oak, press,
-  reviewing, staking, take_careless_point,
-}
+import ./typing { pine_and_oak, press, reviewing }
 import ./wood { Cover, Wood }
 
 const cause_titles: List<Text> = ["Miscounts", "Choice of points", "Sampling luck"]
@@ -51,7 +51,7 @@ test "each figure and bar in the summary agrees with plain working, with any gau
 test "so do they while stakes remain" (seed: growth.Seed, gauge: Gauge, grid: Grid, anchor: Spot) {
   set_time_limit(120s)
   var state = staking(gauge, grid, Wood { ..thinned(growth.grow(seed)), anchor })
-  for stake in plain.stakes(state.wood, grid)[..3] { take_careless_point(edit state, stake) }
+  for stake in plain.stakes(state.wood, grid)[..3] { direct.take_careless_point(edit state, stake) }
   check_summary(state)
   expect choice_notes(press(state, "r")) == ["You have taken 3 of {grid.stakes} stakes."]
 }
@@ -59,7 +59,10 @@ test "so do they while stakes remain" (seed: growth.Seed, gauge: Gauge, grid: Gr
 test "and once every stake is taken" (seed: growth.Seed, gauge: Gauge, grid: Grid, anchor: Spot) {
   set_time_limit(120s)
   var state = staking(gauge, grid, Wood { ..thinned(growth.grow(seed)), anchor })
-  for stake in reverse plain.stakes(state.wood, grid) { take_careless_point(edit state, stake) }
+  for stake in reverse plain.stakes(state.wood, grid) {
+    direct.take_careless_point(edit state, stake)
+  }
+
   check_summary(state)
   expect choice_notes(press(state, "r")) == ["None. The grid chose your points."]
 
@@ -238,8 +241,8 @@ test "if she counts nothing, her limits have no width, and miss the true total" 
 }
 
 test "fifteen stakes from the south-east corner, with factor 10" {
-  start = staking(:narrow, :fine, typing.wood_7(Spot { column: 109, row: 65 }))
-  state = typing.take_stakes(start, start.untaken_stakes())
+  start = staking(:narrow, :fine, cruises.wood_7(Spot { column: 109, row: 65 }))
+  state = direct.take_stakes(start, start.untaken_stakes())
   screen = press(state, "r").screen
   expect state.points.map(point => point.tally())
     == [19, 10, 10, 15, 21, 6, 1, 14, 1, 4, 7, 8, 9, 9, 5]
@@ -251,7 +254,7 @@ test "fifteen stakes from the south-east corner, with factor 10" {
 // The review of a faultless cruise that has taken every stake.
 fn whole_grid_review(seed: growth.Seed, gauge: Gauge, grid: Grid, anchor: Spot) -> Outcome {
   start = staking(gauge, grid, Wood { ..growth.grow(seed), anchor })
-  press(typing.take_stakes(start, start.untaken_stakes()), "r")
+  press(direct.take_stakes(start, start.untaken_stakes()), "r")
 }
 
 // Luck's share of the error, and the note below it.

@@ -1,12 +1,12 @@
+import ./cruises { at_corner_stake, corner_stake, holding, staking }
+import ./direct
 import ./fixtures { oak, small_wood, wood_of }
 import ./gauge { Diameter, Gauge }
 import ./ground { Spot, Station }
 import ./growth { Seed }
 import ./plain
-import ./typing {
-  at_corner_stake, count_by_keys, count_circle, drawn_width, escape, holding, number_after, press,
-  staking, sight, walk_to,
-}
+import ./readback { drawn_width, number_after }
+import ./typing { count_by_keys, escape, press }
 import ./wood { Wood }
 
 test "the tape's limit and the tally's worth are those of her gauge" {
@@ -31,7 +31,7 @@ test "neither the picture nor the tape misleads her, with any gauge and from any
   if not wood.is_open(spot) { return }
   for gauge in Gauge.all {
     var state = holding(gauge, wood)
-    walk_to(edit state, spot)
+    direct.walk_to(edit state, spot)
     check_sightings(press(state, "\r").state, spot.station(), stance)
   }
 }
@@ -46,7 +46,7 @@ test "nor do they at a mirage" (seed: Seed, anchor: Spot, stance: panorama.Stanc
   stake = plain.stakes(wood, :coarse)[0]
   for gauge in Gauge.all {
     var state = staking(gauge, :coarse, wood)
-    walk_to(edit state, stake)
+    direct.walk_to(edit state, stake)
     state.start_point()
     for station in plain.stations(gauge, stake)[1..] {
       state.finish_circle()
@@ -85,14 +85,12 @@ fn check_sightings(state: App, station: Station, stance: panorama.Stance) {
 test "a step that uncovers the only wide trunk puts it in the gauge" {
   // From this spot, thin trunks cover the only one that's nearly as wide as the gauge.
   var state = holding(:medium, growth.grow(143))
-  walk_to(edit state, Spot { column: 80, row: 60 })
+  direct.walk_to(edit state, Spot { column: 80, row: 60 })
   expect press(state, "\r").screen.contains("No trunk in sight")
   stepped = press(state, "\rddd")
   expect stepped.state.activity is :sweeping(current, _) and current.view.targets().size == 1
   expect stepped.screen.contains("Is it wider than the gauge?")
 }
-
-const corner_stake = Spot { column: 1, row: 1 }
 
 test "a stake in a corner leads to three mirages, whose tallies add up to one point" {
   var state = at_corner_stake()
@@ -111,13 +109,13 @@ test "a stake in a corner leads to three mirages, whose tallies add up to one po
     expect state.points.is_empty()
     expect state.wood.sample(:medium, state.stations()[place]).map(id => id + 1) == tags
 
-    sight(edit state, 387)
+    direct.sight(edit state, 387)
     expect not press(state, "").screen.contains("Distance")
     taped = press(state, "t")
     expect number_after("Distance", taped.screen) == distance
     expect number_after("Limit", taped.screen) == 45.5 and not taped.screen.contains("…")
     state = taped.state
-    count_circle(edit state, tags)
+    direct.count_circle(edit state, tags)
   }
 
   screen = press(state, "").screen
@@ -139,7 +137,7 @@ test "Enter leads on to the next circle, after asking if she hasn't turned fully
 
 test "Esc at a mirage drops every circle, and asks first though this one has no tally" {
   var state = at_corner_stake()
-  count_circle(edit state, [58, 387, 677])
+  direct.count_circle(edit state, [58, 387, 677])
   asked = press(state, escape)
   expect asked.screen.contains("tally will be lost") and press(asked.state, "n").state == state
 
@@ -150,7 +148,7 @@ test "Esc at a mirage drops every circle, and asks first though this one has no 
 
 test "Esc at a mirage doesn't ask if no circle has a tally" {
   var state = at_corner_stake()
-  count_circle(edit state, [])
+  direct.count_circle(edit state, [])
   expect press(state, escape).state.activity is :walking
   expect press(state, " {escape}").screen.contains("tally will be lost")
   expect press(state, "q").screen.contains("y quit")
@@ -172,8 +170,8 @@ fn expect_shown(screen: Str, phrases: [Text]) {
 const not_turned = "You haven't turned the whole circle."
 
 test "a doubled Enter doesn't finish a mirage that has one trunk" {
-  var state = staking(:medium, :coarse, typing.wood_7(Spot { column: 0, row: 41 }))
-  walk_to(edit state, Spot { column: 0, row: 41 })
+  var state = staking(:medium, :coarse, cruises.wood_7(Spot { column: 0, row: 41 }))
+  direct.walk_to(edit state, Spot { column: 0, row: 41 })
   mirage = press(count_by_keys(press(state, "\r").state, [118]), "\r")
   expect_shown(mirage.screen, ["At the west mirage", "Tree 118,", "Keep turning."])
 
@@ -188,7 +186,7 @@ test "a doubled Enter doesn't finish a mirage that has one trunk" {
 
 test "taping, counting and stepping aside aren't turning, though there's only one trunk" {
   var state = holding(:medium, growth.grow(7))
-  walk_to(edit state, Spot { column: 32, row: 28 })
+  direct.walk_to(edit state, Spot { column: 32, row: 28 })
   for key in ["\r", "t", " ", "d", "a"] {
     state = press(state, key).state
     expect_shown(press(state, "").screen, ["Tree 655,", "Keep turning."])
@@ -201,7 +199,7 @@ test "taping, counting and stepping aside aren't turning, though there's only on
 
 test "a circle with no trunk to turn to needs no turn" {
   var state = holding(:medium, growth.grow(7))
-  walk_to(edit state, Spot { column: 33, row: 33 })
+  direct.walk_to(edit state, Spot { column: 33, row: 33 })
   done = press(state, "\r\r").state
   expect done.dialog is none and done.points.map(point => point.tally()) == [0]
 }
@@ -308,11 +306,11 @@ test "b goes back one circle at a time, as far as the stake" {
 }
 
 test "there's no circle to go back to at the start, or once she has dropped the point" {
-  start = press(staking(:medium, :coarse, typing.wood_7()), "b")
+  start = press(staking(:medium, :coarse, cruises.wood_7()), "b")
   expect start.screen.contains(no_circle) and start.state.activity is :walking
 
   var state = start.state
-  walk_to(edit state, corner_stake)
+  direct.walk_to(edit state, corner_stake)
   at_mirage = finish_circles(press(state, "\r").state, belonging[..1])
   dropped = press(press(at_mirage, escape).state, "yb")
   expect_shown(dropped.screen, [no_circle, "0 of 6 stakes taken"])
@@ -366,8 +364,8 @@ test "however she goes to and fro, each circle is as she last left it, and is re
   moves: List<Move>,
 ) {
   set_time_limit(120s)
-  var start = staking(gauge, :coarse, typing.wood_7())
-  walk_to(edit start, corner_stake)
+  var start = staking(gauge, :coarse, cruises.wood_7())
+  direct.walk_to(edit start, corner_stake)
   var now = press(start, "\r")
   var notes: List<Noted> = [Noted { screen: now.screen }]
   stations = plain.stations(gauge, corner_stake)
@@ -395,7 +393,7 @@ test "however she goes to and fro, each circle is as she last left it, and is re
 }
 
 // The last of `notes` is for the circle that she's in.
-fn check_move(before: typing.Outcome, move: Move, edit notes: List<Noted>) -> typing.Outcome {
+fn check_move(before: readback.Outcome, move: Move, edit notes: List<Noted>) -> readback.Outcome {
   after = press(before.state, move.keys)
   var noted = notes.pop() else panic("she's in a circle")
   match move {

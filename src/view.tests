@@ -1,10 +1,13 @@
 // These tests type at the whole interface, which a Session runs with no terminal.
 import sim
 import extra/tui
+import ./cruises
+import ./direct
 import ./fixtures { middle, point_at, small_wood, wood_of }
 import ./ground { Spot }
 import ./growth
-import ./typing { Outcome, down, end, escape, left, render, right, shift_left, up }
+import ./readback { Outcome }
+import ./typing { down, end, escape, left, render, right, shift_left, up }
 
 fn after(keys: Str) -> Outcome { typing.press(App.new(1, small_wood), keys) }
 
@@ -318,7 +321,7 @@ test "any keys at any size leave a review that's true to her notes" (
 
 test "so do any keys from a mirage on" (steps: List<Step>) {
   set_time_limit(120s)
-  check_steps(typing.at_corner_stake(), " l\ry \ry", steps)
+  check_steps(cruises.at_corner_stake(), " l\ry \ry", steps)
 }
 
 fn check_steps(take state: App, opening: Str, steps: [Step]) {
@@ -418,7 +421,7 @@ type Rows = Int where 24 <= it <= 80
 // An element that's short of room ends in an ellipsis.
 test "no screen is cut short on a terminal of 80 by 24 or more" (columns: Columns, rows: Rows) {
   set_time_limit(120s)
-  cruise = typing.careless_cruise(:medium, small_wood, List.filled(12, middle))
+  cruise = cruises.careless_cruise(:medium, small_wood, List.filled(12, middle))
   expect not typing.press(App.new(1, small_wood), "", (columns, rows)).screen.contains("…")
   for keys in ["", "?", "\rt", "r", "rn", "r{right}", "r{right}{right}"] {
     expect not typing.press(cruise, keys, (columns, rows)).screen.contains("…")
@@ -432,15 +435,15 @@ test "nor is any screen of a staked cruise" (columns: Columns, rows: Rows) {
 
 // The tallies here are long, and the last stake has three mirages.
 fn check_staked_screens(size: (Int, Int)) {
-  var state = typing.staking(:narrow, :fine, typing.wood_7(Spot { column: 109, row: 65 }))
+  var state = cruises.staking(:narrow, :fine, cruises.wood_7(Spot { column: 109, row: 65 }))
   check_uncut(state, ["", "\r", "?", "?{right}"], size)
   stakes = state.untaken_stakes()
-  for stake in stakes[..14] { typing.take_careless_point(edit state, stake) }
-  typing.walk_to(edit state, stakes[0])
+  for stake in stakes[..14] { direct.take_careless_point(edit state, stake) }
+  direct.walk_to(edit state, stakes[0])
   check_uncut(state, ["", "\r", "s", "r", "r{right}", "r{right}{right}"], size)
-  typing.walk_to(edit state, stakes[14])
+  direct.walk_to(edit state, stakes[14])
   check_uncut(state, ["", "b", "\r t", "\r tb", "\r \ry\ry\ry t", "\r \ry tb"], size)
-  typing.take_careless_point(edit state, stakes[14])
+  direct.take_careless_point(edit state, stakes[14])
   check_uncut(state, ["", "\r", "r", "r{right}{end}", "r{right}{right}"], size)
 }
 

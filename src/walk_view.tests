@@ -1,12 +1,14 @@
 import unicode
+import ./cruises { holding, staking, wood_7 }
+import ./direct
 import ./fixtures { oak, small_wood, wood_of }
 import ./gauge { Gauge }
 import ./ground { Spot }
+import ./growth
 import ./plain
 import ./stakes { Grid }
-import ./typing { escape, holding, press, staking, walk_to, wood_7 }
+import ./typing { escape, press }
 import ./wood { Wood }
-import ./growth
 
 test "the running estimate is her gauge's factor times her mean tally" {
   for (gauge, estimate) in [(Gauge.narrow, "15.0"), (:medium, "30.0"), (:wide, "60.0")] {
@@ -21,7 +23,7 @@ test "the warning about the edge reaches as far in as her gauge does, on every s
     var state = holding(gauge, wood_of([]))
     for paces in [warned - 1, warned] {
       for (column, row) in [(paces, 33), (109 - paces, 33), (55, paces), (55, 65 - paces)] {
-        walk_to(edit state, Spot { column, row })
+        direct.walk_to(edit state, Spot { column, row })
         expect press(state, "").screen.contains("near the edge") == (paces < warned)
       }
     }
@@ -31,7 +33,7 @@ test "the warning about the edge reaches as far in as her gauge does, on every s
 test "the map shades the same ground, two columns to a pace" {
   for (gauge, shaded) in [(Gauge.narrow, 16), (:medium, 12), (:wide, 8)] {
     var state = holding(gauge, wood_of([])), session = ui.Session.new((80, 24))
-    walk_to(edit state, Spot { column: 10, row: 33 })
+    direct.walk_to(edit state, Spot { column: 10, row: 33 })
     frame = session.render((edit provider) => with ui.View = edit provider { show(edit state) })
     expect frame.runs()[0][..2].map(run => run.text) == ["░░░░░", " ".repeat(shaded)]
   }
@@ -85,7 +87,7 @@ test "of two stakes that are as near, she's sent to the northern, or else the we
 
 test "the paces that she's told lead to the nearest stake" (anchor: Spot, grid: Grid, spot: Spot) {
   var state = staking(:medium, grid, Wood { ..wood_of([]), anchor })
-  walk_to(edit state, spot)
+  direct.walk_to(edit state, spot)
   told = press(state, "").screen.cut_text("nearest stake: ").1 else ""
   var keys = ""
   for leg in told.cut('.').0.split_text(" and ") {
@@ -127,21 +129,10 @@ test "a new wood keeps the grid, and has its own anchor" {
 
 test "a staked cruise isn't warned off the edge, in words or by shading" {
   var state = staking(each(Gauge.all), :coarse, wood_of([])), session = ui.Session.new((80, 24))
-  walk_to(edit state, Spot { column: 10, row: 33 })
+  direct.walk_to(edit state, Spot { column: 10, row: 33 })
   frame = session.render((edit provider) => with ui.View = edit provider { show(edit state) })
   expect frame.runs()[0][..2].map(run => run.text) == ["░░░░░", " ".repeat(47)]
   expect not press(state, "HH").screen.contains("edge")
-}
-
-// She takes a point where she stands, and counts the first so many trunks.
-fn take_point(edit state: App, trees: Size) {
-  state.start_point()
-  for _ in 0..trees {
-    state.toggle_count()
-    state.turn(:right)
-  }
-
-  state.finish_circle()
 }
 
 // The list's words, and its room, which runs to the right edge and down to the two rows at the
@@ -162,10 +153,10 @@ fn tally_list(screen: Str, size: (Int, Int) = (80, 24)) -> TallyList {
 
 test "when her tallies don't all fit, the newest are shown" {
   var state = holding(:narrow, growth.grow(7))
-  for _ in 0..33 { take_point(edit state, 10) }
+  for _ in 0..33 { direct.take_point(edit state, 10) }
   expect tally_list(press(state, "").screen).words.join(" ") == "Tallies:" + " 10".repeat(33)
 
-  for trees in [10, 10, 10, 10, 10, 10, 3] { take_point(edit state, trees) }
+  for trees in [10, 10, 10, 10, 10, 10, 3] { direct.take_point(edit state, trees) }
   screen = press(state, "").screen
   expect tally_list(screen).words.join(" ") == "Tallies: …" + " 10".repeat(31) + " 3"
   expect screen.contains("98.3 sq ft/acre")
@@ -196,7 +187,7 @@ test "the list has all of her tallies, or else as many of the newest as fit, at 
   var tallies = List<Text>(), times_cut = 0
   while times_cut < 10 {
     trees = pattern[tallies.size % pattern.size]
-    take_point(edit state, trees)
+    direct.take_point(edit state, trees)
     tallies.push("{trees}")
 
     list = tally_list(press(state, "", (columns, rows)).screen, (columns, rows))

@@ -1,0 +1,71 @@
+// Acts for the student by calling App directly. Nothing here presses a key or draws a screen.
+import ./app { App }
+import ./ground { Spot }
+
+pub fn walk_to(edit state: App, spot: Spot) {
+  across = spot.column - state.spot.column
+  along = spot.row - state.spot.row
+  state.walk(if across < 0 { :west } else { :east }, across.abs())
+  state.walk(if along < 0 { :north } else { :south }, along.abs())
+}
+
+// She steps right aside, and turns to the tree that has this tag.
+pub fn sight(edit state: App, tag: Int) {
+  for _ in 0..16 { state.step_aside(:right) }
+  for _ in state.wood.trees {
+    if state.activity is :sweeping(current, _) and current.sighted == tag - 1 { return }
+    state.turn(:right)
+  }
+
+  panic("the gauge doesn't stop at that tree")
+}
+
+// She counts the trees that have these tags, and finishes the circle.
+pub fn count_circle(edit state: App, tags: [Int]) {
+  for tag in tags {
+    sight(edit state, tag)
+    state.toggle_count()
+  }
+
+  state.finish_circle()
+}
+
+// She takes a point where she stands, and counts the first so many trunks.
+pub fn take_point(edit state: App, trees: Size) {
+  state.start_point()
+  for _ in 0..trees {
+    state.toggle_count()
+    state.turn(:right)
+  }
+
+  state.finish_circle()
+}
+
+// In each circle at this spot she counts every other trunk in sight, whatever its width.
+pub fn take_careless_point(edit state: App, spot: Spot) {
+  walk_to(edit state, spot)
+  state.start_point()
+  while state.activity is :sweeping(current, _) {
+    if current.is_full_circle() {
+      state.finish_circle()
+    } else {
+      if current.visited.size % 2 == 1 { state.toggle_count() }
+      state.turn(:right)
+    }
+  }
+}
+
+// She walks to each of these stakes, and counts faultlessly in its first so many circles, and
+// nothing in the rest.
+pub fn take_stakes(take state: App, stakes: [Spot], careful_circles: Size = 4) -> App {
+  for stake in stakes {
+    walk_to(edit state, stake)
+    state.start_point()
+    for turn, station in state.stations() {
+      ids = if turn < careful_circles { state.wood.sample(state.gauge, station) } else { [] }
+      count_circle(edit state, ids.map(id => id + 1))
+    }
+  }
+
+  state
+}
