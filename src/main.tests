@@ -6,6 +6,7 @@ import ./gauge { Gauge }
 import ./ground { Spot }
 import ./monitor
 import ./readback
+import ./typing
 
 with Env = FakeEnv.new(),
   Log = FakeLog.new(),
@@ -96,9 +97,8 @@ test "with 16 colors, a trunk that's plainly out doesn't look wider than the gau
 
 // The keys that close the help, choose a gauge, and take a point at this spot.
 fn keys_to_point(gauge: Gauge, spot: Spot) -> Text {
-  across = (if spot.column < 55 { "h" } else { "l" }).repeat((spot.column - 55).abs())
-  along = (if spot.row < 33 { "k" } else { "j" }).repeat((spot.row - 33).abs())
-  "\r{"g".repeat(Int(gauge) + 2)}{across}{along}\r"
+  walk = typing.keys_to_walk((spot.column - 55, spot.row - 33))
+  "\r{"g".repeat(Int(gauge) + 2)}{walk}\r"
 }
 
 test "with 256 colors, a birch's dark marks don't join it to the trunk beside it" {

@@ -6,7 +6,7 @@ import ./ground { Spot, Station }
 import ./growth { Seed }
 import ./plain
 import ./readback { Outcome, drawn_width }
-import ./typing { down, escape, pine_and_oak, point_after, press, right }
+import ./typing { down, escape, pine_and_oak, keys_for_empty_point, press, right }
 import ./wood { Cover, Wood }
 
 // With factor 10, from the middle of the wood, and then from 30 feet east of it:
@@ -226,7 +226,7 @@ test "a point's row says that it's near the edge or another point by her gauge's
 
 test "each point is reported where she took it, whether or not she reviewed in between" {
   between = each("", "r{escape}")
-  keys = pine_and_oak.map(walk => point_after(walk)).join(between) + "r{right}{right}"
+  keys = pine_and_oak.map(walk => keys_for_empty_point(walk)).join(between) + "r{right}{right}"
   rows = press(App.new(4, growth.grow(4)), keys).rows()
 
   // A row has the point's number, its stand, Counted and then Belong.

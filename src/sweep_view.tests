@@ -6,7 +6,7 @@ import ./ground { Spot, Station }
 import ./growth { Seed }
 import ./plain
 import ./readback { drawn_width, number_after }
-import ./typing { count_by_keys, escape, press }
+import ./typing { Press, count_by_keys, escape, press }
 import ./wood { Wood }
 
 test "the tape's limit and the tally's worth are those of her gauge" {
@@ -344,17 +344,10 @@ test "b does nothing in the review" {
   expect press(reviewing.state, "b") == reviewing
 }
 
-// A `y` does nothing unless there's a question.
-table Move   | keys: Str {
-  turn_left  | "h"
-  turn_right | "l"
-  step_left  | "a"
-  step_right | "d"
-  tape       | "t"
-  count      | " "
-  go_on      | "\ry"
-  go_back    | "by"
-}
+// These work in a circle, or take her to the next one or the one before.
+type Move = Press
+  where it is :turn_left | :turn_right | :step_left | :step_right | :tape | :count | :enter_yes
+    | :back_yes
 
 // What an onlooker would note of a circle: its last screen, and the tags that she counted.
 data Noted { screen: Text, tags: Set<Int> = Set() }
@@ -371,13 +364,13 @@ test "however she goes to and fro, each circle is as she last left it, and is re
   stations = plain.stations(gauge, corner_stake)
 
   // She begins at the north mirage, so that even a few moves can go either way.
-  for move in [Move.count, :go_on, :count, :go_on] + moves {
-    if move is :go_on and notes.size == stations.size { continue }
-    if move is :go_back and notes.size == 1 { continue }
+  for move in [Press.count, :enter_yes, :count, :enter_yes] + moves {
+    if move is :enter_yes and notes.size == stations.size { continue }
+    if move is :back_yes and notes.size == 1 { continue }
     now = check_move(now, move, edit notes)
   }
 
-  while notes.size < stations.size { now = check_move(now, :go_on, edit notes) }
+  while notes.size < stations.size { now = check_move(now, :enter_yes, edit notes) }
   done = press(now.state, "\ryr").state
   [point] = done.points else panic("she has one point")
   expect point.circles.map(circle => circle.station) == stations
@@ -397,16 +390,16 @@ fn check_move(before: readback.Outcome, move: Move, edit notes: List<Noted>) -> 
   after = press(before.state, move.keys)
   var noted = notes.pop() else panic("she's in a circle")
   match move {
-    :go_back => {
+    :back_yes => {
       expect press(before.state, "b").screen.contains("Are you sure?") == not noted.tags.is_empty()
       expect after.screen == notes.last()?.screen
     }
-    :go_on => {
+    :enter_yes => {
       expect_shown(after.screen, ["0 trees ×", "Over the point."])
       expect not after.screen.contains("Distance")
       notes += [noted, Noted { screen: after.screen }]
     }
-    :turn_left | :turn_right | :step_left | :step_right | :tape | :count => {
+    else => {
       if move is :count and before.screen.contains("\nTree ") {
         tag = number_after("\nTree ", before.screen).to_int() else panic("a tag is a number")
         if noted.tags.has(tag) { _ = noted.tags.swap_remove(tag) } else { noted.tags.add(tag) }
@@ -420,13 +413,7 @@ fn check_move(before: readback.Outcome, move: Move, edit notes: List<Noted>) -> 
 }
 
 // These are all the keys of a circle but those that turn or leave it.
-table Fidget | keys: Str {
-  step_left  | "a"
-  step_right | "d"
-  tape       | "t"
-  count      | " "
-  decline    | "\rn"
-}
+type Fidget = Press where it is :step_left | :step_right | :tape | :count | :enter_no
 
 type Paces = Int where -7 <= it <= 7
 type FewTrees = List<(Paces, Paces, Diameter)> where it.size <= 4
@@ -442,12 +429,12 @@ test "however few the trunks, Enter alone never finishes a circle that she hasn'
   wood = wood_of(trees.map(((east, north, width)) => oak(60 * east + 30, 60 * north, width)))
   var now = press(holding(gauge, wood), "\r")
   if now.screen.contains("No trunk in sight") {
-    keys = fidgets.filter(fidget => fidget is not :decline).map(fidget => fidget.keys).join("")
+    keys = fidgets.filter(fidget => fidget is not :enter_no).map(fidget => fidget.keys).join("")
     expect press(now.state, "{keys}\r").state.points.size == 1
     return
   }
 
-  for fidget in fidgets + [Fidget.decline] {
+  for fidget in fidgets + [Press.enter_no] {
     expect now.screen.contains("Keep turning.")
     asked = press(now.state, "\r\r\r")
     expect asked.screen.contains(not_turned) and asked.state.points.is_empty()

@@ -14,6 +14,33 @@ pub const left = "\x1b[D"
 pub const escape = "\x1b"
 pub const shift_left = "\x1b[1;2D"
 
+// What a drawn test can press. A `y` or an `n` answers a question, if there is one.
+pub table Press | keys: Str {
+  north         | "\x1b[A"
+  south         | "\x1b[B"
+  west          | "\x1b[D"
+  east          | "\x1b[C"
+  stride        | "K"
+  turn_left     | "h"
+  turn_right    | "l"
+  step_left     | "a"
+  step_right    | "d"
+  tape          | "t"
+  count         | " "
+  enter         | "\r"
+  enter_yes     | "\ry"
+  enter_no      | "\rn"
+  back          | "b"
+  back_yes      | "by"
+  review        | "r"
+  gauge         | "g"
+  grid          | "s"
+  escape        | "\x1b"
+  yes           | "y"
+  no            | "n"
+  help          | "?"
+}
+
 pub fn render(edit session: ui.Session, edit state: App) -> Text {
   session.render((edit provider) => with ui.View = edit provider { view.show(edit state) }).text()
 }
@@ -28,17 +55,22 @@ pub fn press(take state: App, keys: Str, size: (Int, Int) = (80, 24)) -> Outcome
 // So many paces east, and then so many south. West and north are negative.
 pub type Walk = (Int, Int)
 
-// The keys that walk to a point and finish it, with nothing counted.
-pub fn point_after(walk: Walk) -> Text {
+pub fn keys_to_walk(walk: Walk) -> Text {
   (east, south) = walk
   across = (if east < 0 { "h" } else { "l" }).repeat(east.abs())
   along = (if south < 0 { "k" } else { "j" }).repeat(south.abs())
-  "{across}{along}\r\ry"
+  across + along
 }
+
+// The keys that walk to a point and finish it, with nothing counted.
+pub fn keys_for_empty_point(walk: Walk) -> Text { keys_to_walk(walk) + "\r\ry" }
 
 // She has taken a point after each of these walks in this wood, and opened the review.
 pub fn reviewing(seed: Seed, walks: [Walk]) -> Outcome {
-  press(App.new(seed, growth.grow(seed)), walks.map(walk => point_after(walk)).join("") + "r")
+  press(
+    App.new(seed, growth.grow(seed)),
+    walks.map(walk => keys_for_empty_point(walk)).join("") + "r",
+  )
 }
 
 // In wood 4, two of these points are in the old pine and two in the oak.

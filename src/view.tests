@@ -7,7 +7,7 @@ import ./fixtures { middle, point_at, small_wood, wood_of }
 import ./ground { Spot }
 import ./growth
 import ./readback { Outcome }
-import ./typing { down, end, escape, left, render, right, shift_left, up }
+import ./typing { Press, down, end, escape, left, render, right, shift_left, up }
 
 fn after(keys: Str) -> Outcome { typing.press(App.new(1, small_wood), keys) }
 
@@ -73,7 +73,7 @@ test "a finished point stays as it is, whatever she does next in that wood" {
 fn check_spots(route: [Spot], between: Str) {
   var state = App.new(1, wood_of([])), here = middle
   for place, spot in route {
-    keys = typing.point_after((spot.column - here.column, spot.row - here.row))
+    keys = typing.keys_for_empty_point((spot.column - here.column, spot.row - here.row))
     state = typing.press(state, keys + between).state
     here = spot
     expect state.spot == spot and state.points.map(point => point.spot) == route[..=place]
@@ -284,28 +284,6 @@ test "a staked cruise's help teaches b on its first page too" {
 test "the help warns only a free cruise off the edge" {
   expect after("?").screen.contains("keep off the edge")
   expect not after(each("s?", "s?{right}")).screen.contains("keep off")
-}
-
-table Press  | keys: Str {
-  north      | "\x1b[A"
-  south      | "\x1b[B"
-  west       | "\x1b[D"
-  east       | "\x1b[C"
-  stride     | "K"
-  enter      | "\r"
-  finish     | "\ry"
-  count      | " "
-  tape       | "t"
-  step_left  | "a"
-  step_right | "d"
-  review     | "r"
-  gauge      | "g"
-  grid       | "s"
-  go_back    | "b"
-  back       | "\x1b"
-  yes        | "y"
-  no         | "n"
-  help       | "?"
 }
 
 type Cells = Int where 0 <= it <= 130
