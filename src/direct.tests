@@ -1,6 +1,7 @@
 // Acts for the student by calling App directly. Nothing here presses a key or draws a screen.
 import ./app { App }
 import ./ground { Spot }
+import ./panorama { max_steps_aside }
 
 pub fn walk_to(edit state: App, spot: Spot) {
   across = spot.column - state.spot.column
@@ -9,24 +10,28 @@ pub fn walk_to(edit state: App, spot: Spot) {
   state.walk(if along < 0 { :north } else { :south }, along.abs())
 }
 
-// She steps right aside, and turns to the tree that has this tag.
-pub fn sight(edit state: App, tag: Int) {
-  for _ in 0..16 { state.step_aside(:right) }
+// From here the gauge stops even at a hidden trunk.
+pub fn step_fully_right(edit state: App) {
+  for _ in 0..2 * max_steps_aside { state.step_aside(:right) }
+}
+
+// She steps aside, counts the trees that have these tags as she turns, and finishes the circle.
+pub fn count_circle(edit state: App, tags: [Int]) {
+  if not tags.is_empty() { step_fully_right(edit state) }
+  var wanted = Set.of(tags)
   for _ in state.wood.trees {
-    if state.activity is :sweeping(current, _) and current.sighted == tag - 1 { return }
+    if wanted.is_empty() { break }
+    if state.activity is :sweeping(current, _)
+        and current.sighted is some(id)
+        and wanted.has(id + 1) {
+      _ = wanted.swap_remove(id + 1)
+      state.toggle_count()
+    }
+
     state.turn(:right)
   }
 
-  panic("the gauge doesn't stop at that tree")
-}
-
-// She counts the trees that have these tags, and finishes the circle.
-pub fn count_circle(edit state: App, tags: [Int]) {
-  for tag in tags {
-    sight(edit state, tag)
-    state.toggle_count()
-  }
-
+  expect wanted.is_empty()
   state.finish_circle()
 }
 

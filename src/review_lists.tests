@@ -286,21 +286,11 @@ test "a miscount at a mirage is pictured from there, with that circle's ticks" {
   }
 }
 
-// She turns to the tree that has this tag, from where she stands.
-fn turned_to(take state: App, tag: Int) -> App {
-  for _ in state.wood.trees {
-    if press(state, "").screen.contains("Tree {tag},") { return state }
-    state.turn(:right)
-  }
-
-  panic("the gauge doesn't stop at that tree")
-}
-
 test "a hidden tree that she wrongly counted doesn't get a missed tree's lesson" {
   var state = holding(:medium, growth.grow(7))
   direct.walk_to(edit state, Spot { column: 9, row: 8 })
-  state = press(turned_to(press(state, "\r").state, 145), " dd").state
-  state = press(turned_to(state, 677), " \ryr{right}").state
+  state = press(typing.turn_to(press(state, "\r").state, 145), " dd").state
+  state = press(typing.turn_to(state, 677), " \ryr{right}").state
   :reviewing(found) = state.activity else panic("she's in the review")
   for (tag, words, lesson) in [
     (145, "wrongly counted partly hidden", tape_first),

@@ -7,7 +7,7 @@ import ./growth
 import ./plain
 import ./readback { Outcome, number_after }
 import ./stakes { Grid }
-import ./typing { pine_and_oak, press, reviewing }
+import ./typing { pine_and_oak, press, review_after }
 import ./wood { Cover, Wood }
 
 const cause_titles: List<Text> = ["Miscounts", "Choice of points", "Sampling luck"]
@@ -120,7 +120,7 @@ fn choice_notes(shown: Outcome) -> List<Text> {
 }
 
 test "points on poor ground aren't praised, and the stand that she left out is named" {
-  shown = reviewing(10, [(10, 5), (0, -15), (5, 10), (-15, -15)])
+  shown = review_after(10, [(10, 5), (0, -15), (5, 10), (-15, -15)])
   expect number_after("Choice of points", shown.screen) == -46.9
   expect number_after("True total", shown.screen) == 114.4
   expect choice_notes(shown) == [
@@ -130,7 +130,7 @@ test "points on poor ground aren't praised, and the stand that she left out is n
 }
 
 test "points on rich ground aren't praised, and their notes leave room for luck's" {
-  shown = reviewing(4, pine_and_oak)
+  shown = review_after(4, pine_and_oak)
   expect number_after("Choice of points", shown.screen) == 40.6
   expect number_after("True total", shown.screen) == 112.6
   expect choice_notes(shown) == [
@@ -142,14 +142,14 @@ test "points on rich ground aren't praised, and their notes leave room for luck'
 }
 
 test "a point in every stand isn't enough for praise" {
-  shown = reviewing(7, [(-5, -10), (-5, 15), (-30, -10), (-5, 5)])
+  shown = review_after(7, [(-5, -10), (-5, 15), (-30, -10), (-5, 5)])
   expect number_after("Choice of points", shown.screen) == -16.1
   expect number_after("True total", shown.screen) == 105.7
   expect choice_notes(shown) == ["Your points' ground is poorer than the wood as a whole."]
 }
 
 test "points that stand for the wood are praised, though a small stand has none" {
-  shown = reviewing(7, [(0, -5), (25, 0), (0, 15), (5, -5)])
+  shown = review_after(7, [(0, -5), (25, 0), (0, 15), (5, -5)])
   expect shown.state.points.all(point => shown.state.wood.cover_at(point.spot) is not :cutover)
   expect number_after("Choice of points", shown.screen) == 3.3
   expect choice_notes(shown) == ["Well spread. Each stand is within a point of its fair share."]

@@ -2,16 +2,12 @@ import ./fixtures { mid_station, oak, small_wood, wood_of }
 import ./gauge { Gauge }
 import ./ground { Spot }
 import ./growth
+import ./readback
 
 fn picture(wood: Wood, view: Panorama, aim: Trunk?, counted: Set<TreeId> = Set()) -> List<Text> {
   var frame = Frame.new((41, 12))
   draw(edit frame, wood, view, aim, counted)
   frame.text().lines().map(line => Text(line))
-}
-
-// The width in half cells of the solid trunk in the row above the gauge, with nothing touching it.
-fn drawn_width(rows: [Text]) -> Int {
-  2 * rows[4].count("█") + rows[4].count("▌") + rows[4].count("▐")
 }
 
 test "the gauge is held against the middle of the trunk" {
@@ -33,8 +29,12 @@ test "a trunk drawn wider than the gauge is in, and one drawn narrower is out" (
     tree = grown.trees[target.id]
     alone = Wood { ..grown, trees: [tree] }
     view = Panorama.new(alone, gauge, spot.station(), 0)
-    width = drawn_width(picture(alone, view, view.trunk(0)))
+    rows = picture(alone, view, view.trunk(0))
+    width = readback.drawn_width(rows.join("\n"))
     expect width == target.width
+
+    // With no other tree, every half cell of ink is one of this trunk's edges.
+    expect rows[4].count("▐") == rows[4].count("▐█") and rows[4].count("▌") == rows[4].count("█▌")
     expect width == 2 * "[====]".size
       or (width > 2 * "[====]".size) == tree.is_in(gauge, spot.station())
   }

@@ -6,7 +6,7 @@ import ./ground { Spot, Station }
 import ./growth { Seed }
 import ./plain
 import ./readback { drawn_width, number_after }
-import ./typing { Press, count_by_keys, escape, press }
+import ./typing { Press, escape, press }
 import ./wood { Wood }
 
 test "the tape's limit and the tally's worth are those of her gauge" {
@@ -109,7 +109,8 @@ test "a stake in a corner leads to three mirages, whose tallies add up to one po
     expect state.points.is_empty()
     expect state.wood.sample(:medium, state.stations()[place]).map(id => id + 1) == tags
 
-    direct.sight(edit state, 387)
+    direct.step_fully_right(edit state)
+    state = typing.turn_to(state, 387)
     expect not press(state, "").screen.contains("Distance")
     taped = press(state, "t")
     expect number_after("Distance", taped.screen) == distance
@@ -159,7 +160,10 @@ const belonging: List<List<Int>> = [[58, 387, 677], [387, 677], [387], []]
 
 // In each of the next circles she turns fully, counts these trees, and presses Enter.
 fn finish_circles(take state: App, tallies: [List<Int>]) -> App {
-  for tags in tallies { state = press(count_by_keys(state, tags), "\r").state }
+  for tags in tallies {
+    state = press(typing.step_and_count(state, tags), "\r").state
+  }
+
   state
 }
 
@@ -172,7 +176,7 @@ const not_turned = "You haven't turned the whole circle."
 test "a doubled Enter doesn't finish a mirage that has one trunk" {
   var state = staking(:medium, :coarse, cruises.wood_7(Spot { column: 0, row: 41 }))
   direct.walk_to(edit state, Spot { column: 0, row: 41 })
-  mirage = press(count_by_keys(press(state, "\r").state, [118]), "\r")
+  mirage = press(typing.step_and_count(press(state, "\r").state, [118]), "\r")
   expect_shown(mirage.screen, ["At the west mirage", "Tree 118,", "Keep turning."])
 
   asked = press(mirage.state, "\r\r")
@@ -216,9 +220,8 @@ test "b takes her back to the stake, to count a tree that she left out" {
 }
 
 test "she finds the same trunk in the gauge, its tape reading and her step aside" {
-  var before = press(at_corner_stake(), "l".repeat(30))
-  while not before.screen.contains("Tree 387,") { before = press(before.state, "l") }
-  before = press(before.state, "tdd")
+  turned = press(at_corner_stake(), "l".repeat(30)).state
+  before = press(typing.turn_to(turned, 387), "tdd")
 
   back = press(before.state, "\rb")
   expect back == before and number_after("Distance", back.screen) == 22.0
@@ -236,7 +239,10 @@ test "a circle that she finished without turning is still to be turned" {
 test "b asks before it drops a circle with a tally, which then starts afresh" {
   arrived = press(finish_circles(at_corner_stake(), belonging[..1]), "")
   var state = arrived.state
-  for tag in belonging[1] { state = press(count_by_keys(state, [tag]), "t").state }
+  for tag in belonging[1] {
+    state = press(typing.step_and_count(state, [tag]), "t").state
+  }
+
   asked = press(state, "b")
   expect_shown(asked.screen, [
     "This circle's tally will be lost.",
@@ -272,7 +278,7 @@ test "a tree that she wrongly counts after going back is in the review once" {
 }
 
 test "b does nothing in the instructions or a question" {
-  state = count_by_keys(finish_circles(at_corner_stake(), belonging[..2]), [387])
+  state = typing.step_and_count(finish_circles(at_corner_stake(), belonging[..2]), [387])
   unturned = finish_circles(at_corner_stake(), belonging[..1])
   for (start, keys) in [
     (state, "?"),

@@ -1,7 +1,6 @@
 // Acts for the student by pressing keys at the whole interface, which runs with no terminal.
 import extra/term_ui as ui
 import ./app { App }
-import ./direct
 import ./growth { Seed }
 import ./readback { Outcome }
 import ./view
@@ -65,8 +64,8 @@ pub fn keys_to_walk(walk: Walk) -> Text {
 // The keys that walk to a point and finish it, with nothing counted.
 pub fn keys_for_empty_point(walk: Walk) -> Text { keys_to_walk(walk) + "\r\ry" }
 
-// She has taken a point after each of these walks in this wood, and opened the review.
-pub fn reviewing(seed: Seed, walks: [Walk]) -> Outcome {
+// She takes an empty point after each of these walks in this wood, and opens the review.
+pub fn review_after(seed: Seed, walks: [Walk]) -> Outcome {
   press(
     App.new(seed, growth.grow(seed)),
     walks.map(walk => keys_for_empty_point(walk)).join("") + "r",
@@ -76,13 +75,20 @@ pub fn reviewing(seed: Seed, walks: [Walk]) -> Outcome {
 // In wood 4, two of these points are in the old pine and two in the oak.
 pub const pine_and_oak: List<Walk> = [(0, -5), (5, 5), (5, 15), (-20, 0)]
 
-// With the keys, she turns fully and then counts the trees that have these tags.
-pub fn count_by_keys(state: App, tags: [Int]) -> App {
-  var next = press(state, "l".repeat(30)).state
-  for tag in tags {
-    direct.sight(edit next, tag)
-    next = press(next, " ").state
+// She turns right until she's shown the tree that has this tag. She doesn't step aside.
+pub fn turn_to(state: App, tag: Int) -> App {
+  var now = press(state, "")
+  for _ in state.wood.trees {
+    if now.screen.contains("Tree {tag},") { return now.state }
+    now = press(now.state, "l")
   }
 
+  panic("the gauge doesn't stop at that tree")
+}
+
+// She turns fully, steps as far right as she can, and counts the trees that have these tags.
+pub fn step_and_count(state: App, tags: [Int]) -> App {
+  var next = press(state, "l".repeat(30) + "d".repeat(16)).state
+  for tag in tags { next = press(turn_to(next, tag), " ").state }
   next
 }

@@ -203,7 +203,7 @@ test "she's asked before losing a tally" {
 
 // She's on the Points page of a review in wood 4, at the third of her four points.
 fn at_third_point() -> Outcome {
-  typing.press(typing.reviewing(4, typing.pine_and_oak).state, "{right}{right}{down}{down}")
+  typing.press(typing.review_after(4, typing.pine_and_oak).state, "{right}{right}{down}{down}")
 }
 
 test "n in the review asks first, and no other key gets past the question" {
