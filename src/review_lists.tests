@@ -6,8 +6,31 @@ import ./ground { Spot, Station }
 import ./growth { Seed }
 import ./plain
 import ./readback { Outcome, drawn_width }
-import ./typing { down, escape, pine_and_oak, keys_for_empty_point, press, right }
+import ./typing {
+  after_keys, careless_keys, down, end, escape, keys_for_empty_point, pine_and_oak, press, right,
+}
 import ./wood { Cover, Wood }
+
+test "the review lists each miscounted tree, with its measurements" {
+  rows = after_keys("{careless_keys}r{right}").rows()
+  expect rows.filter(row => row.contains(" ft ")) == [
+    "1 2 20.0 in 30.0 ft 38.8 ft missed hidden",
+    "1 3 10.0 in 19.5 ft 19.4 ft wrongly counted a close call",
+    "1 4 10.0 in 19.4 ft 19.4 ft missed a close call",
+  ]
+  expect rows.any(row => row.contains("look behind wide trunks"))
+  expect after_keys("{careless_keys}r{right}{down}").screen.contains("as the gauge, tape it")
+}
+
+test "a list that's longer than the screen scrolls to its end" {
+  keys = careless_keys.repeat(12) + "r{right}"
+  expect after_keys(keys).screen.contains("Miscounted trees (36)")
+  expect after_keys(keys + end).rows().any(row => row.starts_with("12 4 10.0 in"))
+}
+
+test "a faultless cruise has no trees to list" {
+  expect after_keys("\r ddl ll l\rr{right}").screen.contains("You missed no tree")
+}
 
 // With factor 10, from the middle of the wood, and then from 30 feet east of it:
 const two_point_wood = wood_of([
@@ -165,6 +188,81 @@ fn check_miscount_rows(state: App) {
   expect shown.screen.contains("Miscounted trees ({miscounted})")
 }
 
+test "a tree that's hidden wherever she stands is listed like any other" {
+  var state = holding(:narrow, growth.grow(8027))
+  direct.walk_to(edit state, Spot { column: 103, row: 28 })
+  row = state.wood.sample(:narrow, state.spot.station()).find(395) else panic("tree 396 belongs")
+  shown = press(state, "\r\ryr{right}" + down.repeat(row))
+  expect shown.rows().any(line => line.starts_with("1 396 ") and line.ends_with("missed hidden"))
+  expect shown.screen.contains("The rule holds for hidden trees")
+}
+
+test "a tree that no step shows whole is pictured from the step that shows the most" {
+  // Tree 41 is 16 half cells wide. It's hidden from the point, and the best step shows 15.
+  var state = holding(:medium, growth.grow(3))
+  direct.walk_to(edit state, Spot { column: 108, row: 2 })
+  shown = press(state, "\r\ryr{right}")
+  expect shown.rows().has("1 41 25.2 in 36.7 ft 49.0 ft missed hidden")
+  expect drawn_width(shown.screen) == 15
+}
+
+// At the stake at 1,1 she leaves out tree 677 at the west mirage, and counts it at the north one.
+fn swapped_mirages() -> App {
+  var state = at_corner_stake()
+  direct.count_circle(edit state, [58, 387, 677])
+  direct.count_circle(edit state, [387])
+  direct.count_circle(edit state, [387, 677])
+  direct.count_circle(edit state, [])
+  state
+}
+
+test "miscounts at two mirages are both listed, though they cancel out" {
+  state = swapped_mirages()
+  expect readback.number_after("Miscounts", press(state, "r").screen) == 0.0
+  expect press(state, "r{right}{right}").rows().any(row => row.starts_with("1 Old pine 6 6 "))
+  expect press(state, "r{right}").rows().filter(row => row.contains(" ft ")) == [
+    "1 west 677 24.1 in 37.4 ft 46.8 ft missed plain to see",
+    "1 north 677 24.1 in 51.6 ft 46.8 ft wrongly counted a close call",
+  ]
+}
+
+test "a miscount at a mirage is pictured from there, with that circle's ticks" {
+  for row, width in [15, 11] {
+    screen = press(swapped_mirages(), "r{right}" + down.repeat(row)).screen
+    expect drawn_width(screen) == width and screen.contains("█✓█") == (row == 1)
+  }
+}
+
+test "a hidden tree that she wrongly counted doesn't get a missed tree's lesson" {
+  var state = holding(:medium, growth.grow(7))
+  direct.walk_to(edit state, Spot { column: 9, row: 8 })
+  state = press(typing.turn_to(press(state, "\r").state, 145), " dd").state
+  state = press(typing.turn_to(state, 677), " \ryr{right}").state
+  :reviewing(found) = state.activity else panic("she's in the review")
+  for (tag, words, lesson) in [
+    (145, "wrongly counted partly hidden", tape_first),
+    (677, "wrongly counted hidden", tape_first),
+    (380, "missed hidden", look_behind),
+    (526, "missed partly hidden", see_both_edges),
+  ] {
+    place = found.miscounts.find_where(listed => listed.tree + 1 == tag) else panic("it's listed")
+    rows = press(state, down.repeat(place)).rows()
+    expect rows.any(row => row.starts_with("1 {tag} ") and row.contains(" ft {words}"))
+    expect rows.has(lesson)
+  }
+}
+
+test "the review lists each point" {
+  rows = after_keys("{careless_keys}{careless_keys}r{right}{right}").rows()
+  expect rows.has("1 Oak wood 2 3 0.1") and rows.has("2 Oak wood 2 3 0.1 point 1")
+}
+
+test "an empty point at the edge is tallied as nothing, and named in the review" {
+  at_edge = "K".repeat(7) + "\r"
+  expect after_keys(at_edge).screen.contains("No trunk in sight")
+  expect after_keys("{at_edge} t\rr{right}{right}").rows().has("1 Oak wood 0 0 0.0 the edge")
+}
+
 fn check_point_rows(state: App) {
   (wood, gauge, grid) = (state.wood, state.gauge, state.grid)
   rows = press(state, "r{right}{right}").rows()
@@ -239,68 +337,4 @@ test "the map marks the selected point, and numbers the others" {
   first = press(holding(:medium, wood_of([])), "HHHH\r\rLLLLLLLL\r\rKr{right}{right}")
   expect first.screen.contains(`"@"""""""""""2"`)
   expect press(first.state, down).screen.contains(`"1"""""""""""@"`)
-}
-
-test "a tree that's hidden wherever she stands is listed like any other" {
-  var state = holding(:narrow, growth.grow(8027))
-  direct.walk_to(edit state, Spot { column: 103, row: 28 })
-  row = state.wood.sample(:narrow, state.spot.station()).find(395) else panic("tree 396 belongs")
-  shown = press(state, "\r\ryr{right}" + down.repeat(row))
-  expect shown.rows().any(line => line.starts_with("1 396 ") and line.ends_with("missed hidden"))
-  expect shown.screen.contains("The rule holds for hidden trees")
-}
-
-test "a tree that no step shows whole is pictured from the step that shows the most" {
-  // Tree 41 is 16 half cells wide. It's hidden from the point, and the best step shows 15.
-  var state = holding(:medium, growth.grow(3))
-  direct.walk_to(edit state, Spot { column: 108, row: 2 })
-  shown = press(state, "\r\ryr{right}")
-  expect shown.rows().has("1 41 25.2 in 36.7 ft 49.0 ft missed hidden")
-  expect drawn_width(shown.screen) == 15
-}
-
-// At the stake at 1,1 she leaves out tree 677 at the west mirage, and counts it at the north one.
-fn swapped_mirages() -> App {
-  var state = at_corner_stake()
-  direct.count_circle(edit state, [58, 387, 677])
-  direct.count_circle(edit state, [387])
-  direct.count_circle(edit state, [387, 677])
-  direct.count_circle(edit state, [])
-  state
-}
-
-test "miscounts at two mirages are both listed, though they cancel out" {
-  state = swapped_mirages()
-  expect readback.number_after("Miscounts", press(state, "r").screen) == 0.0
-  expect press(state, "r{right}{right}").rows().any(row => row.starts_with("1 Old pine 6 6 "))
-  expect press(state, "r{right}").rows().filter(row => row.contains(" ft ")) == [
-    "1 west 677 24.1 in 37.4 ft 46.8 ft missed plain to see",
-    "1 north 677 24.1 in 51.6 ft 46.8 ft wrongly counted a close call",
-  ]
-}
-
-test "a miscount at a mirage is pictured from there, with that circle's ticks" {
-  for row, width in [15, 11] {
-    screen = press(swapped_mirages(), "r{right}" + down.repeat(row)).screen
-    expect drawn_width(screen) == width and screen.contains("█✓█") == (row == 1)
-  }
-}
-
-test "a hidden tree that she wrongly counted doesn't get a missed tree's lesson" {
-  var state = holding(:medium, growth.grow(7))
-  direct.walk_to(edit state, Spot { column: 9, row: 8 })
-  state = press(typing.turn_to(press(state, "\r").state, 145), " dd").state
-  state = press(typing.turn_to(state, 677), " \ryr{right}").state
-  :reviewing(found) = state.activity else panic("she's in the review")
-  for (tag, words, lesson) in [
-    (145, "wrongly counted partly hidden", tape_first),
-    (677, "wrongly counted hidden", tape_first),
-    (380, "missed hidden", look_behind),
-    (526, "missed partly hidden", see_both_edges),
-  ] {
-    place = found.miscounts.find_where(listed => listed.tree + 1 == tag) else panic("it's listed")
-    rows = press(state, down.repeat(place)).rows()
-    expect rows.any(row => row.starts_with("1 {tag} ") and row.contains(" ft {words}"))
-    expect rows.has(lesson)
-  }
 }

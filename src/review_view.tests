@@ -7,7 +7,7 @@ import ./growth
 import ./plain
 import ./readback { Outcome, number_after }
 import ./stakes { Grid }
-import ./typing { pine_and_oak, press, review_after }
+import ./typing { after_keys, careless_keys, end, escape, pine_and_oak, press, review_after, right }
 import ./wood { Cover, Wood }
 
 const cause_titles: List<Text> = ["Miscounts", "Choice of points", "Sampling luck"]
@@ -23,6 +23,35 @@ fn bar_length(title: Str, screen: Str) -> Int {
 
 fn normal_range(screen: Str) -> F64 {
   number_after("±", screen.cut_text("Sampling luck").1 else panic("luck has a row"))
+}
+
+test "there's no review without a point" {
+  expect after_keys("r").screen.contains("nothing to review")
+}
+
+test "the review shows the estimate, the truth and each cause" {
+  screen = after_keys("{careless_keys}r").screen
+  expect screen.contains("Your estimate       40.0 sq ft/acre, or 240 sq ft in all, from 1 point")
+  expect screen.contains("True total           1.2 sq ft/acre, or 7 sq ft in all, from all 5 trees")
+  expect screen.contains("Error              +38.8")
+  expect screen.contains("Miscounts          -20.0")
+  expect screen.contains("Choice of points    +0.4")
+  expect screen.contains("Sampling luck      +58.4")
+  expect screen.contains("2 missed and 1 wrongly counted")
+  expect screen.contains("It takes more points") and screen.contains("drawn to big trunks")
+}
+
+test "a new review starts at its first page" {
+  screen = after_keys("{careless_keys}r{right}{end}{escape}r").screen
+  expect screen.contains("True total")
+}
+
+test "after a review she can take more points, or start again in a new wood" {
+  more = after_keys("{careless_keys}r{escape}L")
+  expect more.state.points.size == 1 and more.screen.contains("close to point 1")
+  fresh = after_keys("g\rlll\rrny").state
+  expect fresh.points.is_empty() and fresh.activity is :walking and fresh.gauge is :wide
+  expect fresh.wood == growth.grow(fresh.seed)
 }
 
 test "the largest cause fills its side of the axis, and the others are in proportion" {

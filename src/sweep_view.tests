@@ -6,8 +6,31 @@ import ./ground { Spot, Station }
 import ./growth { Seed }
 import ./plain
 import ./readback { drawn_width, number_after }
-import ./typing { Press, escape, press }
+import ./typing { Press, after_keys, escape, left, press, right }
 import ./wood { Wood }
+
+test "she steps aside to reach a hidden tree" {
+  expect after_keys("\r{right}").screen.contains("Tree 3, oak. Is it wider")
+  expect after_keys("\rd{right}").screen.contains("Tree 2, oak. It's partly hidden")
+  expect after_keys("\raa{left}").screen.contains("Tree 2, oak. Is it wider")
+  expect after_keys("\raa").screen.contains("Stepped 4 ft left")
+}
+
+test "the tape tells two doubtful trees apart, and counts neither" {
+  out = after_keys("\rlt").screen
+  expect out.contains("Diameter  10.0 in") and out.contains("Limit     19.4 ft")
+  expect out.contains("Distance  19.5 ft") and out.contains("0 trees")
+  expect after_keys("\rllt").screen.contains("Distance  19.4 ft")
+}
+
+test "a reading is shown only for a tree that was taped, and is kept" {
+  expect not after_keys("\rltl").screen.contains("Distance")
+  expect after_keys("\rltlh").screen.contains("Distance  19.5 ft")
+}
+
+test "the tape runs from the point, even when she has stepped aside" {
+  expect after_keys("\rdddt").screen.contains("Distance  15.0 ft")
+}
 
 test "the tape's limit and the tally's worth are those of her gauge" {
   for (gauge, limit, factor) in [
@@ -136,6 +159,11 @@ test "Enter leads on to the next circle, after asking if she hasn't turned fully
   expect press(next.state, "l".repeat(20) + "\r").screen.contains("At the north mirage")
 }
 
+test "a dropped point isn't in her notes" {
+  outcome = after_keys("\r {escape}yk")
+  expect outcome.state.points.is_empty() and outcome.state.activity is :walking
+}
+
 test "Esc at a mirage drops every circle, and asks first though this one has no tally" {
   var state = at_corner_stake()
   direct.count_circle(edit state, [58, 387, 677])
@@ -181,7 +209,7 @@ test "a doubled Enter doesn't finish a mirage that has one trunk" {
 
   asked = press(mirage.state, "\r\r")
   expect asked.screen.contains(not_turned) and asked.state.points.is_empty()
-  turned = press(asked.state, "n {typing.right}")
+  turned = press(asked.state, "n {right}")
   expect turned.screen.contains("You've turned fully.")
   done = press(turned.state, "\r")
   expect done.state.dialog is none and done.state.points.map(point => point.tally()) == [2]
@@ -197,7 +225,7 @@ test "taping, counting and stepping aside aren't turning, though there's only on
   }
 
   expect press(state, "\r").screen.contains(not_turned)
-  done = press(state, "\rn{typing.left}\r").state
+  done = press(state, "\rn{left}\r").state
   expect done.dialog is none and done.points.map(point => point.tally()) == [1]
 }
 
@@ -272,7 +300,7 @@ test "a tree that she wrongly counts after going back is in the review once" {
   done = finish_circles(back.state, [[58], [387], []])
   expect_shown(press(done, "").screen, ["Tallies: 7", "140.0 sq ft/acre"])
   expect press(done, "r").screen.contains("Miscounts          +20.0")
-  [row] = press(done, "r{typing.right}").rows().filter(line => line.contains(" ft "))
+  [row] = press(done, "r{right}").rows().filter(line => line.contains(" ft "))
     else panic("the list has one row")
   expect row.starts_with("1 west 58 ") and row.contains(" 66.7 ft 59.1 ft wrongly counted")
 }
@@ -282,7 +310,7 @@ test "b does nothing in the instructions or a question" {
   unturned = finish_circles(at_corner_stake(), belonging[..1])
   for (start, keys) in [
     (state, "?"),
-    (state, "?{typing.right}"),
+    (state, "?{right}"),
     (state, "b"),
     (state, "q"),
     (state, escape),
@@ -345,7 +373,7 @@ test "b doesn't reopen a finished point, from its spot, from elsewhere or from t
 }
 
 test "b does nothing in the review" {
-  keys = "r" + typing.right.repeat(each(0..3))
+  keys = "r" + right.repeat(each(0..3))
   reviewing = press(finish_circles(at_corner_stake(), belonging), keys)
   expect press(reviewing.state, "b") == reviewing
 }

@@ -1,6 +1,7 @@
 // Acts for the student by pressing keys at the whole interface, which runs with no terminal.
 import extra/term_ui as ui
 import ./app { App }
+import ./fixtures { small_wood }
 import ./growth { Seed }
 import ./readback { Outcome }
 import ./view
@@ -50,6 +51,12 @@ pub fn press(take state: App, keys: Str, size: (Int, Int) = (80, 24)) -> Outcome
   screen = render(edit session, edit state)
   Outcome { state, screen, has_quit: session.has_quit() }
 }
+
+// She presses these keys in the middle of `small_wood`, at the start of a free cruise.
+pub fn after_keys(keys: Str) -> Outcome { press(App.new(1, small_wood), keys) }
+
+// There, these take a point that counts tags 1 and 3, so it misses 2 and 4.
+pub const careless_keys = "\r l ll\r"
 
 // So many paces east, and then so many south. West and north are negative.
 pub type Walk = (Int, Int)

@@ -1,14 +1,78 @@
+import sim
 import unicode
 import ./cruises { holding, staking, wood_7 }
 import ./direct
-import ./fixtures { oak, small_wood, wood_of }
+import ./fixtures { middle, oak, point_at, small_wood, wood_of }
 import ./gauge { Gauge }
 import ./ground { Spot }
 import ./growth
 import ./plain
 import ./stakes { Grid }
-import ./typing { escape, press }
+import ./typing { after_keys, escape, left, press, right, shift_left, up }
 import ./wood { Wood }
+
+test "arrows and letters walk a pace, and with Shift five" {
+  expect after_keys("{up}{right}{right}").state.spot == Spot { column: 57, row: 32 }
+  expect after_keys("{shift_left}J").state.spot == Spot { column: 50, row: 38 }
+  expect after_keys("hjkl{left}{right}").state.spot == middle
+}
+
+test "a walk stops at the edge, and she's warned there" {
+  outcome = after_keys("K".repeat(9))
+  expect outcome.state.spot == Spot { column: 55, row: 0 }
+  expect outcome.screen.contains("near the edge")
+    and not after_keys("").screen.contains("near the edge")
+}
+
+// With no trees every spot is open. She types `between` after each point.
+fn check_spots(route: [Spot], between: Str) {
+  var state = App.new(1, wood_of([])), here = middle
+  for place, spot in route {
+    keys = typing.keys_for_empty_point((spot.column - here.column, spot.row - here.row))
+    state = press(state, keys + between).state
+    here = spot
+    expect state.spot == spot and state.points.map(point => point.spot) == route[..=place]
+  }
+}
+
+type Tour = List<Spot> where it.size <= 8
+
+test "every point is taken at the spot that she has walked to" (route: Tour) {
+  set_time_limit(120s)
+  check_spots(route, sim.one_of(["", "\rad{escape}", "r{escape}"]))
+}
+
+test "a point is still taken where she stands after hundreds of others" {
+  set_time_limit(120s)
+  check_spots(ground.all_spots()[..300], "")
+}
+
+test "there's no point to be taken inside a trunk" {
+  outcome = after_keys("K\r")
+  expect outcome.state.activity is :walking and outcome.screen.contains("A trunk is in the way")
+}
+
+test "the legend gives each stand's share of the wood" {
+  expect after_keys("").screen.contains("Oak wood    100%")
+}
+
+test "g changes the gauge" {
+  expect after_keys("").screen.contains("factor 20")
+    and after_keys("g").screen.contains("factor 40")
+  expect after_keys("gg").screen.contains("factor 10")
+}
+
+test "the gauge can't change once a point is finished" {
+  outcome = after_keys("\rlll\rg")
+  expect outcome.state.gauge is :medium and outcome.screen.contains("the same gauge")
+}
+
+test "a point's tally becomes the estimate" {
+  expect after_keys("\r ll ").screen.contains("= 40 sq ft/acre")
+  outcome = after_keys("\r ll ll\r")
+  expect outcome.state.points == [point_at(middle, [0, 3])]
+  expect outcome.screen.contains("40.0 sq ft/acre") and outcome.screen.contains("100%       1")
+}
 
 test "the running estimate is her gauge's factor times her mean tally" {
   for (gauge, estimate) in [(Gauge.narrow, "15.0"), (:medium, "30.0"), (:wide, "60.0")] {
