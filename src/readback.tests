@@ -21,3 +21,7 @@ pub fn number_after(label: Str, screen: Str) -> F64 {
   rest.words().first()?.replace(",", "").trim_suffix(".").to_float()
     else panic("a number follows the label")
 }
+
+pub fn expect_shown(screen: Str, phrases: [Text]) {
+  for phrase in phrases { expect screen.contains(phrase) }
+}
