@@ -81,7 +81,7 @@ test "any keys at any size leave a review that's true to her notes" (
   check_steps(App.new(seed, growth.grow(seed)), "\r l\ry", steps)
 }
 
-test "so do any keys from a mirage on" (steps: List<Step>) {
+test "any keys from a mirage on leave a review that's true to her notes" (steps: List<Step>) {
   set_time_limit(120s)
   check_steps(cruises.at_corner_stake(), " l\ry \ry", steps)
 }

@@ -49,7 +49,11 @@ test "a careful student is never charged with a miscount" (seed: Seed, gauge: Ga
     and found.causes.miscounts() == 0
 }
 
-test "nor is she at a stake's mirages" (seed: Seed, gauge: Gauge, anchor: Spot) {
+test "a careful student is never charged with a miscount at a stake's mirages" (
+  seed: Seed,
+  gauge: Gauge,
+  anchor: Spot,
+) {
   wood = Wood { ..growth.grow(seed), anchor: cruises.toward_corner(anchor) }
   var state = App { seed, wood, gauge, grid: :coarse }
   for stake in state.untaken_stakes() {

@@ -35,7 +35,7 @@ test "n in the review asks first, and no other key gets past the question" {
   expect back.state.bookmark.page is :points and back.state.bookmark.point == 2
 }
 
-test "both questions are asked on every page, and going back leaves the page as it was" {
+test "n and q ask on every page of the review, and declining leaves the page as it was" {
   // The summary has to scroll on a terminal this short.
   size = (80, 14)
   place = "{careless_keys}{careless_keys}r" + right.repeat(each(0..3)) + down

@@ -31,7 +31,7 @@ test "b takes her back to the stake, to count a tree that she left out" {
   expect press(done.state, "r").screen.contains("Miscounted trees (0)")
 }
 
-test "she finds the same trunk in the gauge, its tape reading and her step aside" {
+test "going back restores the trunk in the gauge, its tape reading and her step aside" {
   turned = press(at_corner_stake(), "l".repeat(30)).state
   before = press(typing.turn_to(turned, 387), "tdd")
 
@@ -136,7 +136,7 @@ test "there's no circle to go back to at the start, or once she has dropped the 
   expect press(dropped.state, "\rb").screen.contains(no_circle)
 }
 
-test "once she's told so, her next key in the circle works as usual and clears the message" {
+test "after a refused b, her next key in the circle works as usual and clears the message" {
   keys = each("l", "h", "a", "d", " ", "t", "\ry", escape)
   expect press(at_corner_stake(), "b{keys}") == press(at_corner_stake(), keys)
 }

@@ -89,7 +89,11 @@ test "the list has just the trees that plain working finds, and the picture foll
   if not state.points.is_empty() { check_miscount_rows(state) }
 }
 
-test "so it does at mirages" (seed: Seed, gauge: Gauge, anchor: Spot) {
+test "the list has just the trees that plain working finds at mirages" (
+  seed: Seed,
+  gauge: Gauge,
+  anchor: Spot,
+) {
   set_time_limit(120s)
   wood = Wood { ..growth.grow(seed), anchor: cruises.toward_corner(anchor) }
   var state = staking(gauge, :coarse, wood)
@@ -100,7 +104,7 @@ test "so it does at mirages" (seed: Seed, gauge: Gauge, anchor: Spot) {
   if not state.points.is_empty() { check_miscount_rows(state) }
 }
 
-test "and when she steps right aside, tapes a few trunks, and gets every one wrong" (
+test "the list agrees with plain working when she steps aside, tapes, and gets every tree wrong" (
   seed: Seed,
   gauge: Gauge,
   spot: Spot,
@@ -297,7 +301,7 @@ test "each point's row agrees with plain working, with any gauge" (
   check_point_rows(careless_cruise(gauge, wood, route))
 }
 
-test "so does each stake's row, which takes in its mirages" (
+test "each stake's row agrees with plain working, and takes in its mirages" (
   seed: Seed,
   gauge: Gauge,
   anchor: Spot,

@@ -77,7 +77,12 @@ test "each figure and bar in the summary agrees with plain working, with any gau
   if not state.points.is_empty() { check_summary(state) }
 }
 
-test "so do they while stakes remain" (seed: growth.Seed, gauge: Gauge, grid: Grid, anchor: Spot) {
+test "the summary agrees with plain working while stakes remain" (
+  seed: growth.Seed,
+  gauge: Gauge,
+  grid: Grid,
+  anchor: Spot,
+) {
   set_time_limit(120s)
   var state = staking(gauge, grid, Wood { ..thinned(growth.grow(seed)), anchor })
   for stake in plain.stakes(state.wood, grid)[..3] { direct.take_careless_point(edit state, stake) }
@@ -85,7 +90,12 @@ test "so do they while stakes remain" (seed: growth.Seed, gauge: Gauge, grid: Gr
   expect choice_notes(press(state, "r")) == ["You have taken 3 of {grid.stakes} stakes."]
 }
 
-test "and once every stake is taken" (seed: growth.Seed, gauge: Gauge, grid: Grid, anchor: Spot) {
+test "the summary and its 95% limits agree with plain working once every stake is taken" (
+  seed: growth.Seed,
+  gauge: Gauge,
+  grid: Grid,
+  anchor: Spot,
+) {
   set_time_limit(120s)
   var state = staking(gauge, grid, Wood { ..thinned(growth.grow(seed)), anchor })
   for stake in reverse plain.stakes(state.wood, grid) {

@@ -70,7 +70,11 @@ test "neither the picture nor the tape misleads her, with any gauge and from any
   }
 }
 
-test "nor do they at a mirage" (seed: Seed, anchor: Spot, stance: panorama.Stance) {
+test "neither the picture nor the tape misleads her at a mirage" (
+  seed: Seed,
+  anchor: Spot,
+  stance: panorama.Stance,
+) {
   set_time_limit(120s)
   wood = Wood {
     ..growth.grow(seed),

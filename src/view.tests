@@ -38,7 +38,10 @@ test "no screen is cut short on a terminal of 80 by 24 or more" (columns: Column
   }
 }
 
-test "nor is any screen of a staked cruise" (columns: Columns, rows: Rows) {
+test "no screen of a staked cruise is cut short at 80 by 24 or more" (
+  columns: Columns,
+  rows: Rows,
+) {
   set_time_limit(120s)
   for size in [(80, 24), (columns, rows)] { check_staked_screens(size) }
 }

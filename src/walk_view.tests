@@ -94,7 +94,7 @@ test "the warning about the edge reaches as far in as her gauge does, on every s
   }
 }
 
-test "the map shades the same ground, two columns to a pace" {
+test "the map shades the ground that's near the edge, two columns to a pace" {
   for (gauge, shaded) in [(Gauge.narrow, 16), (:medium, 12), (:wide, 8)] {
     var state = holding(gauge, wood_of([])), session = ui.Session.new((80, 24))
     direct.walk_to(edit state, Spot { column: 10, row: 33 })
