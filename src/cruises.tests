@@ -3,7 +3,7 @@ import ./app { App }
 import ./direct
 import ./gauge { Gauge }
 import ./ground { Spot }
-import ./growth
+import ./growth { Seed }
 import ./stakes { Grid }
 import ./wood { Wood }
 
@@ -46,6 +46,20 @@ pub fn careless_cruise(gauge: Gauge, wood: Wood, route: [Spot]) -> App {
 pub fn cruise_of_wood_7(taken: Size, careful_circles: Size = 4) -> App {
   state = staking(:medium, :coarse, wood_7())
   direct.take_stakes(state, state.untaken_stakes()[..taken], careful_circles)
+}
+
+// With factor 40, she has counted faultlessly at ten stakes in wood 7. A trunk has moved the third.
+pub fn wide_cruise_of_ten_stakes() -> App {
+  state = staking(:wide, :middling, wood_7(Spot { column: 56, row: 9 }))
+  direct.take_stakes(state, state.untaken_stakes())
+}
+
+// She has started a free cruise's first point at this spot.
+pub fn at_free_point(seed: Seed, gauge: Gauge, spot: Spot) -> App {
+  var state = holding(gauge, growth.grow(seed))
+  direct.walk_to(edit state, spot)
+  state.start_point()
+  state
 }
 
 // In `wood_7`, this stake has three mirages.

@@ -63,6 +63,17 @@ test "--anchor places the stakes"
   expect monitor.screens(Stdout.out).any(screen => screen.text().contains("1 east and 10 north"))
 }
 
+test "--anchor doesn't turn stakes on"
+    with Env = FakeEnv { vars: Map(), arguments: ["--wood", "7", "--anchor", "1,1"] } {
+  run_as_written()
+  Stdin.after(1s, "\r")
+  Stdin.after(2s, "q")
+  expect main() == 0
+  expect monitor.screens(Stdout.out).any(screen => {
+    screen.text().contains("s lays a grid of stakes") and not screen.text().contains("+")
+  })
+}
+
 test "an anchor that's malformed or outside the wood is refused" {
   run_as_written()
   anchor = each("110,0", "0,66", "5", "-1,0", "0,-1", "", ",", "1,", "1,1,1", "1.5,1", "a,b")

@@ -1,4 +1,5 @@
 // Reads back what's on the screen.
+import unicode
 import ./app { App }
 
 pub data Outcome { state: App, screen: Text, has_quit: Bool }
@@ -6,6 +7,16 @@ pub data Outcome { state: App, screen: Text, has_quit: Bool }
 // The screen's rows, with one space between words.
 pub fn Outcome.rows(self) -> List<Text> {
   @screen.lines().map(line => line.words().list().join(" "))
+}
+
+// The words in these rows, leaving out so many columns on the left.
+pub fn words_from_column(rows: [Str], column: Size) -> List<Text> {
+  var words = List<Text>()
+  for row in rows {
+    for word in row[unicode.first_graphemes(row, column).size..].words() { words.push(word) }
+  }
+
+  words
 }
 
 // How wide the sighted trunk is drawn in the row above the gauge, in half cells.

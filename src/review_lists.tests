@@ -5,7 +5,7 @@ import ./gauge { Gauge }
 import ./ground { Spot, Station }
 import ./growth { Seed }
 import ./plain
-import ./readback { Outcome, drawn_width }
+import ./readback { Outcome, drawn_width, words_from_column }
 import ./typing {
   after_keys, careless_keys, down, end, escape, keys_for_empty_point, pine_and_oak, press, right,
 }
@@ -341,4 +341,53 @@ test "the map marks the selected point, and numbers the others" {
   first = press(holding(:medium, wood_of([])), "HHHH\r\rLLLLLLLL\r\rKr{right}{right}")
   expect first.screen.contains(`"@"""""""""""2"`)
   expect press(first.state, down).screen.contains(`"1"""""""""""@"`)
+}
+
+const staked_note = "Belong is a faultless count at your stake and its mirages."
+const usual_note = "Usual is the mean count on all ground of that kind."
+const gap_note = "The gap between them is luck."
+
+// The words that are wrapped beside the Points page's map, between the legend and the list.
+fn points_note(screen: Str) -> Text {
+  rows = screen.lines()
+  first = rows.find_where(row => row.contains("Belong is")) else panic("the page has a note")
+  heading = rows.find_where(row => row.contains("Counted")) else panic("the page has a list")
+  words_from_column(rows[first..heading], map_columns).join(" ")
+}
+
+test "a free cruise's lists have their headings, with none for mirages" {
+  start = cruises.at_free_point(7, :medium, Spot { column: 9, row: 8 })
+  trees = press(typing.turn_to(start, 145), "t \ryr{right}")
+  expect trees.screen.contains("Miscounted trees (11)")
+  expect trees.rows().has("Point Tree Diameter Distance Limit Fault It was")
+
+  // The list is too long to fit, so the row ends in a scroll bar.
+  expect trees.rows().filter(row => row.contains(" ft "))[2]
+    == "1 145 16.9 in 39.3 ft 32.8 ft wrongly counted taped ┃"
+
+  points = press(trees.state, right)
+  expect points.rows().has("Point Stand Counted Belong Usual Near")
+  expect points.rows().has("1 Old pine 1 10 7.9")
+  expect points_note(points.screen)
+    == "Belong is a faultless count at your point. {usual_note} {gap_note}"
+}
+
+test "a staked cruise's list names each miscount's mirage, between its point and its tree" {
+  trees = press(at_corner_stake(), "\ry".repeat(4) + "r{right}")
+  expect trees.screen.contains("Miscounted trees (6)")
+  expect trees.rows().has("Point Mirage Tree Diameter Distance Limit Fault It was")
+  listed = trees.rows().filter(row => row.contains(" ft "))
+  expect listed.size == 6
+  for place, start in ["1 58 ", "1 387 ", "1 677 ", "1 west 387 ", "1 west 677 ", "1 north 387 "] {
+    expect listed[place].starts_with(start)
+  }
+}
+
+test "the gap between Belong and Usual is called luck only while stakes remain" {
+  for (state, note) in [
+    (press(at_corner_stake(), "\ry".repeat(4)).state, "{staked_note} {usual_note} {gap_note}"),
+    (cruises.wide_cruise_of_ten_stakes(), "{staked_note} {usual_note}"),
+  ] {
+    expect points_note(press(state, "r{right}{right}").screen) == note
+  }
 }

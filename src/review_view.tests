@@ -290,6 +290,19 @@ test "fifteen stakes from the south-east corner, with factor 10" {
   expect screen.contains("95% limits ±32.7 hold the true total")
 }
 
+test "ten stakes with factor 40, one of which has moved" {
+  state = cruises.wide_cruise_of_ten_stakes()
+  expect state.points[2].spot == Spot { column: 56, row: 8 }
+  expect state.points.map(point => point.tally()) == [6, 1, 6, 3, 7, 1, 0, 1, 4, 3]
+  refused = press(state, "\r")
+  expect refused.rows().has("You've taken this stake. No stakes are left. Press r for the review.")
+
+  shown = press(refused.state, "r")
+  expect number_after("Your estimate", shown.screen) == 128.0
+  expect shown.rows().has("Your 95% limits ±71.1 hold the true total.")
+  expect luck_and_note(shown) == (22.3, ordinary("37.7"))
+}
+
 // The review of a faultless cruise that has taken every stake.
 fn whole_grid_review(seed: growth.Seed, gauge: Gauge, grid: Grid, anchor: Spot) -> Outcome {
   start = staking(gauge, grid, Wood { ..growth.grow(seed), anchor })

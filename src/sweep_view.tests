@@ -43,6 +43,35 @@ test "the tape runs from the point, even when she has stepped aside" {
   expect after_keys("\rdddt").screen.contains("Distance  15.0 ft")
 }
 
+test "she's told how to judge a taped tree, and may count one that's out" {
+  start = cruises.at_free_point(7, :medium, Spot { column: 9, row: 8 })
+  taped = press(typing.turn_to(start, 145), "t")
+  expect_shown(taped.screen, ["Diameter  16.9 in", "Limit     32.8 ft", "Distance  39.3 ft"])
+  expect taped.rows().has("Tree 145, pine. Count it unless its distance is over its limit.")
+
+  counted = press(taped.state, " ")
+  expect counted.rows().has("Tree 145, pine: counted. Space takes it back out.")
+  expect ticks_on_dial(taped.screen) == 0 and ticks_on_dial(counted.screen) == 1
+  expect press(counted.state, "\r").screen.contains("y finish the point  n go back")
+}
+
+// The picture has ticks too, so this looks only at the side panel.
+fn ticks_on_dial(screen: Str) -> Int {
+  readback.words_from_column(screen.lines(), 80 - side_columns).sum(word => word.count("✓"))
+}
+
+test "a tree that's still hidden at her last step can be taped" {
+  stepped =
+    press(cruises.at_free_point(8027, :narrow, Spot { column: 103, row: 28 }), "d".repeat(9))
+  expect stepped.screen.contains("Stepped 16 ft right.")
+
+  sighted = press(typing.turn_to(stepped.state, 396), "")
+  expect sighted.rows()
+    .has("Tree 396, pine. It's hidden from here. Step aside to see it, or tape it.")
+  taped = press(sighted.state, "t")
+  expect_shown(taped.screen, ["Diameter  23.0 in", "Limit     63.2 ft", "Distance  58.1 ft"])
+}
+
 test "the tape's limit and the tally's worth are those of her gauge" {
   for (gauge, limit, factor) in [
     (Gauge.narrow, "66.0", 10),

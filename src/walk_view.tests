@@ -1,5 +1,4 @@
 import sim
-import unicode
 import ./cruises { holding, staking, wood_7 }
 import ./direct
 import ./fixtures { middle, oak, point_at, small_wood, wood_of }
@@ -7,6 +6,7 @@ import ./gauge { Gauge }
 import ./ground { Spot }
 import ./growth
 import ./plain
+import ./readback { expect_shown }
 import ./stakes { Grid }
 import ./typing { after_keys, escape, left, press, right, shift_left, up }
 import ./wood { Wood }
@@ -125,6 +125,28 @@ test "s steps through 6, 10, 15 and no stakes" {
   }
 }
 
+test "an anchor alone lays no stakes, and she's told what s does either way" {
+  free = press(holding(:medium, wood_7()), "")
+  expect free.state.grid is none and not free.screen.contains("+")
+  expect free.screen.contains("s lays a grid of stakes")
+
+  staked = press(free.state, "s").screen
+  side_panel = readback.words_from_column(staked.lines(), 80 - min_side_columns).join(" ")
+  expect_shown(side_panel, ["Take a point at every stake, marked +.", "s changes the grid"])
+}
+
+test "a refusal outlasts a change of gauge, but not a change of grid" {
+  refusal = "There's nothing to review yet. Press Enter to take a point."
+  refused = press(holding(:medium, wood_7()), "r")
+  expect refused.rows().has(refusal)
+
+  regauged = press(refused.state, "g")
+  expect regauged.screen.contains("factor 40") and regauged.rows().has(refusal)
+  staked = press(regauged.state, "s")
+  expect staked.rows().has("Oak wood. Paces to the nearest stake: 1 east and 10 north.")
+  expect not staked.screen.contains(refusal)
+}
+
 test "a free cruise's first point settles that it has no stakes" {
   refused = press(holding(:medium, wood_of([])), "\r\rs")
   expect refused.state.grid is none and refused.screen.contains("The stakes can't change")
@@ -207,11 +229,7 @@ fn tally_list(screen: Str, size: (Int, Int) = (80, 24)) -> TallyList {
   rows = screen.lines()[..size.1 - 2]
   first = rows.find_where(row => row.contains("Tallies:")) else panic("the list is on the screen")
   margin = rows[first].cut_text("Tallies:").0.char_count()
-  var words = List<Text>()
-  for row in rows[first..] {
-    for word in row[unicode.first_graphemes(row, margin).size..].words() { words.push(word) }
-  }
-
+  words = readback.words_from_column(rows[first..], margin)
   TallyList { words, columns: size.0 - margin, rows: rows.size - first }
 }
 
