@@ -22,7 +22,7 @@ pub type Sweep {
   pub readonly visited: Set<TreeId> = Set(),
   // The trees that can be sighted without stepping aside.
   in_plain_sight: List<TreeId>,
-  // The first trunk comes into the gauge by itself, which is no turn of hers.
+  // Whether she has turned to a trunk herself.
   has_turned: Bool = false,
 }
   claim if @has_turned { @sighted is not none }
@@ -35,7 +35,6 @@ pub type Sweep {
 // Whether a trunk is in the gauge, or else she's rightly told that there's none to turn to.
 spec fn Sweep.is_aimed(self) -> Bool { @sighted is not none or @stops().is_empty() }
 
-// She starts with the first trunk clockwise from north.
 pub fn Sweep.new(wood: Wood, gauge: Gauge, station: Station) -> Sweep {
   claim result.is_aimed()
   claim result.circle.station == station and result.circle.counted.is_empty()
@@ -46,8 +45,19 @@ pub fn Sweep.new(wood: Wood, gauge: Gauge, station: Station) -> Sweep {
   view = Panorama.new(wood, gauge, station, 0)
   in_plain_sight = view.targets().map(trunk => trunk.id)
   var sweep = Sweep { circle: Circle { station }, view, in_plain_sight }
-  sweep.turn(:right)
+  sweep.aim_if_empty()
   sweep
+}
+
+// An empty gauge goes by itself to the first stop clockwise from north. That's no turn of hers.
+fn Sweep.aim_if_empty(edit self) {
+  claim @is_aimed()
+  claim identical(@circle, old @circle)
+
+  if @sighted is not none { return }
+  first = @view.trunks.first_where(trunk => @stops_at(trunk)) else return
+  @sighted = first.id
+  @visited.add(first.id)
 }
 
 pub fn Sweep.sighted_trunk(self) -> Trunk? { @view.trunk(try @sighted) }
@@ -87,7 +97,7 @@ pub fn Sweep.turn(edit self, side: Side) {
     none => 0
   }
 
-  @has_turned = @sighted is not none
+  @has_turned = true
   @sighted = stops[place].id
   @visited.add(stops[place].id)
   proof filter_same(@view.trunks, trunk => @stops_at(trunk), trunk => (old self).stops_at(trunk))
@@ -98,7 +108,7 @@ pub fn Sweep.step_aside(edit self, side: Side, wood: Wood, gauge: Gauge) {
 
   @stance = Stance.of(@stance + side.sign) else return
   @view = Panorama.new(wood, gauge, @circle.station, @stance)
-  if @sighted is none { @turn(:right) }
+  @aim_if_empty()
 }
 
 // Counts the tree in the gauge, or takes it back out. That's her decision, right or wrong.
