@@ -4,15 +4,14 @@ import ./ground { Direction, Spot, Station }
 import ./growth { Seed }
 import ./mirages
 import ./miscounts
+import ./point_in_progress { PointInProgress }
 import ./review { Review }
 import ./stakes { Grid }
 import ./sweep { Side, Sweep }
 import ./tally { Point }
 import ./wood { TreeId, Wood }
 
-// While she turns a circle, `earlier` has those of the same point that she has finished, each just
-// as she left it.
-pub type Activity = walking | sweeping(Sweep, earlier: List<Sweep>) | reviewing(Review)
+pub type Activity = walking | sweeping(PointInProgress) | reviewing(Review)
 
 pub table Refusal | message: Str {
   no_room         | "A trunk is in the way. Move a pace."
@@ -46,103 +45,78 @@ pub type App {
   pub bookmark: Bookmark = Bookmark {},
   pub dialog: Dialog? = none,
 }
-  // A finished point stays as it is until she leaves the wood, and only finishing adds one.
-  claim every method except [finish_circle, ask_to_finish_circle, visit] {
-    identical(@points, old @points)
-  }
-  claim every method except [visit] {
-    identical(@points, old @points)
-      or (old @activity is :sweeping(current, earlier)
-        and identical(@points, old @points + [point_of(@spot, earlier + [current])]))
-  }
+  // Only walking moves her.
+  claim every method except [walk, visit] { @spot == old @spot }
+
   // Her tallies are judged in the wood, and by the gauge and grid, that they were made with.
   claim every method except [visit] {
     @seed == old @seed
       and @wood == old @wood
       and ((old @points).is_empty() or (@gauge == old @gauge and @grid == old @grid))
   }
-  // While she stays in a circle, only counting changes her tally, and nothing changes the circles
-  // before it.
-  claim every method except [
-    start_point,
-    toggle_count,
-    finish_circle,
-    ask_to_finish_circle,
-    go_back,
-    ask_to_go_back,
-  ] {
-    if old @activity is :sweeping(before, _) and @activity is :sweeping(current, _) {
-      identical(current.circle.counted, before.circle.counted)
+
+  // The point in progress is taken where she stands, and then at each mirage in turn. She sees
+  // through her own gauge in each circle, wherever she has stepped. In a staked cruise, it's at a
+  // stake that she hasn't taken.
+  claim if @activity is :sweeping(point) { point.follows(mirages.stations(@gauge, @grid, @spot)) }
+  claim if @activity is :sweeping(point) { point.is_true_to(@wood, @gauge) }
+  claim if @grid is not none and @activity is :sweeping(_) {
+    stakes.untaken(@wood, @grid, @points).has(@spot)
+  }
+
+  // Only finishing a circle or going back takes her into another, or changes the earlier ones.
+  claim every method except [finish_circle, ask_to_finish_circle, go_back, ask_to_go_back] {
+    if old @activity is :sweeping(before) and @activity is :sweeping(after) {
+      identical(after.earlier, before.earlier)
     }
   }
-  claim every method except [
-    start_point,
-    finish_circle,
-    ask_to_finish_circle,
-    go_back,
-    ask_to_go_back,
-  ] {
-    if old @activity is :sweeping(_, before) and @activity is :sweeping(_, earlier) {
-      identical(earlier, before)
+
+  // While she stays in a circle, only counting changes its tally, and only turning completes it.
+  claim every method except [toggle_count] {
+    if circle_stayed_in(old @activity, @activity) is some((before, after)) {
+      identical(after.circle.counted, before.circle.counted)
     }
   }
-  // Nor does anything but turning complete it.
-  claim every method except [
-    start_point,
-    turn,
-    finish_circle,
-    ask_to_finish_circle,
-    go_back,
-    ask_to_go_back,
-  ] {
-    if old @activity is :sweeping(before, _) and @activity is :sweeping(current, _) {
-      current.is_full_circle() == before.is_full_circle()
+  claim every method except [turn] {
+    if circle_stayed_in(old @activity, @activity) is some((before, after)) {
+      after.is_full_circle() == before.is_full_circle()
     }
   }
-  // A point is taken where she stands, and then at each mirage in turn. Only walking moves her.
-  claim if @activity is :sweeping(current, earlier) {
-    route = mirages.stations(@gauge, @grid, @spot)
-    route.get(earlier.size) == current.circle.station
-      and every turn, finished in earlier { route.get(turn) == finished.circle.station }
+
+  // A finished point stays as it is until she leaves the wood. Only finishing a circle adds one,
+  // and that's the point that was in progress.
+  claim every method except [finish_circle, ask_to_finish_circle, visit] {
+    identical(@points, old @points)
   }
-  claim every method except [walk, visit] { @spot == old @spot }
-  // A finished point has all of its circles, and no others.
+  claim every method except [visit] {
+    identical(@points, old @points)
+      or (old @activity is :sweeping(point)
+        and identical(@points, old @points + [point.finished_at(@spot)]))
+  }
+
+  // A finished point has all of its circles and no others, each once, however often she went back.
+  // In a staked cruise it's at a stake, and no stake is taken twice.
   claim every point in @points {
     route = mirages.stations(@gauge, @grid, point.spot)
     point.circles.size == route.size
-      and every turn, circle in point.circles { route.get(turn) == circle.station }
+      and every place, circle in point.circles { route.get(place) == circle.station }
   }
-  // However often she has gone back, no circle is in a point twice.
   claim every point in @points { point.circles.all_distinct(circle => circle.station) }
-  // In a staked cruise, every point is at a stake, and no stake is taken twice.
   claim if @grid is some(grid) {
     @points.all_distinct(point => point.spot)
       and every point in @points { grid.lay_out(@wood).has(point.spot) }
   }
-  claim if @grid is not none and @activity is :sweeping(..) {
-    stakes.untaken(@wood, @grid, @points).has(@spot)
-  }
-  // In a circle she sees from its station through her own gauge, wherever she has stepped, and so
-  // she will in any that she goes back to.
-  claim if @activity is :sweeping(current, _) {
-    current.view.is_true_to(@wood, @gauge, current.circle.station)
-  }
-  claim if @activity is :sweeping(_, earlier) {
-    every finished in earlier {
-      finished.view.is_true_to(@wood, @gauge, finished.circle.station)
-    }
-  }
+
   // A review is never out of date.
   claim if @activity is :reviewing(found) {
     not @points.is_empty() and identical(found, Review.new(@wood, @gauge, @grid, @points))
   }
 
-// A finished point keeps what she counted and taped in each circle.
-fn point_of(spot: Spot, sweeps: [Sweep]) -> Point {
-  claim result.spot == spot and result.circles.size == sweeps.size
-  claim every turn, circle in result.circles { identical(circle, sweeps[turn].circle) }
-
-  Point { spot, circles: sweeps.map(finished => finished.circle) }
+// If she stays in one circle from one activity to the next, this is that circle before and after.
+spec fn circle_stayed_in(from: Activity, to: Activity) -> (Sweep, Sweep)? {
+  :sweeping(before) = from else return none
+  :sweeping(after) = to else return none
+  if after.earlier.size == before.earlier.size { (before.current, after.current) } else { none }
 }
 
 pub fn App.new(seed: Seed, take wood: Wood) -> App { App { seed, wood } }
@@ -195,101 +169,100 @@ fn App.point_refusal(self) -> Refusal? {
 pub fn App.stations(self) -> List<Station> { mirages.stations(@gauge, @grid, @spot) }
 
 pub fn App.start_point(edit self) {
+  proved require @activity is :walking
+
   // Any stake that's left can be taken, from its own circle and an empty tally.
   claim if @untaken_stakes().has(@spot) {
-    @activity is :sweeping(current, earlier)
-      and earlier.is_empty()
-      and current.circle.counted.is_empty()
+    @activity is :sweeping(point)
+      and point.earlier.is_empty()
+      and point.current.circle.counted.is_empty()
   }
 
   @refusal = @point_refusal()
   if @refusal is none {
-    @activity = :sweeping(Sweep.new(@wood, @gauge, @spot.station()), [])
+    @activity = :sweeping(PointInProgress { current: Sweep.new(@wood, @gauge, @spot.station()) })
   }
 }
 
 pub fn App.turn(edit self, side: Side) {
   @refusal = none
-  if edit @activity is :sweeping(current, _) { current.turn(side) }
+  if edit @activity is :sweeping(point) { point.current.turn(side) }
 }
 
 pub fn App.step_aside(edit self, side: Side) {
   @refusal = none
-  if edit @activity is :sweeping(current, _) { current.step_aside(side, @wood, @gauge) }
+  if edit @activity is :sweeping(point) { point.current.step_aside(side, @wood, @gauge) }
 }
 
 pub fn App.toggle_count(edit self) {
-  claim if old @activity is :sweeping(before, _) {
-    @activity is :sweeping(current, _) and every id: TreeId {
-      current.circle.counted.has(id) == (before.circle.counted.has(id) != (before.sighted == id))
+  claim if old @activity is :sweeping(before) {
+    @activity is :sweeping(after) and every id: TreeId {
+      after.current.circle.counted.has(id)
+        == (before.current.circle.counted.has(id) != (before.current.sighted == id))
     }
   }
 
   @refusal = none
-  if edit @activity is :sweeping(current, _) { current.toggle_count() }
+  if edit @activity is :sweeping(point) { point.current.toggle_count() }
 }
 
 pub fn App.tape(edit self) {
   @refusal = none
-  if edit @activity is :sweeping(current, _) { current.tape() }
+  if edit @activity is :sweeping(point) { point.current.tape() }
 }
 
 pub fn App.ask_to_finish_circle(edit self) {
   // She either stays as she is, or goes on with this circle kept as she left it.
-  claim if old @activity is :sweeping(current, earlier) and @activity is :sweeping(next, finished) {
-    identical(@activity, old @activity)
-      or (identical(finished, earlier + [current]) and next.circle.counted.is_empty())
+  claim if old @activity is :sweeping(before) and @activity is :sweeping(after) {
+    identical(after, before) or after.has_gone_on_from(before)
   }
 
   if @has_turning_left() { @dialog = :finish_early } else { @finish_circle() }
 }
 
 pub fn App.has_turning_left(self) -> Bool {
-  @activity is :sweeping(current, _) and not current.is_full_circle()
-}
-
-pub fn App.ask_to_drop_point(edit self) {
-  if @tally_in_hand() > 0 { @dialog = :drop_point } else { @walk_on() }
-}
-
-// What she has counted in all the circles of the point that's in progress.
-pub fn App.tally_in_hand(self) -> Int {
-  :sweeping(current, earlier) = @activity else return 0
-  earlier.sum(finished => finished.circle.counted.size) + current.circle.counted.size
+  @activity is :sweeping(point) and not point.current.is_full_circle()
 }
 
 // Leads on to the next mirage, or after the last circle finishes the point.
 pub fn App.finish_circle(edit self) {
   // The circle goes into her notes just as she left it, and the earlier ones don't change.
-  claim if old @activity is :sweeping(current, earlier) {
-    sweeps = earlier + [current]
-    if sweeps.size < @stations().size {
+  claim if old @activity is :sweeping(before) {
+    if before.sweeps().size < @stations().size {
       identical(@points, old @points)
-        and @activity is :sweeping(next, finished)
-        and identical(finished, sweeps)
-        and next.circle.counted.is_empty()
+        and @activity is :sweeping(after)
+        and after.has_gone_on_from(before)
     } else {
-      @activity is :walking and identical(@points, old @points + [point_of(@spot, sweeps)])
+      @activity is :walking and identical(@points, old @points + [before.finished_at(@spot)])
     }
   }
 
-  if @activity is not :sweeping(..) { return }
-  @refusal = none
-  :sweeping(current, earlier) = replace(edit @activity, :walking) else panic("she's in a circle")
-  sweeps = earlier + [current]
-  if @stations().get(sweeps.size) is some(station) {
-    @activity = :sweeping(Sweep.new(@wood, @gauge, station), sweeps)
+  route = @stations()
+  if edit @activity is :sweeping(point) {
+    @refusal = none
+    if route.get(point.circle_number()) is some(next) {
+      point.go_on(Sweep.new(@wood, @gauge, next))
+    } else {
+      @points.push(point.finished_at(@spot))
+      @activity = :walking
+    }
+  }
+}
+
+pub fn App.ask_to_drop_point(edit self) {
+  if @activity is :sweeping(point) and point.tally() > 0 {
+    @dialog = :drop_point
   } else {
-    @points.push(point_of(@spot, sweeps))
+    @walk_on()
   }
 }
 
 pub fn App.ask_to_go_back(edit self) {
   // She goes back at once if that loses no tally, and otherwise stays as she is.
-  claim if old @activity is :sweeping(current, earlier)
-      and not earlier.is_empty()
-      and current.circle.counted.is_empty() {
-    @is_back_in_last_of(earlier)
+  claim if old @activity is :sweeping(before)
+      and not before.earlier.is_empty()
+      and before.current.circle.counted.is_empty() {
+    @activity is :sweeping(after) and after.has_gone_back_from(before)
   } else {
     identical(@activity, old @activity)
   }
@@ -300,31 +273,27 @@ pub fn App.ask_to_go_back(edit self) {
 // Whether going back would cost her any trees that she has counted.
 pub fn App.would_drop_a_tally(self) -> Bool {
   claim result
-    == (@activity is :sweeping(here, before) and before.size > 0 and here.circle.counted.size > 0)
+    == (@activity is :sweeping(here)
+      and here.earlier.size > 0
+      and here.current.circle.counted.size > 0)
 
-  :sweeping(current, earlier) = @activity else return false
-  not earlier.is_empty() and not current.circle.counted.is_empty()
+  :sweeping(point) = @activity else return false
+  point.can_go_back() and not point.current.circle.counted.is_empty()
 }
 
-// Drops the circle that she's in, and reopens the one before it. She never goes back into a
-// finished point, since that mustn't change (rule 8).
+// She goes back only within the point in progress, since a finished one mustn't change (rule 8).
 pub fn App.go_back(edit self) {
-  claim if old @activity is :sweeping(_, earlier) and not earlier.is_empty() {
-    @is_back_in_last_of(earlier)
+  claim if old @activity is :sweeping(before) and not before.earlier.is_empty() {
+    @activity is :sweeping(after) and after.has_gone_back_from(before)
   } else {
     identical(@activity, old @activity)
   }
 
-  if edit @activity is :sweeping(current, earlier) and earlier.pop() is some(previous) {
-    current = previous
+  if edit @activity is :sweeping(point) and point.can_go_back() {
+    point.go_back()
   } else {
     @refusal = if @points.is_empty() { :no_circle } else { :point_finished }
   }
-}
-
-// Whether she's in the last of these circles, exactly as it was, with just the others before it.
-spec fn App.is_back_in_last_of(self, sweeps: [Sweep]) -> Bool {
-  @activity is :sweeping(current, earlier) and identical(earlier + [current], sweeps)
 }
 
 pub fn App.start_review(edit self) {
@@ -353,6 +322,6 @@ pub fn App.has_work_to_lose(self) -> Bool {
 
   match @activity {
     :walking => not @points.is_empty()
-    :sweeping(..) | :reviewing(_) => true
+    :sweeping(_) | :reviewing(_) => true
   }
 }

@@ -3,8 +3,8 @@ import ./cruises
 import ./panorama
 
 fn sweep_of(state: App) -> Sweep {
-  :sweeping(current, _) = state.activity else panic("she's at a point")
-  current
+  :sweeping(point) = state.activity else panic("she's at a point")
+  point.current
 }
 
 // Turns the whole circle, tapes each trunk that she hasn't yet, and goes by the tape.

@@ -5,7 +5,7 @@ import ./typing { after_keys, careless_keys, down, end, escape, left, press, rig
 
 test "she's asked before finishing a point that she hasn't turned all the way round" {
   expect after_keys("\r\r\r").screen.contains("haven't turned the whole circle")
-  expect after_keys("\r\r\rn").state.activity is :sweeping(_, _)
+  expect after_keys("\r\r\rn").state.activity is :sweeping(_)
   expect after_keys("\r\ry").state.points.size == 1
 }
 

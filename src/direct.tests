@@ -21,8 +21,8 @@ pub fn count_circle(edit state: App, tags: [Int]) {
   var wanted = Set.of(tags)
   for _ in state.wood.trees {
     if wanted.is_empty() { break }
-    if state.activity is :sweeping(current, _)
-        and current.sighted is some(id)
+    if state.activity is :sweeping(point)
+        and point.current.sighted is some(id)
         and wanted.has(id + 1) {
       _ = wanted.swap_remove(id + 1)
       state.toggle_count()
@@ -50,11 +50,11 @@ pub fn take_point(edit state: App, trees: Size) {
 pub fn take_careless_point(edit state: App, spot: Spot) {
   walk_to(edit state, spot)
   state.start_point()
-  while state.activity is :sweeping(current, _) {
-    if current.is_full_circle() {
+  while state.activity is :sweeping(point) {
+    if point.current.is_full_circle() {
       state.finish_circle()
     } else {
-      if current.visited.size % 2 == 1 { state.toggle_count() }
+      if point.current.visited.size % 2 == 1 { state.toggle_count() }
       state.turn(:right)
     }
   }

@@ -117,8 +117,8 @@ test "the list agrees with plain working when she steps aside, tapes, and gets e
   for _ in 0..panorama.max_steps_aside { state.step_aside(:right) }
 
   var met = Set<Size>()
-  while state.activity is :sweeping(current, _)
-      and current.sighted is some(id)
+  while state.activity is :sweeping(point)
+      and point.current.sighted is some(id)
       and not met.has(id) {
     met.add(id)
     if not plain.belongs(state.wood.trees[id], gauge, plain.over(spot)) { state.toggle_count() }

@@ -7,6 +7,7 @@ import ./gauge { Reading }
 import ./mirages
 import ./paint
 import ./panorama { Trunk, Visibility }
+import ./point_in_progress { PointInProgress }
 import ./scene
 import ./sweep { Sweep }
 import ./words { tenths }
@@ -20,7 +21,7 @@ table visibility_note(visibility: Visibility) -> Str {
 }
 
 pub fn show(edit state: App) {
-  if state.activity is :sweeping(current, earlier) { draw(state, current, earlier.size + 1) }
+  if state.activity is :sweeping(point) { draw(state, point) }
 
   if ui.is_pressed(:left) or ui.is_pressed(:char('h')) { state.turn(:left) }
   if ui.is_pressed(:right) or ui.is_pressed(:char('l')) { state.turn(:right) }
@@ -33,8 +34,8 @@ pub fn show(edit state: App) {
   if ui.is_pressed(:escape) { state.ask_to_drop_point() }
 }
 
-// `number` counts the point's circles from 1.
-fn draw(state: App, current: Sweep, number: Int) {
+fn draw(state: App, point: PointInProgress) {
+  current = point.current
   ui.row(gap: 1, () => {
     ui.canvas((edit frame) => {
       scene.draw(
@@ -46,7 +47,7 @@ fn draw(state: App, current: Sweep, number: Int) {
       )
     })
 
-    side_panel(state, current, number)
+    side_panel(state, point)
   })
 
   if state.refusal is some(refusal) { ui.label(refusal.message, style: paint.warning) }
@@ -57,11 +58,12 @@ fn draw(state: App, current: Sweep, number: Int) {
   )
 }
 
-fn side_panel(state: App, current: Sweep, number: Int) {
+fn side_panel(state: App, point: PointInProgress) {
+  current = point.current
   circles = state.stations().size
   trees = current.circle.counted.size
   ui.column(width: :fixed(side_columns), () => {
-    progress = if circles > 1 { ", circle {number}/{circles}" } else { "" }
+    progress = if circles > 1 { ", circle {point.circle_number()}/{circles}" } else { "" }
     ui.label("Point {state.points.size + 1}{progress}", style: paint.heading)
     if circles > 1 { ui.label(station_note(current), style: paint.heading) }
     ui.canvas(height: :fixed(9), (edit frame) => draw_dial(edit frame, current))
@@ -70,8 +72,8 @@ fn side_panel(state: App, current: Sweep, number: Int) {
     ui.label("")
     ui.label("{trees.with_noun("tree", "trees")} × {state.gauge.factor}", style: paint.heading)
     ui.label("= {trees * state.gauge.factor} sq ft/acre")
-    if number > 1 { ui.label("{state.tally_in_hand()} in all circles") }
-    ui.label(if number > 1 { "b goes back a circle" } else { "" }, style: paint.quiet)
+    if point.circle_number() > 1 { ui.label("{point.tally()} in all circles") }
+    ui.label(if point.can_go_back() { "b goes back a circle" } else { "" }, style: paint.quiet)
     if current.sighted is some(id) and current.circle.taped.has(id) {
       tape_reading(state.wood.trees[id].tape(state.gauge, current.circle.station))
     }

@@ -23,7 +23,7 @@ test "a step that uncovers the only wide trunk puts it in the gauge" {
   direct.walk_to(edit state, Spot { column: 80, row: 60 })
   expect press(state, "\r").screen.contains("No trunk in sight")
   stepped = press(state, "\rddd")
-  expect stepped.state.activity is :sweeping(current, _) and current.view.targets().size == 1
+  expect stepped.state.activity is :sweeping(point) and point.current.view.targets().size == 1
   expect stepped.screen.contains("Is it wider than the gauge?")
 }
 

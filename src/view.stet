@@ -38,7 +38,7 @@ pub fn show(edit state: App) {
 
   match state.activity {
     :walking => walk_view.show(edit state)
-    :sweeping(..) => sweep_view.show(edit state)
+    :sweeping(_) => sweep_view.show(edit state)
     :reviewing(_) => review_view.show(edit state)
   }
 
