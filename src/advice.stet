@@ -49,7 +49,7 @@ pub fn on_choice(found: Review, wood: Wood) -> List<Text> {
 }
 
 fn on_stakes(found: Review, grid: Grid) -> Text {
-  if found.has_every_stake() { return "None. The grid chose your points." }
+  if stakes.are_all_taken(grid, found.points.size) { return "None. The grid chose your points." }
   "You have taken {found.points.size} of {grid.stakes} stakes."
 }
 

@@ -13,6 +13,11 @@ pub fn point_at(spot: Spot, counted: [TreeId] = [], taped: [TreeId] = []) -> Poi
   Point { spot, circles: [circle] }
 }
 
+// Such a point at each of these spots, counted without a fault with factor 20.
+pub fn faultless_points(wood: Wood, spots: [Spot]) -> List<Point> {
+  spots.map(spot => point_at(spot, wood.sample(:medium, spot.station())))
+}
+
 // An oak that's this far east and north of `middle`, in tenths of a foot.
 pub fn oak(east: Int, north: Int, diameter: Diameter) -> Tree {
   center = middle.center()

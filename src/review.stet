@@ -2,6 +2,7 @@
 import ./causes { Causes }
 import ./confidence
 import ./gauge { Gauge }
+import ./grid_luck
 import ./miscounts { Miscount }
 import ./stakes { Grid }
 import ./survey { Terrain }
@@ -19,8 +20,6 @@ pub data Review {
   miscounts: List<Miscount>,
   points: List<PointReport>,
 }
-
-pub fn Review.has_every_stake(self) -> Bool { stakes.are_all_taken(@grid, @points.size) }
 
 pub fn Review.new(wood: Wood, gauge: Gauge, grid: Grid?, points: [Point]) -> Review {
   require not points.is_empty()
@@ -45,7 +44,7 @@ pub fn Review.new(wood: Wood, gauge: Gauge, grid: Grid?, points: [Point]) -> Rev
   claim if grid is some(laid) and points.size == laid.stakes {
     result.causes.choice() == 0
   } else {
-    causes.is_area_of(
+    tally.is_area_of(
       result.causes.truth + result.causes.choice(),
       gauge,
       result.points.sum(report => report.usual) / F64(points.size),
@@ -55,7 +54,7 @@ pub fn Review.new(wood: Wood, gauge: Gauge, grid: Grid?, points: [Point]) -> Rev
   // A whole grid's luck is beyond its range from at most one anchor in twenty, and wouldn't be with
   // a narrower range.
   claim if grid is some(laid) and points.size == laid.stakes {
-    causes.is_luck_range(result.causes.luck_range, wood, gauge, laid, laid.layouts(wood))
+    grid_luck.is_range(result.causes.luck_range, wood, gauge, laid, laid.layouts(wood))
   }
 
   by_terrain = survey.usual_counts(wood, gauge, grid)
@@ -75,11 +74,7 @@ pub fn Review.new(wood: Wood, gauge: Gauge, grid: Grid?, points: [Point]) -> Rev
 
   Review {
     grid,
-    causes: if grid is some(laid) and stakes.are_all_taken(laid, points.size) {
-      causes.of_whole_grid(wood, gauge, laid, points)
-    } else {
-      causes.find(wood, gauge, points, usual)
-    },
+    causes: causes.find(wood, gauge, grid, points, usual),
     limits: confidence.limits(gauge, grid, points),
     miscounts: miscounts.find(wood, gauge, points),
     points: reports,

@@ -7,6 +7,7 @@ import ./miscounts { Fault, Miscount, Reason }
 import ./panorama
 import ./review { PointReport, Review }
 import ./scene
+import ./stakes
 import ./walk_view
 import ./words { tenths }
 
@@ -109,7 +110,8 @@ pub fn points(state: App, found: Review, selected: Size) -> Size {
       walk_view.legend(state)
       place = if found.grid is none { "point" } else { "stake and its mirages" }
       ui.text("\nBelong is a faultless count at your {place}.")
-      gap = if found.has_every_stake() { "" } else { " The gap between them is luck." }
+      is_whole_grid = stakes.are_all_taken(found.grid, found.points.size)
+      gap = if is_whole_grid { "" } else { " The gap between them is luck." }
       ui.text("Usual is the mean count on all ground of that kind.{gap}")
     })
   })

@@ -35,6 +35,20 @@ pub fn area_from_count(gauge: Gauge, trees: Int, points: Int) -> Int {
   (20 * gauge.factor * trees + points) / (2 * points)
 }
 
+// Trunk area per acre from a mean count of trees, in tenths of a square foot.
+pub fn area_from_mean(gauge: Gauge, trees: F64) -> Int {
+  claim is_area_of(result, gauge, trees)
+
+  (trees * F64(10 * gauge.factor)).round().to_int() else panic("a mean count is finite")
+}
+
+// Whether this is the factor times a mean count, to the nearest tenth. No wood has a million trees.
+pub spec fn is_area_of(tenths: Int, gauge: Gauge, trees: F64) -> Bool {
+  if 0.0 <= trees <= 1e6 {
+    (F64(tenths) - 10.0 * F64(gauge.factor) * trees).abs() <= 0.501
+  }
+}
+
 // Her estimate of the trunk area per acre, in tenths of a square foot.
 pub fn estimate(gauge: Gauge, points: [Point]) -> Int {
   require not points.is_empty()

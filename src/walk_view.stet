@@ -102,8 +102,7 @@ fn legend_row(state: App, cover: Cover) {
 }
 
 fn running_estimate(state: App) {
-  limits = confidence.limits(state.gauge, state.grid, state.points)
-  if state.grid is some(grid) and limits is none {
+  if state.grid is some(grid) and not stakes.are_all_taken(grid, state.points.size) {
     ui.label("{state.points.size} of {grid.stakes} stakes taken")
   }
 
@@ -111,6 +110,7 @@ fn running_estimate(state: App) {
 
   ui.label("Your estimate", style: paint.quiet)
   ui.label("{tenths(tally.estimate(state.gauge, state.points))} sq ft/acre", style: paint.heading)
+  limits = confidence.limits(state.gauge, state.grid, state.points)
   if limits is some(width) { ui.label(confidence.title(width)) }
   tallies = state.points.map(point => "{point.tally()}")
   ui.with_size((columns, rows) => {
