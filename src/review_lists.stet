@@ -11,27 +11,25 @@ import ./stakes
 import ./walk_view
 import ./words { tenths }
 
-const tree_columns = [
-  TableColumn { title: "Point", width: :fixed(5), align: :right },
-  TableColumn { title: "Tree", width: :fixed(5), align: :right },
-  TableColumn { title: "Diameter", width: :fixed(8), align: :right },
-  TableColumn { title: "Distance", width: :fixed(8), align: :right },
-  TableColumn { title: "Limit", width: :fixed(8), align: :right },
-  TableColumn { title: "Fault", width: :fixed(15) },
-  TableColumn { title: "It was" },
-]
+table TreeField | column: TableColumn {
+  point         | TableColumn { title: "Point", width: :fixed(5), align: :right }
+  mirage        | TableColumn { title: "Mirage", width: :fixed(6) }
+  tree          | TableColumn { title: "Tree", width: :fixed(5), align: :right }
+  diameter      | TableColumn { title: "Diameter", width: :fixed(8), align: :right }
+  distance      | TableColumn { title: "Distance", width: :fixed(8), align: :right }
+  limit         | TableColumn { title: "Limit", width: :fixed(8), align: :right }
+  fault         | TableColumn { title: "Fault", width: :fixed(15) }
+  reason        | TableColumn { title: "It was" }
+}
 
-// A staked cruise's list has this too, after the point.
-const mirage_column = TableColumn { title: "Mirage", width: :fixed(6) }
-
-const point_columns = [
-  TableColumn { title: "Point", width: :fixed(5), align: :right },
-  TableColumn { title: "Stand", width: :fixed(11) },
-  TableColumn { title: "Counted", width: :fixed(7), align: :right },
-  TableColumn { title: "Belong", width: :fixed(6), align: :right },
-  TableColumn { title: "Usual", width: :fixed(5), align: :right },
-  TableColumn { title: "Near" },
-]
+table PointField | column: TableColumn {
+  point          | TableColumn { title: "Point", width: :fixed(5), align: :right }
+  stand          | TableColumn { title: "Stand", width: :fixed(11) }
+  counted        | TableColumn { title: "Counted", width: :fixed(7), align: :right }
+  belonging      | TableColumn { title: "Belong", width: :fixed(6), align: :right }
+  usual          | TableColumn { title: "Usual", width: :fixed(5), align: :right }
+  near           | TableColumn { title: "Near" }
+}
 
 const map_columns = 33
 
@@ -68,25 +66,27 @@ pub fn trees(state: App, found: Review, selected: Size) -> Size {
   })
 
   ui.text(lesson(miscount.fault, miscount.reason(state.wood, state.gauge, state.points)))
-  var columns = copy tree_columns[..]
-  if state.grid is not none { columns.insert(1, mirage_column) }
+
+  // Only a staked cruise has mirages.
+  fields = TreeField.all.filter(field => field is not :mirage or state.grid is not none)
+  columns = fields.map(field => field.column)
   ui.table_list("trees", columns, found.miscounts.size, selected, (row, column) => {
-    ui.label(tree_cell(state, found.miscounts[row], column), align: columns[column].align)
+    ui.label(tree_cell(state, found.miscounts[row], fields[column]), align: columns[column].align)
   })
 }
 
-fn tree_cell(state: App, miscount: Miscount, column: Size) -> Text {
+fn tree_cell(state: App, miscount: Miscount, field: TreeField) -> Text {
   station = miscount.circle_in(state.points).station
   reading = state.wood.trees[miscount.tree].tape(state.gauge, station)
-  match if state.grid is none and column > 0 { column + 1 } else { column } {
-    0 => "{miscount.point + 1}"
-    1 => mirages.at(station)?.name else ""
-    2 => "{miscount.tree + 1}"
-    3 => "{tenths(reading.diameter)} in"
-    4 => "{tenths(reading.distance)} ft"
-    5 => "{tenths(reading.limit)} ft"
-    6 => miscount.fault.title
-    else => reason_title(miscount.reason(state.wood, state.gauge, state.points))
+  match field {
+    :point => "{miscount.point + 1}"
+    :mirage => mirages.at(station)?.name else ""
+    :tree => "{miscount.tree + 1}"
+    :diameter => "{tenths(reading.diameter)} in"
+    :distance => "{tenths(reading.distance)} ft"
+    :limit => "{tenths(reading.limit)} ft"
+    :fault => miscount.fault.title
+    :reason => reason_title(miscount.reason(state.wood, state.gauge, state.points))
   }
 }
 
@@ -116,19 +116,21 @@ pub fn points(state: App, found: Review, selected: Size) -> Size {
     })
   })
 
-  ui.table_list("points", point_columns, found.points.size, selected, (row, column) => {
-    ui.label(point_cell(found.points[row], row, column), align: point_columns[column].align)
+  fields = PointField.all
+  columns = fields.map(field => field.column)
+  ui.table_list("points", columns, found.points.size, selected, (row, column) => {
+    ui.label(point_cell(found.points[row], row, fields[column]), align: columns[column].align)
   })
 }
 
-fn point_cell(report: PointReport, row: Size, column: Size) -> Text {
-  match column {
-    0 => "{row + 1}"
-    1 => report.terrain.cover.title
-    2 => "{report.counted}"
-    3 => "{report.belonging}"
-    4 => report.usual.to_fixed(1)
-    else => {
+fn point_cell(report: PointReport, row: Size, field: PointField) -> Text {
+  match field {
+    :point => "{row + 1}"
+    :stand => report.terrain.cover.title
+    :counted => "{report.counted}"
+    :belonging => "{report.belonging}"
+    :usual => report.usual.to_fixed(1)
+    :near => {
       var near = List<Text>()
       if report.terrain.is_near_edge { near.push("the edge") }
       if report.crowds is some(place) { near.push("point {place + 1}") }
