@@ -10,6 +10,7 @@ pub const acres = 6
 pub const pace = 60
 pub const spot_columns = width / pace
 pub const spot_rows = depth / pace
+pub const spot_count = spot_columns * spot_rows
 
 pub type Easting = Int where 0 <= it < width
 pub type Southing = Int where 0 <= it < depth
@@ -101,13 +102,14 @@ pub fn Spot.is_near_edge(self, gauge: Gauge) -> Bool {
 pub fn Spot.index(self) -> Size { @row * spot_columns + @column }
 
 pub fn all_spots() -> List<Spot> {
-  List.filled_by(spot_columns * spot_rows, index => Spot {
+  List.filled_by(spot_count, index => Spot {
     column: index % spot_columns,
     row: index / spot_columns,
   })
 }
 
 expect width * depth == acres * gauge.square_feet_per_acre * 100
+expect spot_count == 7260
 
 test "a spot is found again from its center and from its index" (spot: Spot) {
   expect spot.center().spot() == spot and all_spots()[spot.index()] == spot

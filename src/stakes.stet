@@ -21,11 +21,6 @@ pub table next_grid(grid: Grid?) -> Grid? {
 // Lists the stakes a row at a time, from the north-west.
 pub fn Grid.lay_out(self, wood: Wood) -> List<Spot> {
   claim result.size == @stakes
-  claim every stake in result { wood.is_open(stake) }
-  claim every place, spot in @through(wood.anchor) {
-    if wood.is_open(spot) { result[place] == spot }
-  }
-
   claim every place, spot in @through(wood.anchor) { is_nearest_open(result[place], wood, spot) }
 
   @through(wood.anchor).map(spot => nearest_open(wood, spot))
@@ -34,7 +29,7 @@ pub fn Grid.lay_out(self, wood: Wood) -> List<Spot> {
 // The stakes that each of `ground.all_spots` would give as the anchor. Each spot is checked for
 // trunks just once, which is far quicker than laying out every grid.
 pub fn Grid.layouts(self, wood: Wood) -> List<List<Spot>> {
-  claim result.size == 7260
+  claim result.size == ground.spot_count
   claim every anchor: Spot {
     layout = result[anchor.index()]
     layout.size == @stakes
@@ -97,8 +92,6 @@ pub fn nearest(stakes: [Spot], from: Spot) -> Spot? {
 }
 
 fn nearest_open(wood: Wood, spot: Spot) -> Spot {
-  claim wood.is_open(result)
-  claim if wood.is_open(spot) { result == spot }
   claim is_nearest_open(result, wood, spot)
 
   if wood.is_open(spot) { return spot }
@@ -113,6 +106,7 @@ fn nearest_open(wood: Wood, spot: Spot) -> Spot {
   by_distance.first_where(other => wood.is_open(other)) else panic("a wood has room to stand")
 }
 
+// Whether `found` is the open spot that's nearest to `from`, which is `from` itself if that's open.
 spec fn is_nearest_open(found: Spot, wood: Wood, from: Spot) -> Bool {
   wood.is_open(found) and every other: Spot {
     if wood.is_open(other) { is_as_near(found, other, from) }

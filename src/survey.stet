@@ -76,7 +76,7 @@ fn summarize(counts: [Int]) -> Usual {
 
 // The faultless tally at each of `ground.all_spots`, with any mirages.
 pub fn tally_everywhere(wood: Wood, gauge: Gauge, grid: Grid?) -> List<Int> {
-  claim result.size == ground.spot_columns * ground.spot_rows
+  claim result.size == ground.spot_count
   claim every spot: Spot { result[spot.index()] == belonging(wood, gauge, grid, spot) }
 
   counts = count_everywhere(wood, gauge)
@@ -93,12 +93,12 @@ fn count_at_mirages(wood: Wood, gauge: Gauge, grid: Grid?, spot: Spot) -> Int {
 // The size of the sample at each of `ground.all_spots`. Each tree visits the spots within its
 // limit, which is far quicker than asking every spot about every tree.
 fn count_everywhere(wood: Wood, gauge: Gauge) -> List<Int> {
-  claim result.size == ground.spot_columns * ground.spot_rows
+  claim result.size == ground.spot_count
   claim every spot: Spot {
     result[spot.index()] == wood.trees.count(tree => tree.is_in(gauge, spot.station()))
   }
 
-  var counts = List.filled(ground.spot_columns * ground.spot_rows, 0)
+  var counts = List.filled(ground.spot_count, 0)
   for id, tree in wood.trees {
     // Each spot has its count of the trees so far.
     invariant every spot: Spot {

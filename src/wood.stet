@@ -24,7 +24,7 @@ pub type TreeId = Size
 // `covers` has an entry for each of `ground.all_spots`. Every grid of stakes passes through
 // `anchor`.
 pub data Wood { trees: List<Tree>, covers: List<Cover>, anchor: Spot }
-  where covers.size == ground.spot_columns * ground.spot_rows
+  where covers.size == ground.spot_count
 
 pub fn Tree.is_in(self, gauge: Gauge, station: Station) -> Bool {
   // The limit is 2.75 feet for each inch of diameter with factor 10, and its square falls as the
