@@ -6,15 +6,15 @@ import ./stakes { Grid }
 import ./wood { Cover, Wood }
 import ./words { tenths }
 
-pub fn on_limits(found: Causes, width: Int) -> Text {
-  verdict = if are_within_limits(found, width) { "hold" } else { "miss" }
-  "Your {confidence.title(width)} {verdict} the true total."
+pub fn on_margin(found: Causes, margin: Int) -> Text {
+  verdict = if is_within_margin(found, margin) { "hold" } else { "miss" }
+  "Your {confidence.title(margin)} {verdict} the true total."
 }
 
-fn are_within_limits(found: Causes, width: Int) -> Bool {
-  claim result == (found.estimate - width <= found.truth <= found.estimate + width)
+fn is_within_margin(found: Causes, margin: Int) -> Bool {
+  claim result == (found.estimate - margin <= found.truth <= found.estimate + margin)
 
-  found.error().abs() <= width
+  found.error().abs() <= margin
 }
 
 pub fn on_miscounts(found: Review) -> Text {
@@ -39,7 +39,7 @@ pub fn on_choice(found: Review, wood: Wood) -> List<Text> {
     notes.push("{points_are(at_edge)} near the edge, where counts run low.")
   }
 
-  crowded = found.points.count(point => point.crowds is not none)
+  crowded = found.points.count(point => point.nearby_point is not none)
   if crowded > 0 {
     notes.push("{points_are(crowded)} so near another as to tell you little new.")
   }

@@ -93,6 +93,6 @@ test "however many stakes she has taken, rare luck isn't put down to where she w
 test "limits hold the true total up to a tie, on either side" {
   for (estimate, verdict) in [(799, "miss"), (800, "hold"), (1200, "hold"), (1201, "miss")] {
     found = Causes { truth: 1000, expected: 1000, faultless: 1000, estimate, luck_range: 0 }
-    expect on_limits(found, 200) == "Your 95% limits ±20.0 {verdict} the true total."
+    expect on_margin(found, 200) == "Your 95% limits ±20.0 {verdict} the true total."
   }
 }

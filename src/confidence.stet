@@ -12,11 +12,11 @@ table student_t(grid: Grid) -> Int {
 }
 
 // How far her 95% limits run to either side of her estimate, in tenths of a square foot per acre.
-pub fn limits(gauge: Gauge, grid: Grid?, points: [Point]) -> Int? {
+pub fn margin_of_error(gauge: Gauge, grid: Grid?, points: [Point]) -> Int? {
   claim (result is not none) == (grid is some(laid) and points.size == laid.stakes)
-  claim if result is some(width) {
-    are_limits_of(
-      width,
+  claim if result is some(margin) {
+    is_margin_of(
+      margin,
       gauge,
       points.map(point => point.circles.sum(circle => circle.counted.size)),
     )
@@ -30,7 +30,7 @@ pub fn limits(gauge: Gauge, grid: Grid?, points: [Point]) -> Int? {
 // It's worked in whole numbers, as squares, so that a half rounds the same way on every machine.
 fn from_tallies(gauge: Gauge, grid: Grid, tallies: [Int]) -> Int {
   require tallies.size == grid.stakes
-  claim are_limits_of(result, gauge, tallies)
+  claim is_margin_of(result, gauge, tallies)
 
   count = grid.stakes
   scatter = count * tallies.sum(tally => tally * tally) - tallies.sum() * tallies.sum()
@@ -41,17 +41,17 @@ fn from_tallies(gauge: Gauge, grid: Grid, tallies: [Int]) -> Int {
 
 // Whether this is the factor, times t, times the tallies' sample standard deviation, over the root
 // of their number, to the nearest tenth.
-pub spec fn are_limits_of(width: Int, gauge: Gauge, tallies: [Int]) -> Bool {
+pub spec fn is_margin_of(margin: Int, gauge: Gauge, tallies: [Int]) -> Bool {
   n = tallies.size
   t = if n == 6 { 2571 } else if n == 10 { 2262 } else { 2145 }
 
-  // The square of the exact width, in tenths, is `above / below`.
+  // The square of the exact margin, in tenths, is `above / below`.
   above = gauge.factor * gauge.factor * t * t
     * (n * tallies.sum(tally => tally * tally) - tallies.sum() * tallies.sum())
   below = 10_000 * n * n * (n - 1)
-  width >= 0
-    and (width == 0 or (2 * width - 1) * (2 * width - 1) * below <= 4 * above)
-    and 4 * above < (2 * width + 1) * (2 * width + 1) * below
+  margin >= 0
+    and (margin == 0 or (2 * margin - 1) * (2 * margin - 1) * below <= 4 * above)
+    and 4 * above < (2 * margin + 1) * (2 * margin + 1) * below
 }
 
-pub fn title(width: Int) -> Text { "95% limits ±{tenths(width)}" }
+pub fn title(margin: Int) -> Text { "95% limits ±{tenths(margin)}" }

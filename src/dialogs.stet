@@ -54,7 +54,7 @@ fn confirm(edit state: App, warning: Str, action: Str, otherwise: Str = "go back
 }
 
 fn help(edit state: App) {
-  limits = [60, 120, 180, 240].map(
+  tree_limits = [60, 120, 180, 240].map(
     diameter => "{diameter / 10} in, {tenths(state.gauge.limit(diameter))} ft"
   )
   ui.dialog("help", "How to cruise a wood", width: :fixed(76), gap: 1, () => {
@@ -80,7 +80,7 @@ fn help(edit state: App) {
     ])
     section("3. Tape the doubtful ones with t", [
       "A tree is in if it's within the limit for its diameter:",
-      limits.join("   "),
+      tree_limits.join("   "),
     ])
     section("4. Press r for the review", [
       "It gives the true total, and shows where your error came from.",

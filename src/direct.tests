@@ -66,8 +66,8 @@ pub fn take_stakes(take state: App, stakes: [Spot], careful_circles: Size = 4) -
   for stake in stakes {
     walk_to(edit state, stake)
     state.start_point()
-    for turn, station in state.stations() {
-      ids = if turn < careful_circles { state.wood.sample(state.gauge, station) } else { [] }
+    for place, station in state.stations() {
+      ids = if place < careful_circles { state.wood.sample(state.gauge, station) } else { [] }
       count_circle(edit state, ids.map(id => id + 1))
     }
   }

@@ -193,10 +193,10 @@ test "however she goes to and fro, each circle is as she last left it, and is re
   [point] = done.points else panic("she has one point")
   expect point.circles.map(circle => circle.station) == stations
   var wrong = 0
-  for turn, station in stations {
-    expect Set.of(point.circles[turn].counted.map(id => id + 1)) == notes[turn].tags
+  for place, station in stations {
+    expect Set.of(point.circles[place].counted.map(id => id + 1)) == notes[place].tags
     for id, tree in done.wood.trees {
-      if plain.belongs(tree, gauge, station) != notes[turn].tags.has(id + 1) { wrong += 1 }
+      if plain.belongs(tree, gauge, station) != notes[place].tags.has(id + 1) { wrong += 1 }
     }
   }
 

@@ -27,7 +27,7 @@ pub fn cover_style(cover: Cover) -> Style {
   paint.floor(cover).toward(paint.white, 0.25).on(paint.floor(cover))
 }
 
-const student_style = Style { ..paint.black.on(paint.brass), bold: true }
+const marker_style = Style { ..paint.black.on(paint.brass), bold: true }
 const stake_style = Style { ..paint.black.on(paint.white), bold: true }
 
 // In a free cruise the ground near the edge is shaded, as a warning.
@@ -80,7 +80,7 @@ pub fn draw_surroundings(
     mark_surroundings(edit frame, student, point.spot, "{place + 1}", paint.counted)
   }
 
-  mark_surroundings(edit frame, student, student, "@", student_style)
+  mark_surroundings(edit frame, student, student, "@", marker_style)
 }
 
 fn mark_surroundings(edit frame: Frame, student: Spot, spot: Spot, text: Str, style: Style) {
@@ -94,8 +94,9 @@ pub fn overview_rows(columns: Size) -> Size { (columns * ground.depth).ceil_div(
 // The widest that it can be in this many rows.
 pub fn overview_columns(rows: Size) -> Size { rows * 2 * ground.width / ground.depth }
 
-// Draws the stands of the whole wood, stretched to fill the frame.
-pub fn draw_overview(edit frame: Frame, wood: Wood, grid: Grid?, points: [Point], student: Spot) {
+// Draws the stands of the whole wood, stretched to fill the frame. The `marked` spot gets an @.
+// It's where she stands as she walks, and the selected point in the review.
+pub fn draw_overview(edit frame: Frame, wood: Wood, grid: Grid?, points: [Point], marked: Spot) {
   for row in 0..frame.rows {
     for column in 0..frame.columns {
       middle = Position {
@@ -116,7 +117,7 @@ pub fn draw_overview(edit frame: Frame, wood: Wood, grid: Grid?, points: [Point]
     mark_overview(edit frame, point.spot, "{place + 1}", paint.counted)
   }
 
-  mark_overview(edit frame, student, "@", student_style)
+  mark_overview(edit frame, marked, "@", marker_style)
 }
 
 fn mark_overview(edit frame: Frame, spot: Spot, text: Str, style: Style) {

@@ -13,7 +13,7 @@ test "the ground beyond the edge looks different" {
   expect frame.text().lines() == ["░░░░░░░", "░░ @", "░░"]
 }
 
-test "the student is always on the overview" (spot: Spot) {
+test "the marked spot is always on the overview" (spot: Spot) {
   var frame = Frame.new((26, 8))
   draw_overview(edit frame, wood_of([]), none, [], spot)
   expect frame.text().count("@") == 1

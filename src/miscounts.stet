@@ -17,12 +17,12 @@ pub fn Miscount.circle_in(self, points: [Point]) -> read Circle { points[@point]
 // Lists the miscounts in order of point, then of circle, and then of tree.
 pub fn find(wood: Wood, gauge: Gauge, points: [Point]) -> List<Miscount> {
   // Every missed or wrongly counted tree is listed.
-  claim every place, point in points {
-    every turn, circle in point.circles {
+  claim every point_place, point in points {
+    every circle_place, circle in point.circles {
       every id, tree in wood.trees {
         if tree.is_in(gauge, circle.station) != circle.counted.has(id) {
           fault: Fault = if circle.counted.has(id) { :wrongly_counted } else { :missed }
-          result.has(Miscount { point: place, circle: turn, tree: id, fault })
+          result.has(Miscount { point: point_place, circle: circle_place, tree: id, fault })
         }
       }
     }
@@ -40,11 +40,11 @@ pub fn find(wood: Wood, gauge: Gauge, points: [Point]) -> List<Miscount> {
   }
 
   var found = List<Miscount>()
-  for place, point in points {
-    for turn, circle in point.circles {
+  for point_place, point in points {
+    for circle_place, circle in point.circles {
       for id, tree in wood.trees {
         if fault_of(tree.is_in(gauge, circle.station), circle.counted.has(id)) is some(fault) {
-          found.push(Miscount { point: place, circle: turn, tree: id, fault })
+          found.push(Miscount { point: point_place, circle: circle_place, tree: id, fault })
         }
       }
     }

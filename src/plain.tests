@@ -189,8 +189,8 @@ fn variance(values: [F64]) -> F64 {
   mean(values.map(value => value * value)) - mean(values).powi(2)
 }
 
-// The 95% limits of 6, 10 or 15 tallies, in square feet per acre.
-pub fn limits(gauge: Gauge, tallies: [F64]) -> F64 {
+// How far the 95% limits of 6, 10 or 15 tallies run to either side, in square feet per acre.
+pub fn margin(gauge: Gauge, tallies: [F64]) -> F64 {
   t = match tallies.size {
     6 => 2.571
     10 => 2.262

@@ -9,21 +9,28 @@ import ./survey { Terrain }
 import ./tally { Point }
 import ./wood { Wood }
 
-// `counted`, `belonging` and `usual` are numbers of trees. `crowds` is an earlier point that's too
-// near.
-pub data PointReport { terrain: Terrain, crowds: Size?, counted: Size, belonging: Size, usual: F64 }
+// `counted`, `belonging` and `usual` are numbers of trees. `nearby_point` is an earlier point
+// that's too near.
+pub data PointReport {
+  terrain: Terrain,
+  nearby_point: Size?,
+  counted: Size,
+  belonging: Size,
+  usual: F64,
+}
 
 pub data Review {
   grid: Grid?,
   causes: Causes,
-  limits: Int?,
+  // Her 95% limits run this far to either side of her estimate. Only a whole grid has them.
+  margin: Int?,
   miscounts: List<Miscount>,
   points: List<PointReport>,
 }
 
 pub fn Review.new(wood: Wood, gauge: Gauge, grid: Grid?, points: [Point]) -> Review {
   require not points.is_empty()
-  claim result.grid == grid and result.limits == confidence.limits(gauge, grid, points)
+  claim result.grid == grid and result.margin == confidence.margin_of_error(gauge, grid, points)
   claim result.miscounts == miscounts.find(wood, gauge, points)
   claim result.causes.truth == wood.true_area()
   claim result.causes.estimate == tally.estimate(gauge, points)
@@ -65,7 +72,7 @@ pub fn Review.new(wood: Wood, gauge: Gauge, grid: Grid?, points: [Point]) -> Rev
 
     reports.push(PointReport {
       terrain: survey.terrain_at(wood, gauge, point.spot),
-      crowds: tally.crowded_point(gauge, points[..place], point.spot),
+      nearby_point: tally.nearby_point(gauge, points[..place], point.spot),
       counted: point.tally(),
       belonging: point.belonging(wood, gauge),
       usual: usual[place].mean,
@@ -75,7 +82,7 @@ pub fn Review.new(wood: Wood, gauge: Gauge, grid: Grid?, points: [Point]) -> Rev
   Review {
     grid,
     causes: causes.find(wood, gauge, grid, points, usual),
-    limits: confidence.limits(gauge, grid, points),
+    margin: confidence.margin_of_error(gauge, grid, points),
     miscounts: miscounts.find(wood, gauge, points),
     points: reports,
   }

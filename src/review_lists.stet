@@ -133,7 +133,7 @@ fn point_cell(report: PointReport, row: Size, field: PointField) -> Text {
     :near => {
       var near = List<Text>()
       if report.terrain.is_near_edge { near.push("the edge") }
-      if report.crowds is some(place) { near.push("point {place + 1}") }
+      if report.nearby_point is some(place) { near.push("point {place + 1}") }
       near.join(" and ")
     }
   }

@@ -158,8 +158,8 @@ fn check_miscount_rows(state: App) {
   gauge = state.gauge
   var circles = List<(Int, Station, Set<Size>)>()
   for place, point in state.points {
-    for turn, station in plain.stations_of(gauge, state.grid, point.spot) {
-      circles.push((place, station, point.circles[turn].counted))
+    for circle_place, station in plain.stations_of(gauge, state.grid, point.spot) {
+      circles.push((place, station, point.circles[circle_place].counted))
     }
   }
 

@@ -46,7 +46,7 @@ fn summary(state: App, found: Review) {
     ui.label("")
     total_row("Your estimate", causes.estimate, found.points.size.with_noun("point", "points"))
     total_row("True total", causes.truth, "all {state.wood.trees.size} trees")
-    if found.limits is some(width) { ui.label(advice.on_limits(causes, width)) }
+    if found.margin is some(margin) { ui.label(advice.on_margin(causes, margin)) }
     ui.label("{figure("Error", signed_tenths(causes.error()))} sq ft/acre, made up of:")
     cause("Miscounts", causes.miscounts(), scale, :red, [advice.on_miscounts(found)])
     cause("Choice of points", causes.choice(), scale, :yellow, advice.on_choice(found, state.wood))

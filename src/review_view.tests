@@ -107,10 +107,10 @@ test "the summary and its 95% limits agree with plain working once every stake i
 
   screen = press(state, "r").screen
   tallies = state.points.map(point => F64(point.circles.sum(circle => circle.counted.size)))
-  limits = number_after("95% limits ±", screen)
-  expect limits.is_near(plain.limits(gauge, tallies), 0.0501)
-  expect number_after("95% limits ±", press(state, "").screen) == limits
-  holds = number_after("Error", screen).abs() <= limits
+  margin = number_after("95% limits ±", screen)
+  expect margin.is_near(plain.margin(gauge, tallies), 0.0501)
+  expect number_after("95% limits ±", press(state, "").screen) == margin
+  holds = number_after("Error", screen).abs() <= margin
   expect screen.contains(if holds { "hold the true total" } else { "miss the true total" })
 }
 

@@ -99,27 +99,29 @@ fn draw_dial(edit frame: Frame, current: Sweep) {
   put_on_dial(edit frame, 0.0, 0.0, "@", Style {})
   for trunk in current.view.trunks {
     if current.circle.counted.has(trunk.id) {
-      put_on_dial(edit frame, turn_to(current, trunk), 1.0, "✓", paint.counted)
+      put_on_dial(edit frame, share_of_dial(current, trunk), 1.0, "✓", paint.counted)
     } else if current.visited.has(trunk.id) {
-      put_on_dial(edit frame, turn_to(current, trunk), 1.0, "o", Style {})
+      put_on_dial(edit frame, share_of_dial(current, trunk), 1.0, "o", Style {})
     }
   }
 
   if current.sighted_trunk() is some(trunk) {
     needle = Style { color: paint.brass.color() }
     for reach in [0.25, 0.5, 0.75] {
-      put_on_dial(edit frame, turn_to(current, trunk), reach, "•", needle)
+      put_on_dial(edit frame, share_of_dial(current, trunk), reach, "•", needle)
     }
   }
 }
 
-// The share of a full turn from north to this trunk.
-fn turn_to(current: Sweep, trunk: Trunk) -> F64 { F64(trunk.center) / F64(current.view.size()) }
+// How far round the dial this trunk is, clockwise from north, from 0 to 1.
+fn share_of_dial(current: Sweep, trunk: Trunk) -> F64 {
+  F64(trunk.center) / F64(current.view.size())
+}
 
-fn put_on_dial(edit frame: Frame, turn: F64, reach: F64, mark: Str, style: Style) {
+fn put_on_dial(edit frame: Frame, share: F64, reach: F64, mark: Str, style: Style) {
   radius = F64(frame.rows / 2) * reach
-  across = (2.25 * radius * (turn * tau).sin()).round().to_int_clamped()
-  up = (radius * (turn * tau).cos()).round().to_int_clamped()
+  across = (2.25 * radius * (share * tau).sin()).round().to_int_clamped()
+  up = (radius * (share * tau).cos()).round().to_int_clamped()
   frame.put(frame.columns / 2 + across, frame.rows / 2 - up, mark, style)
 }
 

@@ -20,7 +20,7 @@ pub fn Point.belonging(self, wood: Wood, gauge: Gauge) -> Int {
 }
 
 // Returns the place of the first of these points that would share many trees with one at this spot.
-pub fn crowded_point(gauge: Gauge, points: [Point], spot: Spot) -> Size? {
+pub fn nearby_point(gauge: Gauge, points: [Point], spot: Spot) -> Size? {
   points.find_where(
     point => point.spot.center().squared_distance(spot.center()) < gauge.reach().pow(2)
   )

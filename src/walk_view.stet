@@ -110,8 +110,10 @@ fn running_estimate(state: App) {
 
   ui.label("Your estimate", style: paint.quiet)
   ui.label("{tenths(tally.estimate(state.gauge, state.points))} sq ft/acre", style: paint.heading)
-  limits = confidence.limits(state.gauge, state.grid, state.points)
-  if limits is some(width) { ui.label(confidence.title(width)) }
+  if confidence.margin_of_error(state.gauge, state.grid, state.points) is some(margin) {
+    ui.label(confidence.title(margin))
+  }
+
   tallies = state.points.map(point => "{point.tally()}")
   ui.with_size((columns, rows) => {
     for row in tally_rows(tallies, columns, rows) { ui.label(row) }
@@ -148,7 +150,7 @@ fn whereabouts(state: App) -> Text {
     "{stand}. {way_to_stake(state)}"
   } else if state.spot.is_near_edge(state.gauge) {
     "{stand}, near the edge. Part of your circle would be empty field."
-  } else if tally.crowded_point(state.gauge, state.points, state.spot) is some(place) {
+  } else if tally.nearby_point(state.gauge, state.points, state.spot) is some(place) {
     "{stand}, close to point {place + 1}. You would count many of the same trees."
   } else {
     "{stand}."

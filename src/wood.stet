@@ -46,7 +46,7 @@ pub fn Tree.tape(self, gauge: Gauge, station: Station) -> Reading {
 
 // Whether the bark comes within half a foot of this station. Any closer, and one step aside could
 // take the student right round the trunk, to where it hides the same trees again.
-pub fn Tree.crowds(self, station: Station) -> Bool {
+pub fn Tree.blocks(self, station: Station) -> Bool {
   // A radius in feet is a diameter in inches over 24.
   reach = @diameter + 24 * 5
   24 * 24 * station.squared_distance(@position) <= reach * reach
@@ -55,7 +55,7 @@ pub fn Tree.crowds(self, station: Station) -> Bool {
 pub fn Wood.cover_at(self, spot: Spot) -> Cover { @covers[spot.index()] }
 
 pub fn Wood.has_room(self, station: Station) -> Bool {
-  not @trees.any(tree => tree.crowds(station))
+  not @trees.any(tree => tree.blocks(station))
 }
 
 // Whether there's room to stand on this spot.

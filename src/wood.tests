@@ -34,5 +34,5 @@ test "the true total is the area of every trunk" {
 }
 
 test "there's no room to stand within half a foot of the bark" {
-  expect oak(15, 0, 240).crowds(mid_station) and not oak(16, 0, 240).crowds(mid_station)
+  expect oak(15, 0, 240).blocks(mid_station) and not oak(16, 0, 240).blocks(mid_station)
 }
