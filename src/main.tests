@@ -6,7 +6,7 @@ import ./gauge { Gauge }
 import ./ground { Spot }
 import ./monitor
 import ./readback
-import ./typing
+import ./typing { right }
 
 with Env = FakeEnv.new(),
   Log = FakeLog.new(),
@@ -97,6 +97,25 @@ fn play(seed: Seed, term: Str, keys: [Text]) -> List<monitor.Screen> {
   }
 
   monitor.screens(Stdout.out)
+}
+
+test "the first cruise in README.md runs as shown" {
+  steps: List<Text> = ["\r", "\r", " ", right, right, " ", right, " ", "\r", "y", "r"]
+  screens = play(7, "xterm-256color", steps).map(screen => screen.text())
+  for shown in ["218, oak: counted", "332, oak. Is it", "128, oak: counted", "592, oak: counted"] {
+    expect screens.any(screen => screen.contains("Tree {shown}"))
+  }
+
+  summary = screens.first_where(screen => screen.contains("True total")) else panic("it's reviewed")
+  readback.expect_shown(summary, [
+    "Your estimate       60.0",
+    "True total         105.7",
+    "Error              -45.7",
+    "Miscounts         -100.0",
+    "Choice of points    +2.2",
+    "Sampling luck      +52.1",
+    "5 missed and 0 wrongly counted",
+  ])
 }
 
 test "with 16 colors, a trunk that's plainly out doesn't look wider than the gauge" {
