@@ -38,12 +38,17 @@ test "no screen is cut short on a terminal of 80 by 24 or more" (columns: Column
   }
 }
 
-test "no screen of a staked cruise is cut short at 80 by 24 or more" (
+test "no screen of a staked cruise is cut short at 80 by 24" {
+  set_time_limit(120s)
+  check_staked_screens((80, 24))
+}
+
+test "no screen of a staked cruise is cut short on a larger terminal" (
   columns: Columns,
   rows: Rows,
 ) {
   set_time_limit(120s)
-  for size in [(80, 24), (columns, rows)] { check_staked_screens(size) }
+  check_staked_screens((columns, rows))
 }
 
 // The tallies here are long, and the last stake has three mirages.
